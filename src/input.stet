@@ -2,6 +2,7 @@
 import json { Json }
 import scan
 import ./catalog { Catalog, Course, CourseId, Credits, Season }
+import ./problem { Degree, Quota, Requirement, Student }
 
 pub data InvalidInput { message: Text }
 
@@ -24,7 +25,29 @@ data CourseEntry {
   also_counts_toward: List<Name> = [],
 }
 
+data DegreeFile { name: Name, total_credits: Credits = 0, requirements: List<RequirementEntry> }
+
+data RequirementEntry {
+  name: Name,
+  from: List<Name>?,
+  tag: Name?,
+  courses: Size?,
+  credits: Credits?,
+  including: List<QuotaEntry> = [],
+}
+
+data QuotaEntry { from: List<Name>?, tag: Name?, courses: Size?, credits: Credits? }
+
+data StudentFile {
+  completed: List<Name> = [],
+  other_credits: Credits = 0,
+  first_term: Name,
+  max_credits: Map<Text, Credits>,
+}
+
 CatalogFile is Json
+DegreeFile is Json
+StudentFile is Json
 
 // Separates the choices in a prerequisite, as in "MATH 140 or MATH 150".
 const choice_separator = " or "
@@ -113,5 +136,92 @@ pub fn read_catalog(text: Str) -> Catalog {
   Catalog {
     seasons: file.terms,
     courses: file.courses.map(entry => read_course(entry, file.terms, codes)),
+  }
+}
+
+// Reads a quota on those of `within` that the entry selects. With no amount, it asks for them all.
+fn read_quota(
+  entry: QuotaEntry,
+  within: [CourseId],
+  catalog: Catalog,
+  codes: Codes,
+  place: Str,
+) -> Quota {
+  var among = if entry.from is some(names) { codes.find_all(names, place) } else { within.list() }
+  allowed = Set.of(within)
+  if among.first_where(id => not allowed.has(id)) is some(outsider) {
+    code = catalog.courses[outsider].code
+    fail InvalidInput {
+      message: "{place}: \"including\" names {code}, which can't count toward it",
+    }
+  }
+
+  if entry.tag is some(tag) { among.retain(id => catalog.courses[id].tags.has(tag)) }
+  if among.is_empty() {
+    fail InvalidInput { message: "{place}: no course matches its \"from\" and \"tag\"" }
+  }
+
+  if entry.courses is none and entry.credits is none {
+    if entry.from is none and entry.tag is none {
+      fail InvalidInput { message: "{place}: needs \"from\", \"tag\", \"courses\" or \"credits\"" }
+    }
+
+    return Quota { among, min_courses: among.size, min_credits: 0 }
+  }
+
+  Quota { among, min_courses: entry.courses else 0, min_credits: entry.credits else 0 }
+}
+
+fn read_requirement(entry: RequirementEntry, catalog: Catalog, codes: Codes) -> Requirement {
+  whole = QuotaEntry {
+    from: entry.from,
+    tag: entry.tag,
+    courses: entry.courses,
+    credits: entry.credits,
+  }
+
+  every_course = List.filled_by(catalog.courses.size, id => id)
+  main_quota = read_quota(whole, every_course, catalog, codes, entry.name)
+  parts =
+    entry.including.map(part => read_quota(part, main_quota.among, catalog, codes, entry.name))
+  Requirement { name: entry.name, eligible: main_quota.among, quotas: [main_quota] + parts }
+}
+
+pub fn read_degree(text: Str, catalog: Catalog) -> Degree {
+  file = decode<DegreeFile>(text)
+  refuse_repeats(file.requirements.map(entry => Text(entry.name)), "requirement")
+
+  codes = Codes(catalog.courses.map(course => course.code))
+  Degree {
+    name: file.name,
+    total_credits: file.total_credits,
+    requirements: file.requirements.map(entry => read_requirement(entry, catalog, codes)),
+  }
+}
+
+fn read_year(digits: Str?) -> Int? {
+  year = try (try digits).to_int()
+  if 1 <= year <= 9999 { year } else { none }
+}
+
+pub fn read_student(text: Str, catalog: Catalog) -> Student {
+  file = decode<StudentFile>(text)
+  (season_name, digits) = file.first_term.cut_last(' ')
+  first_year = read_year(digits) else fail InvalidInput {
+    message: "first_term: must be a term and a year, such as \"Fall 2027\"",
+  }
+
+  var max_credits = List<Credits?>.filled(catalog.seasons.size, none)
+  for name, limit in file.max_credits {
+    max_credits[find_season(catalog.seasons, name, "max_credits")] = limit
+  }
+
+  codes = Codes(catalog.courses.map(course => course.code))
+  Student {
+    completed: codes.find_all(file.completed, "completed"),
+    other_credits: file.other_credits,
+    first_year,
+    first_season: find_season(catalog.seasons, season_name, "first_term"),
+    max_credits,
   }
 }

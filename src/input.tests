@@ -1,3 +1,5 @@
+import ./problem { Problem }
+
 fn catalog_of(courses: Str) -> Catalog {
   read_catalog(`{"terms": ["Spring", "Fall"], "courses": [` + courses + "]}")
 }
@@ -39,4 +41,66 @@ test "credits that are out of range or would be rounded are refused" {
   credits = each("-1", "10000.01", "3.333", "1e30")
   expect catalog_error(`{"code": "A", "offered": [], "credits": ` + credits + "}")
     .starts_with(`line 1: "courses[0].credits"`)
+}
+
+fn degree_of(requirements: Str) -> Degree {
+  read_degree(`{"name": "BA", "requirements": [` + requirements + "]}", catalog_of(three_courses))
+}
+
+fn degree_error(requirements: Str) -> Text {
+  _ = degree_of(requirements) catch e { return e.message }
+  "accepted"
+}
+
+test "two courses from a list, one of them advanced" {
+  degree = degree_of(
+    `{"name": "R", "from": ["A", "B"], "courses": 2, "including": [{"tag": "advanced", "courses": 1}]}`
+  )
+  expect degree.requirements[0].eligible == [0, 1]
+  expect degree.requirements[0].quotas == [
+    Quota { among: [0, 1], min_courses: 2, min_credits: 0 },
+    Quota { among: [0], min_courses: 1, min_credits: 0 },
+  ]
+}
+
+test "a requirement with no amount asks for each course, and one with no list takes any" {
+  expect degree_of(`{"name": "R", "from": ["C", "A", "C"]}`).requirements[0].quotas
+    == [Quota { among: [2, 0], min_courses: 2, min_credits: 0 }]
+  expect degree_of(`{"name": "R", "credits": 4.1}`).requirements[0].quotas
+    == [Quota { among: [0, 1, 2], min_courses: 0, min_credits: 4.1 }]
+}
+
+test "a mistake in a degree is refused, and named" {
+  expect degree_error(`{"name": "R", "from": ["Z"]}`) == `R: the catalog has no course "Z"`
+  expect degree_error(`{"name": "R", "tag": "advnced"}`)
+    == `R: no course matches its "from" and "tag"`
+  expect degree_error(`{"name": "R"}`) == `R: needs "from", "tag", "courses" or "credits"`
+  expect degree_error(`{"name": "R", "from": ["A"], "including": [{"from": ["B"]}]}`)
+    == `R: "including" names B, which can't count toward it`
+  expect degree_error(`{"name": "R", "courses": 1}, {"name": "R", "courses": 1}`)
+    == `the requirement "R" is listed twice`
+  expect degree_error(`{"name": "R", "courses": -1}`).contains("courses")
+}
+
+test "a student's terms run on through the years, and a retaken course counts once" {
+  catalog = catalog_of(three_courses)
+  student = read_student(
+    `{"completed": ["C", "C"], "other_credits": 1.5, "first_term": "Fall 2027", "max_credits": {"Fall": 9}}`,
+    catalog,
+  )
+  problem = Problem { catalog, degree: degree_of(""), student }
+  expect student.max_credits[0] is none and student.max_credits[1] == 9
+  expect problem.earned_credits() == 5.5
+  expect [0, 1, 2].map(term => problem.term_name(term)) == ["Fall 2027", "Spring 2028", "Fall 2028"]
+}
+
+test "a mistake in a student's record is refused" {
+  fields = each(
+    `"first_term": "Fall", "max_credits": {}`,
+    `"first_term": "Fall 99999", "max_credits": {}`,
+    `"first_term": "Winter 2027", "max_credits": {}`,
+    `"first_term": "Fall 2027", "max_credits": {"Winter": 3}`,
+    `"first_term": "Fall 2027", "max_credits": {}, "completed": ["Z"]`,
+  )
+  expect read_student("\{{fields}}", catalog_of(three_courses)) fails InvalidInput { .. }
 }

@@ -1,0 +1,40 @@
+// What the student asks: a catalog, the degree that she wants, and where she stands now.
+import ./catalog { Catalog, CourseId, CreditTotal, Credits, Season }
+
+// At least so many courses, and at least so many credits, from among some courses.
+pub data Quota { among: List<CourseId>, min_courses: Size, min_credits: Credits }
+
+// "Three courses from this list, one of them advanced" has two quotas. A course that counts toward
+// a requirement counts toward each of its quotas that lists it.
+pub data Requirement { name: Text, eligible: List<CourseId>, quotas: List<Quota> }
+
+pub data Degree { name: Text, total_credits: Credits, requirements: List<Requirement> }
+
+pub data Student {
+  completed: List<CourseId>,
+  other_credits: Credits,  // These count only toward the degree's total.
+  first_year: Int,
+  first_season: Season,
+  max_credits: List<Credits?>,  // For each season. It's none if she doesn't attend then.
+}
+
+pub data Problem { catalog: Catalog, degree: Degree, student: Student }
+
+// Terms are numbered from 0, her first term, and include those that she doesn't attend.
+pub type Term = Int
+
+pub fn Problem.season_of(self, term: Term) -> Season {
+  (@student.first_season + term) % @catalog.seasons.size
+}
+
+pub fn Problem.year_of(self, term: Term) -> Int {
+  @student.first_year + (@student.first_season + term) / @catalog.seasons.size
+}
+
+pub fn Problem.term_name(self, term: Term) -> Text {
+  "{@catalog.seasons[@season_of(term)]} {@year_of(term)}"
+}
+
+pub fn Problem.earned_credits(self) -> CreditTotal {
+  @catalog.credits_of(@student.completed) + @student.other_credits
+}
