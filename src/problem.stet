@@ -1,5 +1,5 @@
 // What the student asks: a catalog, the degree that she wants, and where she stands now.
-import ./catalog { Catalog, CourseId, CreditTotal, Credits, Season }
+import ./catalog { Catalog, Course, CourseId, CreditTotal, Credits, Season }
 
 // At least so many courses, and at least so many credits, from among some courses.
 pub data Quota { among: List<CourseId>, min_courses: Size, min_credits: Credits }
@@ -7,6 +7,20 @@ pub data Quota { among: List<CourseId>, min_courses: Size, min_credits: Credits 
 // "Three courses from this list, one of them advanced" has two quotas. A course that counts toward
 // a requirement counts toward each of its quotas that lists it.
 pub data Requirement { name: Text, eligible: List<CourseId>, quotas: List<Quota> }
+
+pub fn Quota.is_met_by(self, courses: [CourseId], catalog: Catalog) -> Bool {
+  counting = courses.filter(id => @among.has(id))
+  counting.size >= @min_courses and catalog.credits_of(counting) >= @min_credits
+}
+
+pub fn Requirement.is_met_by(self, courses: [CourseId], catalog: Catalog) -> Bool {
+  @quotas.all(quota => quota.is_met_by(courses, catalog))
+}
+
+// Whether counting the course toward this requirement leaves it free for another one.
+pub fn may_share(course: Course, requirement: Requirement) -> Bool {
+  course.also_counts_toward.has(requirement.name)
+}
 
 pub data Degree { name: Text, total_credits: Credits, requirements: List<Requirement> }
 
