@@ -1,0 +1,10 @@
+type Value = Int where 0 <= it <= 6
+type Values = List<Value> where it.size <= 7
+
+test "agrees with trying every subset" (values: Values, room: Value) {
+  var totals: List<Int> = [0]
+  for value in values { totals = totals + totals.map(total => total + value) }
+
+  sums = Sums(values.map(value => Int(value)), 20)
+  expect sums.largest_within(3 * room) == totals.filter(total => total <= 3 * room).max()
+}
