@@ -1,0 +1,116 @@
+// What she could take within a number of terms, before anything is chosen. Credits are in
+// hundredths.
+import ./catalog { CourseId, Season }
+import ./problem { Problem, Term, may_share }
+import ./timetable { Slot }
+
+// A course, as it stands for this student.
+pub data Prospect {
+  credits: Int,
+  is_completed: Bool,
+  // The seasons in which it's offered, she attends, and it's within her limit.
+  seasons: List<Season>,
+  // The first term that its prerequisites allow. It's none if she can't take it, or already has.
+  earliest: Term? = none,
+  // The prerequisites that she still lacks, each with the courses that could meet it in time.
+  needs: List<List<CourseId>> = [],
+  // An estimate of the credits that it takes, along with its prerequisites.
+  cost: Int = 0,
+  // Courses of one kind can stand in for each other in any plan.
+  kind: Int = 0,
+}
+
+pub data Outlook { slots: List<Slot>, courses: List<Prospect> }
+
+pub fn Outlook.new(problem: Problem, term_count: Size) -> Outlook {
+  slots = List.filled_by(term_count, term => {
+    season = problem.season_of(term)
+    Slot { season, room: problem.student.max_credits[season]?.units else 0 }
+  })
+
+  completed = Set.of(problem.student.completed)
+  courses = List.filled_by(problem.catalog.courses.size, id => {
+    course = problem.catalog.courses[id]
+    seasons = Set.of(course.offered).filter(season => {
+      problem.student.max_credits[season] is some(limit) and course.credits <= limit
+    })
+
+    Prospect {
+      credits: course.credits.units,
+      is_completed: completed.has(id),
+      seasons: seasons.keys().sorted(),
+      needs: course.prerequisites.filter(choices => not choices.any(other => completed.has(other))),
+    }
+  })
+
+  var outlook = Outlook { slots, courses }
+  outlook.find_earliest_terms()
+  outlook.find_kinds(problem)
+  outlook
+}
+
+pub fn Outlook.can_take(self, id: CourseId) -> Bool { @courses[id].earliest is not none }
+
+// Supposes that she takes every course as soon as it opens up, whatever the load.
+fn Outlook.find_earliest_terms(edit self) {
+  var waiting = List.filled_by(@courses.size, id => id).filter(id => not @courses[id].is_completed)
+  for term, slot in copy @slots {
+    opened = waiting.filter(id => {
+      @courses[id].seasons.has(slot.season)
+        and @courses[id].needs.all(choices => choices.any(other => @can_take(other)))
+    })
+
+    for id in opened { @courses[id].cost = @cost_with_prerequisites(id) }
+    for id in opened { @courses[id].earliest = term }
+    waiting.retain(id => not @can_take(id))
+  }
+
+  is_possible = @courses.map(course => course.earliest is not none)
+  for edit course in @courses {
+    for edit choices in course.needs { choices.retain(id => is_possible[id]) }
+  }
+}
+
+// Only the costliest prerequisite is added, since the others often have courses in common with it.
+fn Outlook.cost_with_prerequisites(self, id: CourseId) -> Int {
+  costs = @courses[id].needs.filter_map(choices => {
+    choices.filter(other => @can_take(other)).map(other => @courses[other].cost).min()
+  })
+
+  @courses[id].credits + (costs.max() else 0)
+}
+
+// All that tells one course from another.
+data Traits {
+  credits: Int,
+  seasons: List<Season>,
+  needs: List<List<CourseId>>,
+  // The requirement and the quota of each place where it counts, and whether it may be shared.
+  uses: List<(Int, Int, Bool)> = [],
+  // A prerequisite is one of a kind.
+  id_if_prerequisite: CourseId? = none,
+}
+
+fn Outlook.find_kinds(edit self, problem: Problem) {
+  var traits = @courses.map(course => {
+    Traits { credits: course.credits, seasons: course.seasons, needs: course.needs }
+  })
+
+  for course in @courses {
+    if course.earliest is none { continue }
+    for id in course.needs.flatten() { traits[id].id_if_prerequisite = id }
+  }
+
+  for index, requirement in problem.degree.requirements {
+    for position, quota in requirement.quotas {
+      for id in quota.among {
+        traits[id].uses.push((index, position, may_share(problem.catalog.courses[id], requirement)))
+      }
+    }
+  }
+
+  var first_of_kind = Map<Traits, CourseId>()
+  for id in 0..traits.size {
+    @courses[id].kind = first_of_kind.get_or_insert(traits[id], id)
+  }
+}
