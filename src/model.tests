@@ -1,0 +1,169 @@
+// A slow, plain model of the spec, and small random problems to try it on. It tries every set of
+// courses in every term, and every way of counting them. It calls none of the program's code.
+import random
+import ./catalog { Catalog, Course, CourseId, Credits }
+import ./problem { Degree, Problem, Quota, Requirement, Student }
+
+fn some_of(edit rng: random.Rng, count: Int, chance: F64) -> List<Int> {
+  List.filled_by(count, index => index).filter(_ => rng.chance(chance))
+}
+
+fn one_of(edit rng: random.Rng, choices: [Credits]) -> Credits { choices[rng.below(choices.size)] }
+
+fn random_quota(edit rng: random.Rng, among: [CourseId], most: Int) -> Quota {
+  if rng.chance(0.3) {
+    Quota {
+      among: among.list(),
+      min_courses: rng.below(2),
+      min_credits: one_of(edit rng, [1.5, 3, 4, 6]),
+    }
+  } else {
+    Quota { among: among.list(), min_courses: 1 + rng.below(most), min_credits: 0 }
+  }
+}
+
+pub fn random_problem(seed: Int) -> Problem {
+  var rng = random.new(seed)
+  count = 3 + rng.below(5)
+  seasons: List<Text> = if rng.chance(0.7) {
+    ["Spring", "Fall"]
+  } else {
+    ["Spring", "Summer", "Fall"]
+  }
+
+  names = List.filled_by(1 + rng.below(3), index => "R{index}")
+
+  courses = List.filled_by(count, id => {
+    // A prerequisite is usually an earlier course, but may make a circle.
+    need_count = if id == 0 { 0 } else { rng.below(7) / 3 }
+    prerequisites = List.filled_by(need_count, _ => {
+      choices =
+        List.filled_by(1 + rng.below(2), _ => rng.below(if rng.chance(0.9) { id } else { count }))
+      Set.of(choices).keys()
+    })
+
+    Course {
+      code: "C{id}",
+      title: "",
+      credits: one_of(edit rng, [0, 1.5, 2, 3, 3, 3, 3, 4, 4]),
+      offered: some_of(edit rng, seasons.size, 0.8),
+      prerequisites,
+      tags: [],
+      also_counts_toward: names.filter(_ => rng.chance(0.1)),
+    }
+  })
+
+  requirements = names.map(name => {
+    eligible = some_of(edit rng, count, 0.6)
+    var quotas: List<Quota> = [random_quota(edit rng, eligible, 2)]
+    while rng.chance(0.2) {
+      quotas.push(random_quota(edit rng, eligible.filter(_ => rng.chance(0.7)), 1))
+    }
+
+    Requirement { name, eligible, quotas }
+  })
+
+  student = Student {
+    completed: some_of(edit rng, count, 0.25),
+    other_credits: one_of(edit rng, [0, 0, 0.5]),
+    first_year: 2027,
+    first_season: rng.below(seasons.size),
+    max_credits: seasons.map(_ => if rng.chance(0.1) {
+      none
+    } else {
+      one_of(edit rng, [3, 4, 6, 7, 9])
+    }),
+  }
+
+  degree = Degree { name: "BA", total_credits: 0, requirements }
+  Problem { catalog: Catalog { seasons, courses }, degree, student }
+}
+
+// A set of courses, with a bit for each.
+pub fn mask_of(ids: [CourseId]) -> Int { ids.sum(id => 1 << id) }
+
+fn is_in(id: CourseId, mask: Int) -> Bool { ((mask >> id) & 1) == 1 }
+
+fn ids_in(problem: Problem, mask: Int) -> List<CourseId> {
+  List.filled_by(problem.catalog.courses.size, id => id).filter(id => is_in(id, mask))
+}
+
+fn subsets(mask: Int) -> List<Int> {
+  var found: List<Int> = [mask], subset = mask
+  while subset > 0 {
+    subset = (subset - 1) & mask
+    found.push(subset)
+  }
+
+  found
+}
+
+pub fn hundredths(problem: Problem, mask: Int) -> Int {
+  ids_in(problem, mask).sum(id => problem.catalog.courses[id].credits.units)
+}
+
+pub fn satisfies(problem: Problem, requirement: Requirement, mask: Int) -> Bool {
+  requirement.quotas.all(quota => {
+    counting = mask & mask_of(quota.among)
+    ids_in(problem, counting).size >= quota.min_courses
+      and hundredths(problem, counting) >= quota.min_credits.units
+  })
+}
+
+// Whether the requirements from `index` on can be met, each from its own allowed courses.
+fn can_count(problem: Problem, allowed: [Int], index: Int, used_up: Int) -> Bool {
+  requirement = problem.degree.requirements.get(index) else return true
+  shareable = mask_of(requirement.eligible.filter(id => {
+    problem.catalog.courses[id].also_counts_toward.has(requirement.name)
+  }))
+
+  usable = allowed[index] & mask_of(requirement.eligible)
+  subsets(usable & ~shareable & ~used_up).any(own => {
+    satisfies(problem, requirement, own | (usable & shareable))
+      and can_count(problem, allowed, index + 1, used_up | own)
+  })
+}
+
+// Whether these courses earn the degree, with the listed requirements met by old credits alone.
+pub fn graduates(problem: Problem, passed: Int, by_old_credits: [Int] = []) -> Bool {
+  allowed = List.filled_by(problem.degree.requirements.size, index => {
+    if by_old_credits.has(index) { mask_of(problem.student.completed) } else { passed }
+  })
+
+  credits = hundredths(problem, passed) + problem.student.other_credits.units
+  credits >= problem.degree.total_credits.units and can_count(problem, allowed, 0, 0)
+}
+
+// Every set of courses that she could have passed after a term, given those from before it.
+pub fn after_term(problem: Problem, before: Set<Int>, term: Int) -> Set<Int> {
+  season = (problem.student.first_season + term) % problem.catalog.seasons.size
+  limit = problem.student.max_credits[season] else return before
+  var after = Set<Int>()
+  for passed in before {
+    open = ids_in(problem, ~passed).filter(id => {
+      course = problem.catalog.courses[id]
+      course.offered.has(season)
+        and course.prerequisites.all(choices => (mask_of(choices) & passed) != 0)
+    })
+
+    for load in subsets(mask_of(open)) {
+      if hundredths(problem, load) <= limit.units { after.add(passed | load) }
+    }
+  }
+
+  after
+}
+
+// How many terms will have gone by when she can first graduate, if `start` have gone by now.
+pub fn soonest(problem: Problem, passed: Int, start: Int = 0) -> Int? {
+  var reached = Set.of([passed]), tried = Set<Int>()
+
+  // Any plan can be followed at one course a year.
+  for term in start..=start + problem.catalog.courses.size * problem.catalog.seasons.size {
+    if reached.any(mask => not tried.has(mask) and graduates(problem, mask)) { return term }
+    tried.add_all(reached)
+    reached = after_term(problem, reached, term)
+  }
+
+  none
+}

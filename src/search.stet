@@ -1,0 +1,146 @@
+// Finds a plan that fits in a number of terms, or shows that there's none. Credits are in
+// hundredths.
+//
+// It decides one course at a time, and after each it checks that the courses so far still fit in a
+// timetable, along with stand-ins for the rest.
+import ./bounds
+import ./catalog { CourseId }
+import ./effort { Effort }
+import ./outlook { Outlook }
+import ./plan { Plan }
+import ./problem { Problem, Term }
+import ./selection { Selection, Shortfall, Step }
+import ./timetable { Job }
+
+pub data Goal { term_count: Size }
+
+pub type Outcome = found(Plan) | impossible | gave_up
+
+// A dead end here takes about as long as this many in a timetable.
+const dead_end_effort = 50
+
+// Something that a selection has yet to decide.
+type Gap = quota(requirement: Int, quota: Int) | prerequisite(course: CourseId)
+
+type Search {
+  outlook: Outlook,
+  effort: Effort,
+  // How many dead ends each gap has led to. Deciding the troublesome ones first saves finding the
+  // same trouble again under each way of deciding the others.
+  blame: Map<Gap, Int> = Map(),
+}
+
+pub fn find_plan(problem: Problem, goal: Goal, effort: Effort) -> Outcome {
+  claim if result is :found(plan) { plan.is_valid(problem) }
+
+  outlook = Outlook(problem, goal.term_count)
+  start = Selection(problem, outlook)
+  var search = Search { outlook, effort }
+  plan = (search.complete(start) catch _ { return :gave_up }) else return :impossible
+  if not plan.is_valid(problem) { panic("the search made a plan that breaks a rule") }
+  :found(plan)
+}
+
+fn Search.complete(edit self, take selection: Selection) -> Plan? {
+  loop {
+    if not selection.settle(@outlook) { return none }
+    terms = try @try_timetable(selection)
+    (gap, step) = @next_step(selection) else return plan_of(selection, terms)
+
+    var attempt = copy selection
+    attempt.apply(@outlook, step)
+    if @complete(attempt) is some(plan) { return plan }
+
+    @effort.spend(dead_end_effort)
+    @blame.increment(gap)
+    selection.rule_out(@outlook, step)
+  }
+}
+
+// Returns terms for the chosen courses, in their order, or none if the selection is hopeless.
+fn Search.try_timetable(edit self, selection: Selection) -> List<Term>? {
+  credits = selection.credits + try bounds.credits_to_come(@outlook, selection)
+  if credits > @outlook.slots.sum(slot => slot.room) { return none }
+
+  jobs = jobs_of(@outlook, selection) + bounds.stand_ins(@outlook, selection)
+  timetable.arrange(jobs, @outlook.slots, edit @effort)
+}
+
+fn jobs_of(outlook: Outlook, selection: Selection) -> List<Job> {
+  var positions = List.filled(outlook.courses.size, -1)
+  for position, id in selection.chosen.keys() { positions[id] = position }
+  selection.chosen.map((id, prerequisites) => {
+    course = outlook.courses[id]
+    Job {
+      credits: course.credits,
+      seasons: course.seasons,
+      earliest: course.earliest else panic("only a course that she can take is chosen"),
+      after: prerequisites.map(other => positions[other]),
+    }
+  })
+}
+
+fn plan_of(selection: Selection, terms: [Term]) -> Plan {
+  var courses = List<List<CourseId>>()
+  for position, id in selection.chosen.keys() {
+    courses.grow_to(terms[position] + 1, [])
+    courses[terms[position]].push(id)
+  }
+
+  Plan { terms: courses, counted: selection.requirements.map(progress => progress.counted) }
+}
+
+// Picks the gap with the fewest candidates for its blame, and the most promising step for it.
+// Returns none if the selection is complete.
+fn Search.next_step(self, selection: Selection) -> (Gap, Step)? {
+  var options = List<(Gap, Step, Int)>()
+  for position, need in selection.open_needs {
+    id = need.candidates.min_by(id => (@price(selection, id), @outlook.courses[id].earliest else 0))
+      else panic("a settled need has candidates")
+    options.push((:prerequisite(need.course), :prepare(position, id), need.candidates.size))
+  }
+
+  suitors = selection.suitor_counts()
+  for requirement, progress in selection.requirements {
+    for shortfall in progress.shortfalls {
+      id = @best_candidate(selection, requirement, shortfall, suitors)
+      options.push(
+        (:quota(requirement, shortfall.quota), :count(requirement, id), shortfall.candidates.size)
+      )
+    }
+  }
+
+  (gap, step, _) =
+    try options.min_by(((gap, _, count)) => F64(count) / F64(1 + (@blame.get(gap) else 0)))
+  (gap, step)
+}
+
+// An estimate of the new credits that it takes to hold a course.
+fn Search.price(self, selection: Selection, id: CourseId) -> Int {
+  if selection.is_held[id] { return 0 }
+  course = @outlook.courses[id]
+  course.credits + course.needs.sum(choices => {
+    choices
+        .map(other => if selection.is_held[other] { 0 } else { @outlook.courses[other].cost })
+        .min()
+      else panic("a course that she can take has a way to meet each prerequisite")
+  })
+}
+
+fn Search.best_candidate(
+  self,
+  selection: Selection,
+  requirement: Int,
+  shortfall: Shortfall,
+  suitors: [Int],
+) -> CourseId {
+  shareable = selection.requirements[requirement].shareable
+  shortfall.candidates.min_by(id => {
+    course = @outlook.courses[id]
+
+    // The credits that the quota asks for have to be taken anyway.
+    waste = @price(selection, id) - min(course.credits, max(shortfall.credits, 0))
+    rivalry = if shareable[id] { -suitors[id] } else { suitors[id] }
+    (not selection.is_held[id], waste, rivalry, course.earliest else -1, -course.seasons.size)
+  }) else panic("a settled shortfall has candidates")
+}

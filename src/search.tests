@@ -1,0 +1,26 @@
+import ./model
+import ./samples { course, pick, problem_of }
+
+const ample = Effort { left: 1_000_000 }
+
+test "finds a plan exactly when the model does" {
+  for seed in 0..2000 {
+    problem = model.random_problem(seed)
+    soonest = model.soonest(problem, model.mask_of(problem.student.completed))
+    for term_count in 0..6 {
+      outcome = find_plan(problem, Goal { term_count }, ample)
+      if soonest is some(needed) and needed <= term_count {
+        expect outcome is :found(plan) and plan.terms.size <= term_count
+      } else {
+        expect outcome is :impossible
+      }
+    }
+  }
+}
+
+test "sees at once that three requirements can't get 18 courses from 17" {
+  ids = List.filled_by(17, id => id)
+  requirements = [pick("A", 6, ids), pick("B", 6, ids), pick("C", 6, ids)]
+  problem = problem_of(List.filled(17, course()), requirements)
+  expect find_plan(problem, Goal { term_count: 9 }, Effort { left: 0 }) is :impossible
+}
