@@ -75,7 +75,8 @@ pub fn random_problem(seed: Int) -> Problem {
     }),
   }
 
-  degree = Degree { name: "BA", total_credits: 0, requirements }
+  total_credits = one_of(edit rng, [0, 0, 0, 7, 9, 10.5, 12, 15])
+  degree = Degree { name: "BA", total_credits, requirements }
   Problem { catalog: Catalog { seasons, courses }, degree, student }
 }
 

@@ -2,6 +2,7 @@
 // hundredths.
 import ./catalog { CourseId, Season }
 import ./problem { Problem, Term, may_share }
+import ./sums { Sums }
 import ./timetable { Slot }
 
 // A course, as it stands for this student.
@@ -14,6 +15,7 @@ pub data Prospect {
   earliest: Term? = none,
   // The prerequisites that she still lacks, each with the courses that could meet it in time.
   needs: List<List<CourseId>> = [],
+  is_prerequisite: Bool = false,  // Of a course that she can take.
   // An estimate of the credits that it takes, along with its prerequisites.
   cost: Int = 0,
   // Courses of one kind can stand in for each other in any plan.
@@ -45,11 +47,33 @@ pub fn Outlook.new(problem: Problem, term_count: Size) -> Outlook {
 
   var outlook = Outlook { slots, courses }
   outlook.find_earliest_terms()
+  outlook.mark_prerequisites()
   outlook.find_kinds(problem)
+  outlook.drop_unusable_room()
   outlook
 }
 
 pub fn Outlook.can_take(self, id: CourseId) -> Bool { @courses[id].earliest is not none }
+
+// The credits of those of the courses that could go in a term.
+pub fn Outlook.credits_open_in(self, term: Term, ids: [CourseId]) -> List<Int> {
+  ids.filter_map(id => {
+    course = @courses[id]
+    if try course.earliest <= term and course.seasons.has(@slots[term].season) {
+      course.credits
+    } else {
+      none
+    }
+  })
+}
+
+fn Outlook.drop_unusable_room(edit self) {
+  ids = List.filled_by(@courses.size, id => id)
+  for term in 0..@slots.size {
+    room = @slots[term].room
+    @slots[term].room = Sums(@credits_open_in(term, ids), room).largest_within(room)
+  }
+}
 
 // Supposes that she takes every course as soon as it opens up, whatever the load.
 fn Outlook.find_earliest_terms(edit self) {
@@ -80,6 +104,13 @@ fn Outlook.cost_with_prerequisites(self, id: CourseId) -> Int {
   @courses[id].credits + (costs.max() else 0)
 }
 
+fn Outlook.mark_prerequisites(edit self) {
+  for id in 0..@courses.size {
+    if not @can_take(id) { continue }
+    for other in @courses[id].needs.flatten() { @courses[other].is_prerequisite = true }
+  }
+}
+
 // All that tells one course from another.
 data Traits {
   credits: Int,
@@ -96,9 +127,8 @@ fn Outlook.find_kinds(edit self, problem: Problem) {
     Traits { credits: course.credits, seasons: course.seasons, needs: course.needs }
   })
 
-  for course in @courses {
-    if course.earliest is none { continue }
-    for id in course.needs.flatten() { traits[id].id_if_prerequisite = id }
+  for id, course in @courses {
+    if course.is_prerequisite { traits[id].id_if_prerequisite = id }
   }
 
   for index, requirement in problem.degree.requirements {

@@ -6,6 +6,7 @@
 import ./bounds
 import ./catalog { CourseId }
 import ./effort { Effort }
+import ./electives
 import ./outlook { Outlook }
 import ./plan { Plan }
 import ./problem { Problem, Term }
@@ -20,10 +21,11 @@ pub type Outcome = found(Plan) | impossible | gave_up
 const dead_end_effort = 50
 
 // Something that a selection has yet to decide.
-type Gap = quota(requirement: Int, quota: Int) | prerequisite(course: CourseId)
+type Gap = quota(requirement: Int, quota: Int) | prerequisite(course: CourseId) | total
 
 type Search {
   outlook: Outlook,
+  min_credits: Int,  // What she lacks of the degree's total.
   effort: Effort,
   // How many dead ends each gap has led to. Deciding the troublesome ones first saves finding the
   // same trouble again under each way of deciding the others.
@@ -35,7 +37,8 @@ pub fn find_plan(problem: Problem, goal: Goal, effort: Effort) -> Outcome {
 
   outlook = Outlook(problem, goal.term_count)
   start = Selection(problem, outlook)
-  var search = Search { outlook, effort }
+  min_credits = (problem.degree.total_credits - problem.earned_credits()).units
+  var search = Search { outlook, min_credits, effort }
   plan = (search.complete(start) catch _ { return :gave_up }) else return :impossible
   if not plan.is_valid(problem) { panic("the search made a plan that breaks a rule") }
   :found(plan)
@@ -45,7 +48,11 @@ fn Search.complete(edit self, take selection: Selection) -> Plan? {
   loop {
     if not selection.settle(@outlook) { return none }
     terms = try @try_timetable(selection)
-    (gap, step) = @next_step(selection) else return plan_of(selection, terms)
+    (gap, step) = @next_step(selection) else match @finish(selection, terms) {
+      :done(plan) => return plan
+      :hopeless => return none
+      :decide(id) => (Gap.total, Step.elect(id))
+    }
 
     var attempt = copy selection
     attempt.apply(@outlook, step)
@@ -60,10 +67,33 @@ fn Search.complete(edit self, take selection: Selection) -> Plan? {
 // Returns terms for the chosen courses, in their order, or none if the selection is hopeless.
 fn Search.try_timetable(edit self, selection: Selection) -> List<Term>? {
   credits = selection.credits + try bounds.credits_to_come(@outlook, selection)
-  if credits > @outlook.slots.sum(slot => slot.room) { return none }
+  if max(credits, @min_credits) > @outlook.slots.sum(slot => slot.room) { return none }
 
   jobs = jobs_of(@outlook, selection) + bounds.stand_ins(@outlook, selection)
-  timetable.arrange(jobs, @outlook.slots, edit @effort)
+  timetable.arrange(jobs, @outlook.slots, 0, edit @effort)
+}
+
+type Finish = done(Plan) | hopeless | decide(elective: CourseId)
+
+// Adds free electives to a selection that meets every requirement, if it needs any.
+fn Search.finish(edit self, selection: Selection, terms: [Term]) -> Finish {
+  counted = selection.requirements.map(progress => progress.counted)
+  wanted = @min_credits - selection.credits
+  if wanted <= 0 {
+    return :done(Plan { terms: by_term(selection, terms), counted })
+  }
+
+  candidates = electives.candidates(@outlook, selection)
+  if candidates.sum(id => @outlook.courses[id].credits) < wanted { return :hopeless }
+
+  slots = electives.slots_with(@outlook, candidates)
+  roomy = timetable.arrange(jobs_of(@outlook, selection), slots, @min_credits, edit @effort)
+    else return :hopeless
+  if electives.top_up(@outlook, by_term(selection, roomy), candidates, wanted) is some(filled) {
+    return :done(Plan { terms: filled, counted })
+  }
+
+  :decide(electives.rarest(@outlook, candidates) else panic("the candidates have enough credits"))
 }
 
 fn jobs_of(outlook: Outlook, selection: Selection) -> List<Job> {
@@ -80,18 +110,18 @@ fn jobs_of(outlook: Outlook, selection: Selection) -> List<Job> {
   })
 }
 
-fn plan_of(selection: Selection, terms: [Term]) -> Plan {
+fn by_term(selection: Selection, terms: [Term]) -> List<List<CourseId>> {
   var courses = List<List<CourseId>>()
   for position, id in selection.chosen.keys() {
     courses.grow_to(terms[position] + 1, [])
     courses[terms[position]].push(id)
   }
 
-  Plan { terms: courses, counted: selection.requirements.map(progress => progress.counted) }
+  courses
 }
 
 // Picks the gap with the fewest candidates for its blame, and the most promising step for it.
-// Returns none if the selection is complete.
+// Returns none if every requirement and prerequisite is met.
 fn Search.next_step(self, selection: Selection) -> (Gap, Step)? {
   var options = List<(Gap, Step, Int)>()
   for position, need in selection.open_needs {

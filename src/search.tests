@@ -24,3 +24,11 @@ test "sees at once that three requirements can't get 18 courses from 17" {
   problem = problem_of(List.filled(17, course()), requirements)
   expect find_plan(problem, Goal { term_count: 9 }, Effort { left: 0 }) is :impossible
 }
+
+test "takes free electives to reach the total, even one with a prerequisite that earns nothing" {
+  courses = [course(), course(0), course(after: [[1]])]
+  problem = problem_of(courses, [pick("A", 1, [0])], total_credits: 6)
+  expect find_plan(problem, Goal { term_count: 1 }, ample) is :impossible
+  expect find_plan(problem, Goal { term_count: 2 }, ample) is :found(plan)
+    and plan.terms == [[0, 1], [2]]
+}

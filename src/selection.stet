@@ -17,7 +17,10 @@ pub data Progress {
 pub data OpenNeed { course: CourseId, candidates: List<CourseId> }
 
 // One decision of the search.
-pub type Step = count(requirement: Int, course: CourseId) | prepare(need: Int, by: CourseId)
+pub type Step =
+  | count(requirement: Int, course: CourseId)
+  | prepare(need: Int, by: CourseId)
+  | elect(course: CourseId)
 
 pub data Selection {
   // The courses to take, each with the chosen courses that have to come before it.
@@ -26,6 +29,7 @@ pub data Selection {
   credits: Int = 0,     // Of the chosen courses.
   open_needs: List<OpenNeed> = [],
   requirements: List<Progress>,
+  declined_kinds: Set<Int> = Set(),  // She takes no more of these as free electives.
 }
 
 pub fn Selection.new(problem: Problem, outlook: Outlook) -> Selection {
@@ -105,6 +109,7 @@ pub fn Selection.apply(edit self, outlook: Outlook, step: Step) {
       @chosen.get_or_insert(course, []).push(id)
       @choose(outlook, id)
     }
+    :elect(id) => @choose(outlook, id)
   }
 }
 
@@ -120,6 +125,7 @@ pub fn Selection.rule_out(edit self, outlook: Outlook, step: Step) {
       })
     }
     :prepare(need, id) => @open_needs[need].candidates.retain(other => other != id)
+    :elect(id) => @declined_kinds.add(outlook.courses[id].kind)
   }
 }
 

@@ -14,25 +14,33 @@ pub data Job {
   after: List<Int>,  // The positions of the jobs that have to come in earlier terms.
 }
 
-pub data Slot { season: Season, room: Int }
+pub data Slot {
+  season: Season,
+  room: Int,
+  extras: List<Int> = [],  // The credits of other courses that could use what the jobs leave.
+}
 
 type Timetable {
   jobs: [Job],
   slots: List<Slot>,
+  top_ups: List<Sums>,  // What each term's extras can add up to.
   prerequisites_first: List<Int>,
   urgent_first: List<Int>,
   deadlines: List<Term>,
   is_prerequisite: List<Bool>,
   terms: List<Term?>,
-  // The terms from which there's no way on, each with the jobs that were placed before it.
-  dead_ends: Set<(Term, List<Bool>)> = Set(),
+  // The terms from which there's no way on, each with the jobs that were placed before it and the
+  // room that could still go to waste.
+  dead_ends: Set<(Term, List<Bool>, Int)> = Set(),
 }
 
 // Returns each job's term. Jobs go as early as they can, and the urgent ones first, which leaves
-// the most time to make up for a failure.
-pub fn arrange(jobs: [Job], slots: [Slot], edit effort: Effort) -> List<Term>? {
+// the most time to make up for a failure. With the best of each term's extras, the terms have to
+// hold at least `min_credits`.
+pub fn arrange(jobs: [Job], slots: [Slot], min_credits: Int, edit effort: Effort) -> List<Term>? {
   var timetable = try Timetable(jobs, slots)
-  if not timetable.complete_from(0, edit effort) { return none }
+  spare = timetable.slots.sum(slot => slot.room) - min_credits
+  if not timetable.complete_from(0, spare, edit effort) { return none }
   timetable.terms.map(term => term else panic("a complete timetable places every job"))
 }
 
@@ -65,14 +73,15 @@ fn Timetable.new(jobs: [Job], slots: [Slot]) -> Timetable? {
       jobs[index].earliest <= term <= deadlines[index] and jobs[index].seasons.has(slot.season)
     })
 
-    sums = Sums(possible.map(index => jobs[index].credits), slot.room)
-    Slot { ..slot, room: sums.largest_within(slot.room) }
+    sums = Sums(possible.map(index => jobs[index].credits) + slot.extras, slot.room)
+    Slot { season: slot.season, room: sums.largest_within(slot.room) }
   })
 
   terms = List<Term?>.filled(jobs.size, none)
   Timetable {
     jobs,
     slots: usable,
+    top_ups: slots.map(slot => Sums(slot.extras, slot.room)),
     prerequisites_first,
     urgent_first,
     deadlines,
@@ -81,36 +90,43 @@ fn Timetable.new(jobs: [Job], slots: [Slot]) -> Timetable? {
   }
 }
 
-// Places the remaining jobs in this term and later ones. If it can't, it leaves them unplaced.
-fn Timetable.complete_from(edit self, term: Term, edit effort: Effort) -> Bool {
-  is_placed = @terms.map(placed => placed is not none)
-  if is_placed.all(placed => placed) { return true }
-  if @dead_ends.has((term, is_placed)) { return false }
+// The part of a term's leftover room that no extras can use.
+fn Timetable.waste(self, term: Term, room: Int) -> Int {
+  room - @top_ups[term].largest_within(room)
+}
 
-  if @earliest_terms(term) is some(earliest) and @has_room(earliest) {
-    ready = @urgent_first.filter(index => not is_placed[index] and earliest[index] == term)
-    if @pack(term, ready, 0, @slots[term].room, edit effort) { return true }
+// Places the remaining jobs in this term and later ones, wasting at most `spare` of their room. If
+// it can't, it leaves them unplaced.
+fn Timetable.complete_from(edit self, term: Term, spare: Int, edit effort: Effort) -> Bool {
+  is_placed = @terms.map(placed => placed is not none)
+  if is_placed.all(placed => placed) {
+    var waste = 0
+    for later in term..@slots.size { waste += @waste(later, @slots[later].room) }
+    return waste <= spare
   }
 
-  @dead_ends.add((term, is_placed))
+  if spare < 0 or @dead_ends.has((term, is_placed, spare)) { return false }
+  if @earliest_terms(term) is some(earliest) and @has_room(earliest) {
+    ready = @urgent_first.filter(index => not is_placed[index] and earliest[index] == term)
+    if @pack(Packing { term, ready, spare }, 0, @slots[term].room, edit effort) { return true }
+  }
+
+  @dead_ends.add((term, is_placed, spare))
   false
 }
 
+// The term that's being filled, and the jobs that could go in it.
+data Packing { term: Term, ready: [Int], spare: Int }
+
 // Tries each way to fill the rest of a term from `ready[from..]`.
-fn Timetable.pack(
-  edit self,
-  term: Term,
-  ready: [Int],
-  from: Int,
-  room: Int,
-  edit effort: Effort,
-) -> Bool {
+fn Timetable.pack(edit self, packing: Packing, from: Int, room: Int, edit effort: Effort) -> Bool {
+  Packing { term, ready, spare } = packing
   for at in from..ready.size {
     index = ready[at]
     credits = @jobs[index].credits
     if credits <= room and not ready[..at].any(other => @is_better_now(other, index)) {
       @terms[index] = term
-      if @pack(term, ready, at + 1, room - credits, edit effort) { return true }
+      if @pack(packing, at + 1, room - credits, edit effort) { return true }
       @terms[index] = none
       effort.spend(1)
     }
@@ -118,9 +134,10 @@ fn Timetable.pack(
     if @deadlines[index] == term { return false }
   }
 
-  // It never helps to put off a job that would fit.
-  if ready.any(index => @terms[index] is none and @jobs[index].credits <= room) { return false }
-  @complete_from(term + 1, edit effort)
+  // It never helps to put off a job that would fit in wasted room.
+  waste = @waste(term, room)
+  if ready.any(index => @terms[index] is none and @jobs[index].credits <= waste) { return false }
+  @complete_from(term + 1, spare - waste, edit effort)
 }
 
 // Whether `skipped` was left out of this term, though `index` could always swap terms with it.

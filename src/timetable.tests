@@ -11,7 +11,7 @@ fn slots_of(rooms: [Int]) -> List<Slot> {
 
 fn arranged(jobs: [Job], rooms: [Int], dead_ends: Int = 100_000) -> List<Term>? {
   var effort = Effort { left: dead_ends }
-  arrange(jobs, slots_of(rooms), edit effort)
+  arrange(jobs, slots_of(rooms), 0, edit effort)
 }
 
 test "a chain starts first, and waits for its season" {
@@ -28,6 +28,14 @@ test "finds a packing that taking the largest first would miss, or gives up" {
 
 test "sees at once that whole courses don't fit" {
   expect arranged(List.filled(25, job(4)) + [job(3)], List.filled(8, 15), dead_ends: 0) is none
+}
+
+test "leaves gaps that the extras can fill" {
+  slots = slots_of([7, 7]).map(slot => Slot { ..slot, extras: [4] })
+  var effort = Effort { left: 100 }
+  expect arrange([job(3), job(3)], slots, 10, edit effort) == [0, 0]
+  expect arrange([job(3), job(3)], slots, 14, edit effort) == [0, 1]
+  expect arrange([job(3), job(3)], slots, 15, edit effort) is none
 }
 
 fn is_allowed(jobs: [Job], rooms: [Int], terms: [Term]) -> Bool {

@@ -1,0 +1,68 @@
+// Free electives: the courses that she takes only to reach the degree's credit total. Credits are
+// in hundredths.
+import ./catalog { CourseId }
+import ./outlook { Outlook }
+import ./selection { Selection }
+import ./sums { Sums }
+import ./timetable { Slot }
+
+pub fn candidates(outlook: Outlook, selection: Selection) -> List<CourseId> {
+  List.filled_by(outlook.courses.size, id => id).filter(id => {
+    outlook.can_take(id)
+      and outlook.courses[id].credits > 0
+      and not selection.is_held[id]
+      and not selection.declined_kinds.has(outlook.courses[id].kind)
+  })
+}
+
+// The terms, each with the credits of every candidate that might go in it.
+pub fn slots_with(outlook: Outlook, ids: [CourseId]) -> List<Slot> {
+  List.filled_by(outlook.slots.size, term => {
+    Slot { ..outlook.slots[term], extras: outlook.credits_open_in(term, ids) }
+  })
+}
+
+// A quick try at adding `wanted` credits to the terms, without moving any course. It may miss a way
+// that exists.
+pub fn top_up(
+  outlook: Outlook,
+  take terms: List<List<CourseId>>,
+  ids: [CourseId],
+  wanted: Int,
+) -> List<List<CourseId>>? {
+  var is_passed = outlook.courses.map(course => course.is_completed), left = wanted
+
+  // Courses with few seasons have the fewest chances, and a prerequisite opens up more.
+  preferred =
+    ids.sorted_by(id => (outlook.courses[id].seasons.size, not outlook.courses[id].is_prerequisite))
+  for term, slot in outlook.slots {
+    if left <= 0 { break }
+    terms.grow_to(term + 1, [])
+    var open = preferred.filter(id => {
+      course = outlook.courses[id]
+      not is_passed[id]
+        and course.seasons.has(slot.season)
+        and course.needs.all(choices => choices.any(other => is_passed[other]))
+    })
+
+    room = slot.room - terms[term].sum(id => outlook.courses[id].credits)
+    for credits in Sums(open.map(id => outlook.courses[id].credits), room).values_for(left) {
+      at = open.find_where(id => outlook.courses[id].credits == credits)
+        else panic("a sum uses each value at most once")
+      terms[term].push(open.remove(at))
+      left -= credits
+    }
+
+    for id in terms[term] { is_passed[id] = true }
+  }
+
+  if left <= 0 { terms } else { none }
+}
+
+// The candidate to decide on when a top-up fails. A timetable lets every term count on the same
+// extras, so it's most often misled by a rare number of credits.
+pub fn rarest(outlook: Outlook, ids: [CourseId]) -> CourseId? {
+  var counts = Map<Int, Int>()
+  for id in ids { counts.increment(outlook.courses[id].credits) }
+  ids.min_by(id => (counts.get(outlook.courses[id].credits) else 0, outlook.courses[id].cost))
+}
