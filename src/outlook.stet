@@ -25,6 +25,21 @@ pub data Prospect {
 pub data Outlook { slots: List<Slot>, courses: List<Prospect> }
 
 pub fn Outlook.new(problem: Problem, term_count: Size) -> Outlook {
+  var outlook = with_earliest_terms(problem, term_count)
+  outlook.mark_prerequisites()
+  outlook.find_kinds(problem)
+  outlook.drop_unusable_room()
+  outlook
+}
+
+// The courses that she could take some day.
+pub fn within_reach(problem: Problem) -> List<CourseId> {
+  count = problem.catalog.courses.size
+  outlook = with_earliest_terms(problem, count * problem.catalog.seasons.size)
+  List.filled_by(count, id => id).filter(id => outlook.can_take(id))
+}
+
+fn with_earliest_terms(problem: Problem, term_count: Size) -> Outlook {
   slots = List.filled_by(term_count, term => {
     season = problem.season_of(term)
     Slot { season, room: problem.student.max_credits[season]?.units else 0 }
@@ -46,10 +61,7 @@ pub fn Outlook.new(problem: Problem, term_count: Size) -> Outlook {
   })
 
   var outlook = Outlook { slots, courses }
-  outlook.find_earliest_terms()
-  outlook.mark_prerequisites()
-  outlook.find_kinds(problem)
-  outlook.drop_unusable_room()
+  outlook.find_earliest_terms(problem.catalog.seasons.size)
   outlook
 }
 
@@ -76,9 +88,11 @@ fn Outlook.drop_unusable_room(edit self) {
 }
 
 // Supposes that she takes every course as soon as it opens up, whatever the load.
-fn Outlook.find_earliest_terms(edit self) {
+fn Outlook.find_earliest_terms(edit self, terms_per_year: Int) {
   var waiting = List.filled_by(@courses.size, id => id).filter(id => not @courses[id].is_completed)
+  var last_opening = -1
   for term, slot in copy @slots {
+    if term > last_opening + terms_per_year { break }
     opened = waiting.filter(id => {
       @courses[id].seasons.has(slot.season)
         and @courses[id].needs.all(choices => choices.any(other => @can_take(other)))
@@ -86,6 +100,7 @@ fn Outlook.find_earliest_terms(edit self) {
 
     for id in opened { @courses[id].cost = @cost_with_prerequisites(id) }
     for id in opened { @courses[id].earliest = term }
+    if not opened.is_empty() { last_opening = term }
     waiting.retain(id => not @can_take(id))
   }
 

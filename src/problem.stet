@@ -41,6 +41,10 @@ pub fn Problem.season_of(self, term: Term) -> Season {
   (@student.first_season + term) % @catalog.seasons.size
 }
 
+pub fn Problem.attends(self, term: Term) -> Bool {
+  @student.max_credits[@season_of(term)] is not none
+}
+
 pub fn Problem.year_of(self, term: Term) -> Int {
   @student.first_year + (@student.first_season + term) / @catalog.seasons.size
 }

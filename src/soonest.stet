@@ -1,0 +1,69 @@
+// Finds the fewest terms in which she can finish.
+import ./effort { Effort }
+import ./outlook
+import ./plan { Plan }
+import ./problem { Problem }
+import ./search { Goal, Outcome, find_plan }
+
+// No plan has fewer than `min_terms` terms. This one has more only if a search gave up.
+pub data Soonest { plan: Plan, min_terms: Size }
+
+pub type NoPlan = impossible | gave_up
+
+// Given time, she can take every course that's within her reach. So a plan exists exactly if those
+// would earn the degree.
+pub fn with_unlimited_time(problem: Problem, effort: Effort) -> Outcome {
+  var finished = copy problem
+  finished.student.completed.append(outlook.within_reach(problem))
+  find_plan(finished, Goal { term_count: 0 }, effort)
+}
+
+// The caller may know already that there's no plan with fewer than `floor` terms.
+pub fn find_soonest(problem: Problem, floor: Size, effort: Effort) -> Soonest {
+  claim if succeeds { result.plan.is_valid(problem) }
+
+  var best = first_plan(problem, floor, effort)
+  var min_terms = best.terms.size, term_count = best.terms.size
+  while term_count > floor {
+    term_count -= 1
+
+    // A plan never ends with a term that she sits out.
+    if term_count > 0 and not problem.attends(term_count - 1) { continue }
+    match find_plan(problem, Goal { term_count }, effort) {
+      :found(plan) => {
+        term_count = plan.terms.size
+        best = plan
+      }
+      :impossible => break
+      :gave_up => {}
+    }
+
+    min_terms = term_count
+  }
+
+  Soonest { plan: best, min_terms }
+}
+
+// Allows more and more terms until a plan turns up.
+fn first_plan(problem: Problem, floor: Size, effort: Effort) -> Plan {
+  claim if succeeds { result.is_valid(problem) }
+
+  match with_unlimited_time(problem, effort) {
+    :found(_) => {}
+    :impossible => fail NoPlan.impossible
+    :gave_up => fail NoPlan.gave_up
+  }
+
+  // This is long enough to follow any plan at one course a year.
+  enough = problem.catalog.courses.size * problem.catalog.seasons.size
+  var extra = 0
+  loop {
+    match find_plan(problem, Goal { term_count: floor + extra }, effort) {
+      :found(plan) => return plan
+      :impossible => if extra >= enough { panic("a plan exists, and has time enough") }
+      :gave_up => if extra >= enough { fail NoPlan.gave_up }
+    }
+
+    extra = 2 * extra + 1
+  }
+}

@@ -1,0 +1,38 @@
+import ./model
+import ./samples { course, fall_only, pick, problem_of }
+
+const ample = Effort { left: 1_000_000 }
+
+test "finishes as soon as the model does" {
+  for seed in 0..3000 {
+    problem = model.random_problem(seed)
+    if model.soonest(problem, model.mask_of(problem.student.completed)) is some(needed) {
+      soonest = find_soonest(problem, 0, ample)
+      expect soonest.plan.terms.size == needed and soonest.min_terms == needed
+    } else {
+      expect find_soonest(problem, 0, ample) fails :impossible
+    }
+  }
+}
+
+test "says nothing false when its searches give up" {
+  var doubtful = 0
+  for seed in 0..3000 {
+    problem = model.random_problem(seed)
+    needed = model.soonest(problem, model.mask_of(problem.student.completed))
+    soonest = find_soonest(problem, 0, Effort { left: 0 }) catch reason {
+      expect reason is :gave_up or needed is none
+      continue
+    }
+
+    expect needed is some(count) and soonest.min_terms <= count <= soonest.plan.terms.size
+    if soonest.min_terms < soonest.plan.terms.size { doubtful += 1 }
+  }
+
+  expect doubtful > 0
+}
+
+test "a chain of autumn courses takes a year each" {
+  chain = List.filled_by(40, id => course(3, fall_only, if id == 0 { [] } else { [[id - 1]] }))
+  expect find_soonest(problem_of(chain, [pick("R", 1, [39])]), 0, ample).plan.terms.size == 79
+}
