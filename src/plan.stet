@@ -9,6 +9,10 @@ pub data Plan {
 
 pub fn Plan.courses(self) -> List<CourseId> { @terms.flatten() }
 
+pub fn Plan.term_of(self, id: CourseId) -> Term {
+  @terms.find_where(courses => courses.has(id)) else panic("the course is in the plan")
+}
+
 // The credits that she'll have when she graduates.
 pub fn Plan.total_credits(self, problem: Problem) -> CreditTotal {
   problem.earned_credits() + problem.catalog.credits_of(@courses())

@@ -1,0 +1,83 @@
+// These tests run the real main on a simulated machine.
+import server/scenarios { CommandResult, run_command, write_file }
+
+const small_catalog = `{"terms": ["Spring", "Summer", "Fall"], "courses": [`
+  + `{"code": "A", "title": "First", "credits": 1.1, "offered": ["Fall", "Spring"]},`
+  + `{"code": "B", "title": "Second", "credits": 2.2, "offered": ["Fall"], "prerequisites": ["A"]},`
+  + `{"code": "C", "title": "Third", "credits": 3, "offered": ["Summer"]}]}`
+
+// Runs the command on the small catalog, for a student who sits out the summer.
+fn run_small(requirements: Str, completed: Str = "") -> CommandResult {
+  write_file("c", small_catalog)
+  write_file("d", `{"name": "BA", "requirements": [` + requirements + "]}")
+  write_file(
+    "s",
+    `{"first_term": "Fall 2027", "max_credits": {"Fall": 9, "Spring": 9}, "completed": [`
+      + completed
+      + "]}",
+  )
+  run_command("c d s")
+}
+
+fn with_tool(scene: fn()) { scenarios.run(main, autostart: false, scene) }
+
+test "prints each term that she attends, and exact totals" with scenarios {
+  expected = """
+    BA: the soonest you can finish is Fall 2028.
+
+    Fall 2027: 1.1 credits
+      A  First   1.1  prerequisite of B
+
+    Spring 2028: nothing to take
+
+    Fall 2028: 2.2 credits
+      B  Second  2.2  Major
+
+    What counts toward what
+      Major  planned  B
+
+    Credits: 0 earned + 3.3 planned = 3.3
+
+    """
+  with_tool(() => {
+    expect run_small(`{"name": "Major", "from": ["B"]}`) == CommandResult { stdout: expected }
+  })
+}
+
+test "says so if she has finished" with scenarios {
+  expected = """
+    BA: you have already met every requirement.
+
+    What counts toward what
+      Major             completed  B
+      (no requirement)  completed  C
+
+    Credits: 5.2 earned + 0 planned = 5.2
+
+    """
+  with_tool(() => {
+    expect run_small(`{"name": "Major", "from": ["B"]}`, `"B", "C"`)
+      == CommandResult { stdout: expected }
+  })
+}
+
+test "exits with 1 if no plan exists" with scenarios {
+  with_tool(() => {
+    expect run_small(`{"name": "Major", "from": ["C"]}`)
+      == CommandResult { exit_code: 1, stderr: "gradpath: no plan earns this degree\n" }
+  })
+}
+
+test "exits with 2 for bad input, and names the file" with scenarios {
+  with_tool(() => {
+    expect run_small("", `"Z"`) == CommandResult {
+      exit_code: 2,
+      stderr: "gradpath: s: completed: the catalog has no course \"Z\"\n",
+    }
+
+    expect run_command("c d missing")
+      == CommandResult { exit_code: 2, stderr: "gradpath: \"missing\": no such file or folder\n" }
+    expect run_command("c d s --effort 0").exit_code == 2
+    expect run_command("--help").stdout.contains("CATALOG DEGREE STUDENT")
+  })
+}
