@@ -83,19 +83,22 @@ fn Selection.choose(edit self, outlook: Outlook, id: CourseId) {
   }
 }
 
-fn Selection.count(edit self, outlook: Outlook, requirement: Int, id: CourseId) {
-  @choose(outlook, id)
-  edit progress = @requirements[requirement]
-  progress.counted.push(id)
-  for edit shortfall in progress.shortfalls {
+fn Progress.count(edit self, id: CourseId, credits: Int) {
+  @counted.push(id)
+  for edit shortfall in @shortfalls {
     at = shortfall.candidates.find(id) else continue
     shortfall.candidates.remove(at)
     shortfall.courses -= 1
-    shortfall.credits -= outlook.courses[id].credits
+    shortfall.credits -= credits
   }
 
-  progress.shortfalls.retain(shortfall => shortfall.is_open())
-  if progress.shareable[id] { return }
+  @shortfalls.retain(shortfall => shortfall.is_open())
+}
+
+fn Selection.count(edit self, outlook: Outlook, requirement: Int, id: CourseId) {
+  @choose(outlook, id)
+  @requirements[requirement].count(id, outlook.courses[id].credits)
+  if @requirements[requirement].shareable[id] { return }
   for edit other in @requirements {
     if not other.shareable[id] { other.drop_candidates(candidate => candidate == id) }
   }
