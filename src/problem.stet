@@ -9,7 +9,8 @@ pub data Quota { among: List<CourseId>, min_courses: Size, min_credits: Credits 
 pub data Requirement { name: Text, eligible: List<CourseId>, quotas: List<Quota> }
 
 pub fn Quota.is_met_by(self, courses: [CourseId], catalog: Catalog) -> Bool {
-  counting = courses.filter(id => @among.has(id))
+  listed = Set.of(@among)
+  counting = courses.filter(id => listed.has(id))
   counting.size >= @min_courses and catalog.credits_of(counting) >= @min_credits
 }
 

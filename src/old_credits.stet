@@ -1,0 +1,108 @@
+// Makes the most of completed courses within a plan, by changing only what counts toward what.
+import ./catalog { CourseId }
+import ./problem { Problem, may_share }
+
+// The courses that count toward each requirement.
+type Counted = List<List<CourseId>>
+
+fn without(ids: [CourseId], id: CourseId) -> List<CourseId> { ids.filter(other => other != id) }
+
+fn meets(problem: Problem, requirement: Int, ids: [CourseId]) -> Bool {
+  problem.degree.requirements[requirement].is_met_by(ids, problem.catalog)
+}
+
+fn completed_among(problem: Problem, ids: [CourseId]) -> List<CourseId> {
+  ids.filter(id => problem.student.completed.has(id))
+}
+
+// Whether the completed ones among these courses meet the requirement by themselves.
+fn is_satisfied(problem: Problem, requirement: Int, ids: [CourseId]) -> Bool {
+  meets(problem, requirement, completed_among(problem, ids))
+}
+
+// The requirements that completed courses meet by themselves.
+pub fn satisfied(problem: Problem, counted: Counted) -> List<Int> {
+  List
+    .filled_by(counted.size, index => index)
+    .filter(index => is_satisfied(problem, index, counted[index]))
+}
+
+// The requirement that would have to give up a course for it to count toward `to`.
+fn donor(problem: Problem, counted: Counted, id: CourseId, to: Int) -> Int? {
+  course = problem.catalog.courses[id]
+  if may_share(course, problem.degree.requirements[to]) { return none }
+  for index, ids in counted {
+    if ids.has(id) and not may_share(course, problem.degree.requirements[index]) { return index }
+  }
+
+  none
+}
+
+pub data Move { course: CourseId, from: Int?, to: Int }
+
+// Each completed course that alone would satisfy another requirement, and leave satisfied all
+// those that are.
+pub fn moves(problem: Problem, counted: Counted) -> List<Move> {
+  var found = List<Move>()
+  for to, requirement in problem.degree.requirements {
+    if is_satisfied(problem, to, counted[to]) { continue }
+    for course in completed_among(problem, requirement.eligible) {
+      if counted[to].has(course) or not is_satisfied(problem, to, counted[to] + [course]) {
+        continue
+      }
+
+      from = donor(problem, counted, course, to)
+      if from is some(index) and is_satisfied(problem, index, counted[index]) {
+        if not is_satisfied(problem, index, without(counted[index], course)) { continue }
+      }
+
+      found.push(Move { course, from, to })
+    }
+  }
+
+  found
+}
+
+// Whether the plan still meets the requirement that the course leaves.
+pub fn Move.is_harmless(self, problem: Problem, counted: Counted) -> Bool {
+  from = @from else return true
+  meets(problem, from, without(counted[from], @course))
+}
+
+// Offers a requirement the spare completed courses, and then keeps only what it needs. Planned
+// courses are let go first.
+fn trimmed(problem: Problem, counted: Counted, requirement: Int) -> List<CourseId> {
+  spare = completed_among(problem, problem.degree.requirements[requirement].eligible).filter(id => {
+    not counted[requirement].has(id) and donor(problem, counted, id, requirement) is none
+  })
+
+  offered = (counted[requirement] + spare).sorted_by(id => not problem.student.completed.has(id))
+  var kept = copy offered
+  for _, id in reverse offered {
+    if meets(problem, requirement, without(kept, id)) { kept = without(kept, id) }
+  }
+
+  kept
+}
+
+pub fn reassigned(problem: Problem, take counted: Counted) -> Counted {
+  claim every move in moves(problem, result) { not move.is_harmless(problem, result) }
+
+  // What one requirement lets go may help an earlier one, in the next round.
+  loop {
+    before = copy counted
+    for requirement in 0..counted.size {
+      counted[requirement] = trimmed(problem, counted, requirement)
+    }
+
+    if counted == before { break }
+  }
+
+  // Each move satisfies one more requirement, so this ends.
+  loop {
+    possible = moves(problem, counted)
+    move = possible.first_where(move => move.is_harmless(problem, counted)) else return counted
+    if move.from is some(from) { counted[from] = without(counted[from], move.course) }
+    counted[move.to] = completed_among(problem, counted[move.to]) + [move.course]
+  }
+}
