@@ -5,6 +5,7 @@ import system
 import ./effort { Effort }
 import ./input
 import ./problem { Problem }
+import ./refine
 import ./report
 import ./soonest
 
@@ -58,7 +59,8 @@ fn run(options: Options) {
     }
   }
 
-  io.with_stdout(add => add(report.report(problem, found))) catch e {
+  plan = refine.refined(problem, found.plan, effort)
+  io.with_stdout(add => add(report.report(problem, plan, found.min_terms))) catch e {
     fail Failure { trouble: :lost_output, message: "the output is incomplete: {e}" }
   }
 }

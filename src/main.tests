@@ -61,6 +61,16 @@ test "says so if she has finished" with scenarios {
   })
 }
 
+test "says why a completed course stays where it is" with scenarios {
+  with_tool(() => {
+    major =
+      `{"name": "Major", "from": ["A", "C"]}, {"name": "Minor", "from": ["B", "C"], "courses": 1}`
+    expect run_small(major, `"C"`).stdout.contains(
+      "\nC would complete Minor, but no plan as short was found that meets Major without it.\n"
+    )
+  })
+}
+
 test "exits with 1 if no plan exists" with scenarios {
   with_tool(() => {
     expect run_small(`{"name": "Major", "from": ["C"]}`)

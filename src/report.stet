@@ -1,16 +1,18 @@
 // Words the plan for the student.
 import unicode
 import ./catalog { CourseId, CreditTotal }
+import ./old_credits
 import ./plan { Plan }
 import ./problem { Problem }
-import ./soonest { Soonest }
 
-pub fn report(problem: Problem, soonest: Soonest) -> Text {
+// No plan has fewer than `min_terms` terms.
+pub fn report(problem: Problem, plan: Plan, min_terms: Size) -> Text {
   sections = [
-    headline(problem, soonest),
-    schedule(problem, soonest.plan),
-    requirements(problem, soonest.plan),
-    totals(problem, soonest.plan),
+    headline(problem, plan, min_terms),
+    schedule(problem, plan),
+    requirements(problem, plan),
+    declined_moves(problem, plan),
+    totals(problem, plan),
   ]
   sections.filter(section => not section.is_empty()).join("\n")
 }
@@ -29,19 +31,15 @@ fn indented(rows: [List<Text>], alignments: [unicode.Align] = []) -> List<Text> 
   unicode.format_table(rows, alignments).lines().map(line => "  {line.trim_end()}\n")
 }
 
-fn headline(problem: Problem, soonest: Soonest) -> Text {
+fn headline(problem: Problem, plan: Plan, min_terms: Size) -> Text {
   name = problem.degree.name
-  term_count = soonest.plan.terms.size
+  term_count = plan.terms.size
   if term_count == 0 { return "{name}: you have already met every requirement.\n" }
 
   last = problem.term_name(term_count - 1)
-  if soonest.min_terms == term_count { return "{name}: the soonest you can finish is {last}.\n" }
+  if min_terms == term_count { return "{name}: the soonest you can finish is {last}.\n" }
 
-  limit = if soonest.min_terms == 0 {
-    ""
-  } else {
-    ", though not before {problem.term_name(soonest.min_terms - 1)}"
-  }
+  limit = if min_terms == 0 { "" } else { ", though not before {problem.term_name(min_terms - 1)}" }
 
   "{name}: you can finish in {last}.\n"
     + "It may be possible sooner{limit}. A higher --effort searches longer.\n"
@@ -90,32 +88,46 @@ fn schedule(problem: Problem, plan: Plan) -> Text {
   sections.join("\n")
 }
 
+const codes_per_line = 7
+
+// Rows that list some courses after a label. The name heads the first row only.
+fn listing(problem: Problem, name: Str, groups: [(Str, List<CourseId>)]) -> List<List<Text>> {
+  var rows = List<List<Text>>()
+  for (label, ids) in groups {
+    for line in ids.sorted().chunks(codes_per_line) {
+      rows.push([if rows.is_empty() { name } else { "" }, label, codes(problem, line)])
+    }
+  }
+
+  rows
+}
+
 fn requirements(problem: Problem, plan: Plan) -> Text {
   var rows = List<List<Text>>()
   for index, requirement in problem.degree.requirements {
     completed = plan.counted[index].filter(id => problem.student.completed.has(id))
     planned = plan.counted[index].filter(id => not completed.has(id))
-    if not completed.is_empty() {
-      rows.push([requirement.name, "completed", codes(problem, completed)])
-    }
-
-    if not planned.is_empty() {
-      rows.push([
-        if completed.is_empty() { requirement.name } else { "" },
-        "planned",
-        codes(problem, planned),
-      ])
-    }
-
+    rows.append(listing(problem, requirement.name, [
+      ("completed", completed),
+      ("planned", planned),
+    ]))
     if plan.counted[index].is_empty() { rows.push([requirement.name, "needs nothing"]) }
   }
 
   spare = problem.student.completed.filter(id => not plan.counted.any(ids => ids.has(id)))
-  if not spare.is_empty() {
-    rows.push(["(no requirement)", "completed", codes(problem, spare)])
-  }
-
+  rows.append(listing(problem, "(no requirement)", [("completed", spare)]))
   if rows.is_empty() { "" } else { "What counts toward what\n" + indented(rows).join("") }
+}
+
+// She may wonder why a completed course isn't where it would finish a requirement.
+fn declined_moves(problem: Problem, plan: Plan) -> Text {
+  lines = old_credits.moves(problem, plan.counted).map(move => {
+    from = move.from else panic("a course that counts nowhere has been moved already")
+    "{problem.catalog.courses[move.course].code} would complete {problem.degree.requirements[move.to].name},"
+      + " but no plan as short was found that meets {problem.degree.requirements[from].name} without it.\n"
+  })
+
+  lines.join("")
 }
 
 fn totals(problem: Problem, plan: Plan) -> Text {

@@ -4,7 +4,7 @@
 // It decides one course at a time, and after each it checks that the courses so far still fit in a
 // timetable, along with stand-ins for the rest.
 import ./bounds
-import ./catalog { CourseId }
+import ./catalog { CourseId, CreditTotal }
 import ./effort { Effort }
 import ./electives
 import ./outlook { Outlook }
@@ -13,7 +13,11 @@ import ./problem { Problem, Term }
 import ./selection { Selection, Shortfall, Step }
 import ./timetable { Job }
 
-pub data Goal { term_count: Size }
+pub data Goal {
+  term_count: Size,
+  by_old_credits: List<Int> = [],    // The requirements that completed courses have to meet alone.
+  max_credits: CreditTotal? = none,  // In all the planned courses.
+}
 
 pub type Outcome = found(Plan) | impossible | gave_up
 
@@ -26,6 +30,7 @@ type Gap = quota(requirement: Int, quota: Int) | prerequisite(course: CourseId) 
 type Search {
   outlook: Outlook,
   min_credits: Int,  // What she lacks of the degree's total.
+  max_credits: Int,
   effort: Effort,
   // How many dead ends each gap has led to. Deciding the troublesome ones first saves finding the
   // same trouble again under each way of deciding the others.
@@ -33,14 +38,25 @@ type Search {
 }
 
 pub fn find_plan(problem: Problem, goal: Goal, effort: Effort) -> Outcome {
-  claim if result is :found(plan) { plan.is_valid(problem) }
+  claim if result is :found(plan) {
+    plan.is_valid(problem) and plan.terms.size <= goal.term_count
+  }
 
   outlook = Outlook(problem, goal.term_count)
-  start = Selection(problem, outlook)
+  var start = Selection(problem, outlook)
+  for requirement in goal.by_old_credits {
+    start.requirements[requirement].drop_candidates(id => not outlook.courses[id].is_completed)
+  }
+
   min_credits = (problem.degree.total_credits - problem.earned_credits()).units
-  var search = Search { outlook, min_credits, effort }
+  room = outlook.slots.sum(slot => slot.room)
+  max_credits = if goal.max_credits is some(limit) { min(limit.units, room) } else { room }
+  var search = Search { outlook, min_credits, max_credits, effort }
   plan = (search.complete(start) catch _ { return :gave_up }) else return :impossible
-  if not plan.is_valid(problem) { panic("the search made a plan that breaks a rule") }
+  if not plan.is_valid(problem) or plan.terms.size > goal.term_count {
+    panic("the search made a plan that breaks a rule")
+  }
+
   :found(plan)
 }
 
@@ -67,7 +83,7 @@ fn Search.complete(edit self, take selection: Selection) -> Plan? {
 // Returns terms for the chosen courses, in their order, or none if the selection is hopeless.
 fn Search.try_timetable(edit self, selection: Selection) -> List<Term>? {
   credits = selection.credits + try bounds.credits_to_come(@outlook, selection)
-  if max(credits, @min_credits) > @outlook.slots.sum(slot => slot.room) { return none }
+  if max(credits, @min_credits) > @max_credits { return none }
 
   jobs = jobs_of(@outlook, selection) + bounds.stand_ins(@outlook, selection)
   timetable.arrange(jobs, @outlook.slots, 0, edit @effort)
@@ -90,7 +106,8 @@ fn Search.finish(edit self, selection: Selection, terms: [Term]) -> Finish {
   roomy = timetable.arrange(jobs_of(@outlook, selection), slots, @min_credits, edit @effort)
     else return :hopeless
   if electives.top_up(@outlook, by_term(selection, roomy), candidates, wanted) is some(filled) {
-    return :done(Plan { terms: filled, counted })
+    credits = filled.flatten().sum(id => @outlook.courses[id].credits)
+    if credits <= @max_credits { return :done(Plan { terms: filled, counted }) }
   }
 
   :decide(electives.rarest(@outlook, candidates) else panic("the candidates have enough credits"))

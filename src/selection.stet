@@ -68,7 +68,7 @@ pub fn Progress.wants(self, id: CourseId) -> Bool {
   @shortfalls.any(shortfall => shortfall.candidates.has(id))
 }
 
-fn Progress.drop_candidates(edit self, should_drop: fn(CourseId) -> Bool) {
+pub fn Progress.drop_candidates(edit self, should_drop: fn(CourseId) -> Bool) {
   for edit shortfall in @shortfalls { shortfall.candidates.retain(id => not should_drop(id)) }
 }
 

@@ -1,0 +1,56 @@
+import ./model
+import ./samples { course, pick, problem_of }
+import ./soonest { find_soonest }
+
+const ample = Effort { left: 1_000_000 }
+
+fn best_plan(problem: Problem) -> Plan {
+  refined(problem, find_soonest(problem, 0, ample).plan, ample)
+}
+
+test "a completed course moves to the requirement that it finishes, and another is picked in its place" {
+  requirements = [pick("A", 2, [0, 1, 2]), pick("B", 1, [0, 3])]
+  plan =
+    best_plan(problem_of([course(), course(), course(4), course()], requirements, completed: [0]))
+  expect plan.counted == [[1, 2].list(), [0].list()]
+}
+
+test "a completed course stays if moving it would postpone graduation" {
+  courses = [course(), course(), course(after: [[1]]), course()]
+  plan =
+    best_plan(problem_of(courses, [pick("A", 2, [0, 1, 2]), pick("B", 1, [0, 3])], completed: [0]))
+  expect plan.terms.size == 1 and plan.counted == [[0, 1].list(), [3].list()]
+}
+
+test "a course that fits two requirements goes where it saves the most" {
+  requirements = [pick("A", 1, [0, 1]), pick("B", 1, [0, 2])]
+  plan = best_plan(problem_of([course(), course(), course(5)], requirements, completed: [0]))
+  expect plan.counted == [[1], [0]]
+}
+
+test "in the model, no plan as short satisfies another requirement, or the same ones for fewer credits" {
+  for seed in 0..6000 {
+    problem = model.random_problem(seed)
+    plan = best_plan(problem) catch :impossible { continue }
+    completed = model.mask_of(problem.student.completed)
+    var reached = Set.of([completed])
+    for term in 0..plan.terms.size { reached = model.after_term(problem, reached, term) }
+
+    indexes = List.filled_by(plan.counted.size, index => index)
+    satisfied = indexes.filter(index => {
+      model.satisfies(
+        problem,
+        problem.degree.requirements[index],
+        model.mask_of(plan.counted[index]) & completed,
+      )
+    })
+
+    for index in indexes.filter(index => not satisfied.has(index)) {
+      expect not reached.any(passed => model.graduates(problem, passed, satisfied + [index]))
+    }
+
+    rivals = reached.keys().filter(passed => model.graduates(problem, passed, satisfied))
+    expect rivals.map(passed => model.hundredths(problem, passed)).min()
+      == model.hundredths(problem, completed | model.mask_of(plan.courses()))
+  }
+}
