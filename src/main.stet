@@ -7,6 +7,7 @@ import ./input
 import ./problem { Problem }
 import ./refine
 import ./report
+import ./risk
 import ./soonest
 
 // Plans your remaining courses term by term, so that you graduate as soon as you can.
@@ -60,7 +61,8 @@ fn run(options: Options) {
   }
 
   plan = refine.refined(problem, found.plan, effort)
-  io.with_stdout(add => add(report.report(problem, plan, found.min_terms))) catch e {
+  risks = risk.find_risks(problem, plan, effort)
+  io.with_stdout(add => add(report.report(problem, plan, found.min_terms, risks))) catch e {
     fail Failure { trouble: :lost_output, message: "the output is incomplete: {e}" }
   }
 }

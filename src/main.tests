@@ -21,17 +21,20 @@ fn run_small(requirements: Str, completed: Str = "") -> CommandResult {
 
 fn with_tool(scene: fn()) { scenarios.run(main, autostart: false, scene) }
 
-test "prints each term that she attends, and exact totals" with scenarios {
+test "prints each term that she attends, the risks and exact totals" with scenarios {
   expected = """
     BA: the soonest you can finish is Fall 2028.
 
     Fall 2027: 1.1 credits
-      A  First   1.1  prerequisite of B
+        A  First   1.1  prerequisite of B
 
     Spring 2028: nothing to take
 
     Fall 2028: 2.2 credits
-      B  Second  2.2  Major
+      ! B  Second  2.2  Major
+
+    Failing one of these
+      ! B  Fall 2028  postpones graduation to Fall 2029
 
     What counts toward what
       Major  planned  B

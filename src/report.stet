@@ -4,12 +4,14 @@ import ./catalog { CourseId, CreditTotal }
 import ./old_credits
 import ./plan { Plan }
 import ./problem { Problem }
+import ./risk { Risk }
 
 // No plan has fewer than `min_terms` terms.
-pub fn report(problem: Problem, plan: Plan, min_terms: Size) -> Text {
+pub fn report(problem: Problem, plan: Plan, min_terms: Size, risks: [Risk]) -> Text {
   sections = [
     headline(problem, plan, min_terms),
-    schedule(problem, plan),
+    schedule(problem, plan, risks),
+    failures(problem, risks),
     requirements(problem, plan),
     declined_moves(problem, plan),
     totals(problem, plan),
@@ -63,11 +65,21 @@ fn purpose(problem: Problem, plan: Plan, id: CourseId) -> Text {
   if opened.is_empty() { "free elective" } else { "prerequisite of {codes(problem, opened)}" }
 }
 
-fn schedule(problem: Problem, plan: Plan) -> Text {
+fn flag(risk: Risk) -> Text {
+  if risk.is_certain { "!" } else { "?" }
+}
+
+fn schedule(problem: Problem, plan: Plan, risks: [Risk]) -> Text {
   // The terms share one table, so that their columns line up.
   rows = plan.terms.flat_map(ids => ids.sorted()).map(id => {
     course = problem.catalog.courses[id]
-    [course.code, course.title, number(course.credits), purpose(problem, plan, id)].list()
+    mark = if risks.first_where(risk => risk.course == id) is some(risk) { flag(risk) } else { " " }
+    [
+      "{mark} {course.code}",
+      course.title,
+      number(course.credits),
+      purpose(problem, plan, id),
+    ].list()
   })
 
   lines = indented(rows, [:left, :left, :right])
@@ -86,6 +98,31 @@ fn schedule(problem: Problem, plan: Plan) -> Text {
   }
 
   sections.join("\n")
+}
+
+fn consequence(problem: Problem, risk: Risk) -> Text {
+  verb = if risk.is_certain { "postpones" } else { "may postpone" }
+  match risk.finish {
+    :exactly(term) => "{verb} graduation to {problem.term_name(term)}"
+    :at_latest(term) => "{verb} graduation, to {problem.term_name(term)} at the latest"
+    :unknown => "{verb} graduation"
+  }
+}
+
+fn failures(problem: Problem, risks: [Risk]) -> Text {
+  if risks.is_empty() { return "" }
+  rows = risks.map(risk => {
+    code = problem.catalog.courses[risk.course].code
+    ["{flag(risk)} {code}", problem.term_name(risk.term), consequence(problem, risk)].list()
+  })
+
+  doubt = if risks.all(risk => risk.is_certain) {
+    ""
+  } else {
+    "A higher --effort may settle those marked ?.\n"
+  }
+
+  "Failing one of these\n" + indented(rows).join("") + doubt
 }
 
 const codes_per_line = 7

@@ -1,0 +1,67 @@
+import ./model
+import ./samples { course, fall_only, pick, problem_of }
+
+const ample = Effort { left: 1_000_000 }
+
+test "a course is safe if it can be retaken or replaced in time" {
+  courses = [course(), course(after: [[0]]), course(), course(offered: fall_only), course()]
+  problem = problem_of(courses, [pick("A", 3, [0, 1, 2]), pick("B", 1, [3, 4])])
+  plan = Plan { terms: [[0, 2, 3], [1]], counted: [[0, 1, 2], [3]] }
+  expect find_risks(problem, plan, ample) == [
+    Risk { course: 0, term: 0, is_certain: true, finish: :exactly(2) },
+    Risk { course: 1, term: 1, is_certain: true, finish: :exactly(2) },
+  ]
+}
+
+test "a course that nothing depends on is a risk if there's no room to retake it" {
+  problem = problem_of(List.filled(4, course()), [pick("A", 4, [0, 1, 2, 3])], max_credits: 6)
+  plan = Plan { terms: [[0, 1], [2, 3]], counted: [[0, 1, 2, 3]] }
+  expect find_risks(problem, plan, ample).map(risk => risk.course) == [0, 1, 2, 3]
+}
+
+// The model's last term after each failure that would postpone graduation.
+fn model_delays(problem: Problem, plan: Plan) -> Map<CourseId, Term> {
+  var delays = Map<CourseId, Term>(), passed = model.mask_of(problem.student.completed)
+  for term, courses in plan.terms {
+    passed |= model.mask_of(courses)
+    for id in courses {
+      needed = model.soonest(problem, passed - model.mask_of([id]), term + 1)
+        else panic("she can retake it")
+      if needed > plan.terms.size { delays[id] = needed - 1 }
+    }
+  }
+
+  delays
+}
+
+test "flags the same courses as the model, with the same dates" {
+  for seed in 0..3000 {
+    problem = model.random_problem(seed)
+    plan = find_soonest(problem, 0, ample).plan catch :impossible { continue }
+    delays = model_delays(problem, plan)
+    risks = find_risks(problem, plan, ample)
+    expect risks.size == delays.size
+    for risk in risks {
+      expect risk.is_certain and risk.finish is :exactly(last) and last == delays.get(risk.course)
+    }
+  }
+}
+
+test "misses no risk, and is sure of no false one, when its searches give up" {
+  var doubtful = 0
+  for seed in 0..3000 {
+    problem = model.random_problem(seed)
+    plan = find_soonest(problem, 0, ample).plan catch :impossible { continue }
+    delays = model_delays(problem, plan)
+    risks = find_risks(problem, plan, Effort { left: 0 })
+    expect delays.all((id, _) => risks.any(risk => risk.course == id))
+    for risk in risks {
+      if risk.is_certain { expect delays.has(risk.course) } else { doubtful += 1 }
+      last = delays.get(risk.course) else continue
+      if risk.finish is :exactly(term) { expect term == last }
+      if risk.finish is :at_latest(term) { expect term >= last }
+    }
+  }
+
+  expect doubtful > 0
+}
