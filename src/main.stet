@@ -1,9 +1,9 @@
 // gradpath CATALOG DEGREE STUDENT
 import cli
 import io
-import system
 import ./effort { Effort }
 import ./input
+import ./obstacle
 import ./problem { Problem }
 import ./refine
 import ./report
@@ -34,7 +34,7 @@ table Trouble | exit_code: u8 {
   gave_up     | 4
 }
 
-data Failure { trouble: Trouble, message: Text }
+data Failure { trouble: Trouble, message: Text, details: List<Text> = [] }
 
 fn load<T: Owned>(file: cli.File, parse: fn(Str) -> T fails input.InvalidInput) -> T {
   text = io.read_text(file.path()) catch e { fail Failure { trouble: :bad_input, message: "{e}" } }
@@ -52,7 +52,14 @@ fn run(options: Options) {
 
   found = soonest.find_soonest(problem, 0, effort) catch reason {
     fail match reason {
-      :impossible => Failure { trouble: :no_plan, message: "no plan earns this degree" }
+      :impossible => {
+        lines = obstacle.explain(problem, effort)
+        Failure {
+          trouble: :no_plan,
+          message: "no plan earns this degree: {lines[0]}",
+          details: lines[1..].list(),
+        }
+      }
       :gave_up => Failure {
         trouble: :gave_up,
         message: "found no plan, though there may be one. A higher --effort searches longer.",
@@ -70,7 +77,8 @@ fn run(options: Options) {
 fn main() -> u8 {
   options = cli.read<Options>("gradpath") catch e { return cli.report(e) }
   run(options) catch e {
-    return io.report(e.trouble.exit_code, "gradpath: {system.unquoted_line(e.message)}")
+    io.print_error((["gradpath: {e.message}"] + e.details).join("\n  "))
+    return e.trouble.exit_code
   }
 
   0

@@ -74,10 +74,13 @@ test "says why a completed course stays where it is" with scenarios {
   })
 }
 
-test "exits with 1 if no plan exists" with scenarios {
+test "exits with 1 if no plan exists, and says why" with scenarios {
   with_tool(() => {
-    expect run_small(`{"name": "Major", "from": ["C"]}`)
-      == CommandResult { exit_code: 1, stderr: "gradpath: no plan earns this degree\n" }
+    expect run_small(`{"name": "Major", "from": ["C"]}`) == CommandResult {
+      exit_code: 1,
+      stderr: "gradpath: no plan earns this degree: too few of the courses for Major can be taken\n"
+        + "  C isn't offered in a term that you attend\n",
+    }
   })
 }
 

@@ -1,0 +1,69 @@
+// Says why no plan earns the degree, however long she takes.
+import ./catalog { CourseId }
+import ./effort { Effort }
+import ./outlook
+import ./problem { Degree, Problem, Requirement }
+import ./report
+import ./soonest
+
+// Returns the reason, and then a line for each course that's in the way. There has to be no plan.
+pub fn explain(problem: Problem, effort: Effort) -> List<Text> {
+  reachable = problem.student.completed + outlook.within_reach(problem)
+  for requirement in problem.degree.requirements {
+    usable = reachable.filter(id => requirement.eligible.has(id))
+    if requirement.is_met_by(usable, problem.catalog) { continue }
+
+    short = requirement.quotas.filter(quota => not quota.is_met_by(usable, problem.catalog))
+    reason = "too few of the courses for {requirement.name} can be taken"
+    return [reason] + barriers(problem, short.flat_map(quota => quota.among), Set.of(reachable))
+  }
+
+  most = problem.catalog.credits_of(reachable) + problem.student.other_credits
+  if most < problem.degree.total_credits {
+    reason = "it takes {report.number(problem.degree.total_credits)} credits,"
+      + " and you can reach only {report.number(most)}"
+    return [reason]
+      + barriers(problem, List.filled_by(problem.catalog.courses.size, id => id), Set.of(reachable))
+  }
+
+  rivals = competing_requirements(problem, effort)
+  reason = "these requirements need the same courses, which can't count twice: "
+    + rivals.map(requirement => requirement.name).join(", ")
+  [reason]
+    + barriers(problem, rivals.flat_map(requirement => requirement.eligible), Set.of(reachable))
+}
+
+// Leaves out each requirement without which the rest still can't be met.
+fn competing_requirements(problem: Problem, effort: Effort) -> List<Requirement> {
+  var rivals = copy problem.degree.requirements
+  for requirement in problem.degree.requirements {
+    others = rivals.filter(other => other.name != requirement.name)
+    easier = Problem { ..problem, degree: Degree { ..problem.degree, requirements: others } }
+    if soonest.with_unlimited_time(easier, effort) is :impossible { rivals = others }
+  }
+
+  rivals
+}
+
+// Why each of the courses that's out of reach is so, and then each prerequisite that's to blame.
+fn barriers(problem: Problem, ids: [CourseId], reachable: Set<CourseId>) -> List<Text> {
+  var blocked = Set.of(ids).keys().filter(id => not reachable.has(id)), lines = List<Text>()
+  while blocked.get(lines.size) is some(id) {
+    course = problem.catalog.courses[id]
+    limits = course.offered.filter_map(season => problem.student.max_credits[season])
+    if limits.is_empty() {
+      lines.push("{course.code} isn't offered in a term that you attend")
+    } else if limits.all(limit => limit < course.credits) {
+      lines.push("{course.code} has more credits than you can take in a term when it's offered")
+    } else {
+      choices = course.prerequisites.first_where(
+        choices => not choices.any(other => reachable.has(other))
+      ) else panic("nothing else keeps a course out of reach")
+      names = choices.map(other => problem.catalog.courses[other].code).join(" or ")
+      lines.push("{course.code} needs {names} first")
+      for other in choices { blocked.push_unique(other) }
+    }
+  }
+
+  lines
+}
