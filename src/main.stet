@@ -25,7 +25,7 @@ Options is cli.Cli {
 }
 
 // The dead ends that each search may meet, at the lowest level.
-const base_effort = 200_000
+const base_effort = 500_000
 
 table Trouble | exit_code: u8 {
   no_plan     | 1

@@ -85,8 +85,19 @@ fn Search.try_timetable(edit self, selection: Selection) -> List<Term>? {
   credits = selection.credits + try bounds.credits_to_come(@outlook, selection)
   if max(credits, @min_credits) > @max_credits { return none }
 
+  // This test is slow in a large catalog, so it waits until the search has met trouble.
+  if not @blame.is_empty() and selection.credits < @min_credits {
+    _ = try @leave_room_for(selection, electives.candidates(@outlook, selection))
+  }
+
   jobs = jobs_of(@outlook, selection) + bounds.stand_ins(@outlook, selection)
   timetable.arrange(jobs, @outlook.slots, 0, edit @effort)
+}
+
+// Returns terms for the chosen courses whose gaps the other courses might fill to the total.
+fn Search.leave_room_for(edit self, selection: Selection, others: [CourseId]) -> List<Term>? {
+  slots = electives.slots_with(@outlook, others)
+  timetable.arrange(jobs_of(@outlook, selection), slots, @min_credits, edit @effort)
 }
 
 type Finish = done(Plan) | hopeless | decide(elective: CourseId)
@@ -102,9 +113,7 @@ fn Search.finish(edit self, selection: Selection, terms: [Term]) -> Finish {
   candidates = electives.candidates(@outlook, selection)
   if candidates.sum(id => @outlook.courses[id].credits) < wanted { return :hopeless }
 
-  slots = electives.slots_with(@outlook, candidates)
-  roomy = timetable.arrange(jobs_of(@outlook, selection), slots, @min_credits, edit @effort)
-    else return :hopeless
+  roomy = @leave_room_for(selection, candidates) else return :hopeless
   if electives.top_up(@outlook, by_term(selection, roomy), candidates, wanted) is some(filled) {
     credits = filled.flatten().sum(id => @outlook.courses[id].credits)
     if credits <= @max_credits { return :done(Plan { terms: filled, counted }) }
@@ -182,12 +191,24 @@ fn Search.best_candidate(
   suitors: [Int],
 ) -> CourseId {
   shareable = selection.requirements[requirement].shareable
+
+  // The bounds count on the lightest candidates. So where there has been trouble, those are tried
+  // first, since ruling them out may show that none of the rest will do.
+  is_troublesome = @blame.has(:quota(requirement, shortfall.quota))
   shortfall.candidates.min_by(id => {
     course = @outlook.courses[id]
 
     // The credits that the quota asks for have to be taken anyway.
     waste = @price(selection, id) - min(course.credits, max(shortfall.credits, 0))
     rivalry = if shareable[id] { -suitors[id] } else { suitors[id] }
-    (not selection.is_held[id], waste, rivalry, course.earliest else -1, -course.seasons.size)
+    weight = if is_troublesome { course.credits } else { 0 }
+    (
+      not selection.is_held[id],
+      weight,
+      waste,
+      rivalry,
+      course.earliest else -1,
+      -course.seasons.size,
+    )
   }) else panic("a settled shortfall has candidates")
 }

@@ -130,6 +130,6 @@ def run(seed):
     return not doubts
 
 
-first, count = map(int, sys.argv[1:]) if sys.argv[1:] else (0, 20)
+first, count = map(int, sys.argv[1:]) if sys.argv[1:] else (0, 45)
 unsettled = [seed for seed in range(first, first + count) if not run(seed)]
 assert not unsettled, f"a search gave up for seeds {unsettled}"
