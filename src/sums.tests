@@ -18,3 +18,17 @@ test "picks values that reach a total with the least excess" (values: Values, wa
   expect picked.sum() == (totals.filter(total => total >= 2 * wanted).min() else totals.max())
   expect picked.all(value => picked.count(v => v == value) <= values.count(v => v == value))
 }
+
+type Hundredths = Int where 0 <= it <= 400
+type ManyHundredths = List<Hundredths> where it.size <= 7
+
+test "agrees with trying every subset of large values" (values: ManyHundredths, limit: Hundredths) {
+  var totals: List<Int> = [0]
+  for value in values { totals = totals + totals.map(total => total + value) }
+
+  sums = Sums(values.map(value => Int(value)), 3 * limit)
+  for room in 0..=3 * limit {
+    expect sums.largest_within(room) == totals.filter(total => total <= room).max()
+    if totals.has(room) { expect sums.values_for(room).sum() == room }
+  }
+}
