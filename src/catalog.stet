@@ -1,4 +1,5 @@
 // The college's courses and its calendar.
+import ./rules
 
 // The limit is far above any degree's total. It keeps sums from overflowing.
 pub type Credits = CreditTotal where 0 <= it <= 10_000
@@ -28,5 +29,7 @@ pub data Catalog {
 }
 
 pub fn Catalog.credits_of(self, ids: [CourseId]) -> CreditTotal {
+  claim result.units == rules.hundredths(self, ids)
+
   ids.sum(id => CreditTotal(@courses[id].credits))
 }

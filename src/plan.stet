@@ -1,6 +1,7 @@
 // A plan, and the check that every plan has to pass. The check shares no code with the search.
 import ./catalog { Course, CourseId, CreditTotal }
 import ./problem { Problem, Term, may_share }
+import ./rules
 
 pub data Plan {
   terms: List<List<CourseId>>,    // She graduates at the end of the last one.
@@ -15,10 +16,16 @@ pub fn Plan.term_of(self, id: CourseId) -> Term {
 
 // The credits that she'll have when she graduates.
 pub fn Plan.total_credits(self, problem: Problem) -> CreditTotal {
+  claim result.units
+    == rules.hundredths(problem.catalog, problem.student.completed + @terms.flatten())
+      + problem.student.other_credits.units
+
   problem.earned_credits() + problem.catalog.credits_of(@courses())
 }
 
 fn has_no_repeats(ids: [CourseId]) -> Bool {
+  claim if result { rules.are_distinct(ids) }
+
   var seen = Set<CourseId>()
   for id in ids {
     if seen.has(id) { return false }
@@ -29,6 +36,8 @@ fn has_no_repeats(ids: [CourseId]) -> Bool {
 }
 
 fn fits_term(problem: Problem, term: Term, courses: [CourseId]) -> Bool {
+  claim result == rules.suits_term(problem, term, courses)
+
   season = problem.season_of(term)
   limit = problem.student.max_credits[season] else return courses.is_empty()
   problem.catalog.credits_of(courses) <= limit
@@ -40,8 +49,18 @@ fn has_prerequisites(course: Course, passed: Set<CourseId>) -> Bool {
 }
 
 fn can_be_followed(problem: Problem, terms: [List<CourseId>]) -> Bool {
+  claim if result {
+    every term, ids in terms {
+      rules.suits_term(problem, term, ids) and rules.follows_prerequisites(problem, terms, term)
+    }
+  }
+
   var passed = Set.of(problem.student.completed)
   for term, courses in terms {
+    invariant every id: CourseId {
+      if passed.has(id) { rules.is_passed_before(problem, terms, term, id) }
+    }
+
     if not fits_term(problem, term, courses) { return false }
     if not courses.all(id => has_prerequisites(problem.catalog.courses[id], passed)) {
       return false
@@ -54,12 +73,30 @@ fn can_be_followed(problem: Problem, terms: [List<CourseId>]) -> Bool {
 }
 
 fn counts_nothing_twice(problem: Problem, counted: [List<CourseId>]) -> Bool {
-  var used_up = Set<CourseId>()
+  claim if result { rules.counts_twice_only_if_allowed(problem, counted) }
+
+  var users = Map<CourseId, Int>()  // The requirement that uses up each course.
   for index, courses in counted {
-    for id in courses {
+    invariant every done in 0..index {
+      every id in counted[done] {
+        rules.catalog_allows_extra(problem, id, done) or users.get(id) == done
+      }
+    }
+
+    for at, id in courses {
+      invariant every done in 0..index {
+        every other in counted[done] {
+          rules.catalog_allows_extra(problem, other, done) or users.get(other) == done
+        }
+      }
+
+      invariant every other in courses[..at] {
+        rules.catalog_allows_extra(problem, other, index) or users.get(other) == index
+      }
+
       if may_share(problem.catalog.courses[id], problem.degree.requirements[index]) { continue }
-      if used_up.has(id) { return false }
-      used_up.add(id)
+      if users.has(id) { return false }
+      users[id] = index
     }
   }
 
@@ -67,6 +104,11 @@ fn counts_nothing_twice(problem: Problem, counted: [List<CourseId>]) -> Bool {
 }
 
 fn meets_requirements(problem: Problem, counted: [List<CourseId>], taken: [CourseId]) -> Bool {
+  claim if result {
+    counted.size == problem.degree.requirements.size
+      and every index, ids in counted { rules.fulfills(problem, index, ids, taken) }
+  }
+
   if counted.size != problem.degree.requirements.size { return false }
   for index, requirement in problem.degree.requirements {
     courses = counted[index]
@@ -79,6 +121,26 @@ fn meets_requirements(problem: Problem, counted: [List<CourseId>], taken: [Cours
 }
 
 pub fn Plan.is_valid(self, problem: Problem) -> Bool {
+  spec all_courses = problem.student.completed + @terms.flatten()
+  claim if result { rules.are_distinct(all_courses) }
+  claim if result {
+    every term, ids in @terms {
+      rules.suits_term(problem, term, ids) and rules.follows_prerequisites(problem, @terms, term)
+    }
+  }
+
+  claim if result {
+    every index in 0..problem.degree.requirements.size {
+      rules.fulfills(problem, index, @counted[index], all_courses)
+    }
+  }
+
+  claim if result { rules.counts_twice_only_if_allowed(problem, @counted) }
+  claim if result {
+    rules.hundredths(problem.catalog, all_courses) + problem.student.other_credits.units
+      >= problem.degree.total_credits.units
+  }
+
   taken = problem.student.completed + @courses()
   has_no_repeats(taken)
     and can_be_followed(problem, @terms)

@@ -12,6 +12,9 @@ import ./search { Goal, find_plan }
 // success only makes the later tries harder.
 pub fn refined(problem: Problem, plan: Plan, effort: Effort) -> Plan {
   claim result.is_valid(problem)
+  claim every move in old_credits.moves(problem, result.counted) {
+    not move.is_harmless(problem, result.counted)
+  }
 
   var best = lightest(problem, plan, [], effort)
   for requirement in 0..problem.degree.requirements.size {
@@ -31,6 +34,10 @@ pub fn refined(problem: Problem, plan: Plan, effort: Effort) -> Plan {
 // Asks for a plan with fewer credits until there's none. This matters less than the date, and the
 // last search often has to give up, so it gets a share of the effort.
 fn lightest(problem: Problem, plan: Plan, by_old_credits: [Int], effort: Effort) -> Plan {
+  claim every move in old_credits.moves(problem, result.counted) {
+    not move.is_harmless(problem, result.counted)
+  }
+
   var best = tidied(problem, plan)
   loop {
     goal = Goal {
@@ -46,6 +53,10 @@ fn lightest(problem: Problem, plan: Plan, by_old_credits: [Int], effort: Effort)
 
 // Reassigns completed courses, and drops the planned ones that then serve no purpose.
 fn tidied(problem: Problem, plan: Plan) -> Plan {
+  claim every move in old_credits.moves(problem, result.counted) {
+    not move.is_harmless(problem, result.counted)
+  }
+
   var tidy = Plan { terms: plan.terms, counted: old_credits.reassigned(problem, plan.counted) }
   for _, id in reverse plan.courses() {
     if tidy.counted.any(ids => ids.has(id)) { continue }

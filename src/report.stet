@@ -8,6 +8,8 @@ import ./risk { Risk }
 
 // No plan has fewer than `min_terms` terms.
 pub fn report(problem: Problem, plan: Plan, min_terms: Size, risks: [Risk]) -> Text {
+  proved require plan.is_valid(problem)
+
   sections = [
     headline(problem, plan, min_terms),
     schedule(problem, plan, risks),

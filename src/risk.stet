@@ -21,6 +21,12 @@ type Verdict = safe(recovery: Plan) | risky(Risk)
 
 // Where she stands when a term ends in which she failed one course, having passed all the others.
 fn after_failing(problem: Problem, plan: Plan, term: Term, failed: CourseId) -> Problem {
+  claim every id: CourseId {
+    result.student.completed.has(id)
+      == (problem.student.completed.has(id)
+        or (id != failed and any done in 0..=term { plan.terms[done].has(id) }))
+  }
+
   passed = plan.terms[..term + 1].flatten().filter(id => id != failed)
   student = Student {
     ..problem.student,
