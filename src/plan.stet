@@ -77,12 +77,6 @@ fn counts_nothing_twice(problem: Problem, counted: [List<CourseId>]) -> Bool {
 
   var users = Map<CourseId, Int>()  // The requirement that uses up each course.
   for index, courses in counted {
-    invariant every done in 0..index {
-      every id in counted[done] {
-        rules.catalog_allows_extra(problem, id, done) or users.get(id) == done
-      }
-    }
-
     for at, id in courses {
       invariant every done in 0..index {
         every other in counted[done] {
