@@ -97,3 +97,48 @@ test "exits with 2 for bad input, and names the file" with scenarios {
     expect run_command("--help").stdout.contains("CATALOG DEGREE STUDENT")
   })
 }
+
+const example_catalog: [u8] = embed "../example/catalog.json"
+const example_degree: [u8] = embed "../example/degree.json"
+const example_student: [u8] = embed "../example/student.json"
+
+fn run_example(files: [List<u8>]) -> CommandResult {
+  for index, contents in files { write_file("file{index}", contents) }
+  run_command("file0 file1 file2")
+}
+
+fn example_files() -> List<List<u8>> {
+  [example_catalog.list(), example_degree.list(), example_student.list()]
+}
+
+test "the example in the README" with scenarios {
+  with_tool(() => {
+    output = run_example(example_files()).stdout
+    expect output.starts_with(
+      "BS in Computer Science: the soonest you can finish is Spring 2029.\n"
+    )
+    expect output.lines().filter(line => line.contains("postpones")).map(line => Text(line)) == [
+      "  ! CS 102  Fall 2027    postpones graduation to Spring 2030",
+      "  ! CS 201  Spring 2028  postpones graduation to Spring 2030",
+      "  ! CS 301  Fall 2028    postpones graduation to Spring 2030",
+      "  ! CS 490  Spring 2029  postpones graduation to Fall 2029",
+    ]
+    expect output.ends_with("Credits: 72.5 earned + 47.5 planned = 120, of 120 needed\n")
+  })
+}
+
+test "a damaged file gets a plan or a message, and never a crash" (
+  which: u8,
+  position: u16,
+  new_byte: u8?,
+) with scenarios {
+  var files = example_files()
+  edit file = files[which % 3]
+  index = Int(position) % file.size
+  if new_byte is some(byte) { file[index] = byte } else { file.truncate(index) }
+  with_tool(() => {
+    outcome = run_example(files)
+    expect outcome.exit_code is 0 | 1 | 2
+    expect outcome.stdout.is_empty() == outcome.stderr.starts_with("gradpath: ")
+  })
+}

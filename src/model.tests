@@ -33,7 +33,7 @@ pub fn random_problem(seed: Int) -> Problem {
 
   names = List.filled_by(1 + rng.below(3), index => "R{index}")
 
-  courses = List.filled_by(count, id => {
+  var courses = List.filled_by(count, id => {
     // A prerequisite is usually an earlier course, but may make a circle.
     need_count = if id == 0 { 0 } else { rng.below(7) / 3 }
     prerequisites = List.filled_by(need_count, _ => {
@@ -53,8 +53,14 @@ pub fn random_problem(seed: Int) -> Problem {
     }
   })
 
+  // The search takes short cuts among courses that are alike, so some problems have many.
+  has_twins = rng.chance(0.3)
+  for id in 1..count {
+    if has_twins and rng.chance(0.6) { courses[id] = Course { ..courses[id - 1], code: "C{id}" } }
+  }
+
   requirements = names.map(name => {
-    eligible = some_of(edit rng, count, 0.6)
+    eligible = some_of(edit rng, count, if has_twins { 0.85 } else { 0.6 })
     var quotas: List<Quota> = [random_quota(edit rng, eligible, 2)]
     while rng.chance(0.2) {
       quotas.push(random_quota(edit rng, eligible.filter(_ => rng.chance(0.7)), 1))

@@ -1,0 +1,25 @@
+import ./samples { course, pick, problem_of }
+
+test "owns up to each search that gave up" {
+  problem = problem_of(List.filled(3, course()), [pick("R", 3, [0, 1, 2])], max_credits: 3)
+  plan = Plan { terms: [[0], [1], [2]], counted: [[0, 1, 2]] }
+  risks = [
+    Risk { course: 0, term: 0, is_certain: false, finish: :exactly(3) },
+    Risk { course: 1, term: 1, is_certain: true, finish: :at_latest(4) },
+    Risk { course: 2, term: 2, is_certain: true, finish: :unknown },
+  ]
+
+  lines = report(problem, plan, 2, risks).lines().map(line => Text(line))
+  expect lines[..2] == [
+    "BA: you can finish in Fall 2028.",
+    "It may be possible sooner, though not before Spring 2028. A higher --effort searches longer.",
+  ]
+  expect lines[4] == "  ? C0    3  R"
+  expect lines[12..17] == [
+    "Failing one of these",
+    "  ? C0  Fall 2027    may postpone graduation to Spring 2029",
+    "  ! C1  Spring 2028  postpones graduation, to Fall 2029 at the latest",
+    "  ! C2  Fall 2028    postpones graduation",
+    "A higher --effort may settle those marked ?.",
+  ]
+}
