@@ -19,3 +19,18 @@
    breaking one.
 6. I'm never told that a term is the earliest, or that I can't graduate, when a better plan exists.
 7. If a course isn't flagged, I can fail it and still graduate on time.
+
+## Other rules
+- A completed course that alone would finish a requirement, but has to stay in another, gets a line
+  that says so.
+- A completed course has to be in the catalog. It counts once however often it's listed, and counts
+  even if its own prerequisites weren't completed.
+- Prerequisites are finished in an earlier term. There are no corequisites or minimum grades.
+- One course may meet several `including` conditions of the same requirement.
+- A name in `also_counts_toward` that the degree doesn't have is ignored, since one catalog serves
+  many degrees. Any other unknown course, term or field is refused, and so is a requirement or a
+  condition that matches no course. Names are compared exactly, and the first year is 1 to 9999.
+- Credit amounts are minimums, so a plan may go over one, and a term has no minimum load.
+- Required courses go as early as they fit, and free electives fill the room that's left. Any course
+  in the catalog may be picked as a free elective.
+- The same files and `--effort` always give the same plan.
