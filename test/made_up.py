@@ -1,0 +1,68 @@
+"""Made-up universities of real size, each as the contents of the three files."""
+import random
+
+SEASONS = ["Spring", "Summer", "Fall"]
+
+
+def make_department(rng, name, size, credit_values):
+    courses = []
+    for number in range(size):
+        level = 1 + 4 * number // size
+        lower = [course["code"] for course in courses[: max(0, number - 1)]][-12:]
+        need_count = 0 if not lower else rng.choice([0, 0, 1] if level == 1 else [0, 1, 1, 1, 2])
+        offered = rng.choice([["Fall"], ["Spring"], ["Fall", "Spring"], ["Fall", "Spring"], SEASONS])
+        courses.append({
+            "code": f"{name}-{level}{number:02}",
+            "credits": rng.choice(credit_values),
+            "offered": offered,
+            "prerequisites": [
+                " or ".join(rng.sample(lower, min(len(lower), rng.choice([1, 1, 2]))))
+                for _ in range(need_count)
+            ],
+            "tags": ["advanced"] * (level == 4)
+            + [f"area{area}" for area in range(5) if level <= 2 and rng.random() < 0.12],
+            "also_counts_toward": ["Writing"] * (rng.random() < 0.08),
+        })
+    return courses
+
+
+def make_university(seed):
+    rng = random.Random(seed)
+    credit_values = rng.choice([[3], [3, 3, 4], [3, 3, 3, 3, 4, 4, 1], [3] * 12 + [4] * 5 + [1.5, 2, 5]])
+    departments = [
+        make_department(rng, f"D{index}", 40, credit_values)
+        for index in range(rng.choice([5, 20, 100]))
+    ]
+    courses = [course for department in departments for course in department]
+    major, support, old_major = ([course["code"] for course in each] for each in departments[:3])
+    writing = [course["code"] for course in courses if course["also_counts_toward"]]
+    requirements = [
+        {"name": "Core", "from": rng.sample(major[:24], 8)},
+        {"name": "Track", "from": rng.sample(major[12:], 10), "courses": 2},
+        {"name": "Electives", "from": major[16:], "courses": 4,
+         "including": [{"tag": "advanced", "courses": 1}]},
+        {"name": "Support", "from": support[:20] + old_major[:6], "credits": 12},
+        {"name": "Writing", "from": writing, "courses": 2},
+    ] + [
+        {"name": f"Area{area}", "tag": f"area{area}", rng.choice(["courses", "credits"]): 3}
+        for area in range(rng.randint(2, 5))
+    ]
+    easy = [course["code"] for course in courses if not course["prerequisites"]]
+    limit = rng.choice([9, 12, 15, 15, 16, 17, 18])
+    student = {
+        "completed": old_major[: rng.randint(0, 10)] + rng.sample(easy, rng.randint(0, 12)),
+        "first_term": rng.choice(["Fall 2027", "Spring 2028"]),
+        "max_credits": {"Fall": limit, "Spring": limit} | rng.choice([{}, {}, {"Summer": 6}]),
+    }
+    degree = {"name": "BS", "total_credits": rng.choice([0, 120, 120]), "requirements": requirements}
+    return {"terms": SEASONS, "courses": courses}, degree, student
+
+
+def with_upper_division(catalog, degree, student):
+    """Adds a requirement that overlaps most others: every upper-level course may count toward it too."""
+    for course in catalog["courses"]:
+        if course["code"].split("-")[1][0] in "34":
+            course["tags"].append("upper")
+            course["also_counts_toward"].append("Upper")
+    degree["requirements"].append({"name": "Upper", "tag": "upper", "credits": 36})
+    return catalog, degree, student

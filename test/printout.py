@@ -1,0 +1,71 @@
+"""Runs the built program, $PROGRAM, and reads back what it tells the student."""
+import json
+import os
+import re
+import subprocess
+import tempfile
+
+from college import Plan, hundredths
+
+
+def run(college):
+    with tempfile.TemporaryDirectory(dir=".") as folder:
+        paths = [f"{folder}/{name}.json" for name in ["catalog", "degree", "student"]]
+        for path, contents in zip(paths, college.files):
+            with open(path, "w") as file:
+                json.dump(contents, file)
+        return subprocess.run([os.environ["PROGRAM"], *paths], capture_output=True, text=True)
+
+
+class Printout:
+    """What a run printed. Reading it asserts that the plan is valid, and its figures are right."""
+
+    def __init__(self, college, result):
+        assert result.returncode == 0, result.stderr
+        self.college, self.text = college, result.stdout
+        self.plan = Plan(self.read_terms(), self.read_counted())
+        self.min_terms = self.read_headline()
+
+        total = college.check(self.plan)
+        earned = college.credits_of(college.completed) + college.other_credits
+        figures = re.search(r"^Credits: (\S+) earned \+ (\S+) planned = ([\d.]+)", self.text, re.M)
+        assert list(map(hundredths, figures.groups())) == [earned, total - earned, total]
+
+    def doubts(self):
+        return [words for words in ["possible sooner", "may postpone", "at the latest"] if words in self.text]
+
+    def read_terms(self):
+        terms = []
+        for name, load, rows in re.findall(r"^(\w+ \d+): (\S+) .*\n((?:  .*\n)*)", self.text, re.M):
+            while not self.college.attends(len(terms)):
+                terms.append([])
+            assert self.college.term_number(name) == len(terms), name
+            codes = [row[4:].split()[0] for row in rows.splitlines()]
+            assert self.college.credits_of(codes) == (hundredths(load) if codes else 0), name
+            terms.append(codes)
+        return terms
+
+    def read_counted(self):
+        counted, name = {name: [] for name in self.college.requirements}, None
+        for head, label, row in re.findall(r"^  (.*?) +(completed|planned) +(.*)", self.text, re.M):
+            name, codes = head or name, row.split(", ")
+            assert all((code in self.college.completed) == (label == "completed") for code in codes), row
+            counted.setdefault(name, []).extend(codes)
+
+        spare = counted.pop("(no requirement)", [])
+        assert set(spare) == self.college.completed.difference(*counted.values())
+        return counted
+
+    def read_headline(self):
+        """Returns the fewest terms that it says any plan could have."""
+        if not self.plan.terms:
+            assert ": you have already met every requirement.\n" in self.text
+            return 0
+
+        words, last = re.match(r".*: (the soonest you can finish is|you can finish in) (.*)\.\n", self.text).groups()
+        assert self.college.term_number(last) + 1 == len(self.plan.terms)
+        if words != "you can finish in":
+            return len(self.plan.terms)
+
+        floor = re.search(r"^It may be possible sooner(?:, though not before (.*?))?\. ", self.text, re.M)[1]
+        return self.college.term_number(floor) + 1 if floor else 0
