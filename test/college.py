@@ -45,7 +45,7 @@ class College:
         self.other_credits = hundredths(student.get("other_credits", 0))
         self.limits = {season: hundredths(limit) for season, limit in student["max_credits"].items()}
         self.seasons = catalog["terms"]
-        self.first_term = student["first_term"]
+        self.first_term = self.since_year_zero(student["first_term"])
 
     def read_quota(self, entry, within):
         among = {
@@ -60,10 +60,13 @@ class College:
         return int(year) * len(self.seasons) + self.seasons.index(season)
 
     def term_number(self, name):
-        return self.since_year_zero(name) - self.since_year_zero(self.first_term)
+        return self.since_year_zero(name) - self.first_term
+
+    def term_name(self, term):
+        return f"{self.season(term)} {(self.first_term + term) // len(self.seasons)}"
 
     def season(self, term):
-        return self.seasons[(self.since_year_zero(self.first_term) + term) % len(self.seasons)]
+        return self.seasons[(self.first_term + term) % len(self.seasons)]
 
     def attends(self, term):
         return self.season(term) in self.limits

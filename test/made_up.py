@@ -58,8 +58,9 @@ def make_university(seed):
     return {"terms": SEASONS, "courses": courses}, degree, student
 
 
-def with_upper_division(catalog, degree, student):
+def make_overlapping(seed):
     """Adds a requirement that overlaps most others: every upper-level course may count toward it too."""
+    catalog, degree, student = make_university(seed)
     for course in catalog["courses"]:
         if course["code"].split("-")[1][0] in "34":
             course["tags"].append("upper")

@@ -1,15 +1,12 @@
 #!/usr/bin/env python3
 """Runs the built program on degrees with an upper-division requirement, which overlaps the others.
 
-Searches often give up here, and all that's printed still has to be true. To try more universities
-by hand, pass the first seed and the number of seeds.
+Searches often give up here, and all that's printed still has to be true.
 """
-import sys
+from audit import QUICK, audit_all
+from made_up import make_overlapping
 
-from audit import audit
-from made_up import make_university, with_upper_division
-
-first, count = map(int, sys.argv[1:]) if sys.argv[1:] else (50, 30)
-printouts = [audit(seed, with_upper_division(*make_university(seed))) for seed in range(first, first + count)]
-for words in ["possible sooner", "may postpone"]:
-    assert any(words in printout.doubts() for printout in printouts), f'no run said "{words}": try harder degrees'
+if __name__ == "__main__":
+    doubts = audit_all(make_overlapping, range(50, 80), QUICK)
+    for words in ["possible sooner", "may postpone"]:
+        assert any(words in each for each in doubts.values()), f'no run said "{words}": try harder degrees'

@@ -4,6 +4,7 @@ import os
 import re
 import subprocess
 import tempfile
+from dataclasses import dataclass
 
 from college import Plan, hundredths
 
@@ -17,14 +18,24 @@ def run(college):
         return subprocess.run([os.environ["PROGRAM"], *paths], capture_output=True, text=True)
 
 
+@dataclass
+class Flag:
+    """What's said of the terms that she'll have needed in all, if she fails a course."""
+    is_certain: bool  # That it's more than the plan has.
+    term_count: int | None  # So many are enough.
+    is_exact: bool  # No fewer are, except perhaps as many as the plan has.
+
+
 class Printout:
     """What a run printed. Reading it asserts that the plan is valid, and its figures are right."""
 
     def __init__(self, college, result):
         assert result.returncode == 0, result.stderr
         self.college, self.text = college, result.stdout
+        self.marks = {}
         self.plan = Plan(self.read_terms(), self.read_counted())
         self.min_terms = self.read_headline()
+        self.flags = self.read_flags()
 
         total = college.check(self.plan)
         earned = college.credits_of(college.completed) + college.other_credits
@@ -42,6 +53,7 @@ class Printout:
             assert self.college.term_number(name) == len(terms), name
             codes = [row[4:].split()[0] for row in rows.splitlines()]
             assert self.college.credits_of(codes) == (hundredths(load) if codes else 0), name
+            self.marks |= {code: row[2] for code, row in zip(codes, rows.splitlines()) if row[2] != " "}
             terms.append(codes)
         return terms
 
@@ -69,3 +81,15 @@ class Printout:
 
         floor = re.search(r"^It may be possible sooner(?:, though not before (.*?))?\. ", self.text, re.M)[1]
         return self.college.term_number(floor) + 1 if floor else 0
+
+    def read_flags(self):
+        flags = {}
+        pattern = r"^  ([!?]) (\S+) +(\w+ \d+) +(postpones|may postpone) graduation(?:,? to (\w+ \d+))?(.*)"
+        for mark, code, name, verb, last, hedge in re.findall(pattern, self.text, re.M):
+            assert code in self.plan.terms[self.college.term_number(name)] and code not in flags, code
+            assert mark == self.marks[code] and (mark == "!") == (verb == "postpones"), code
+            term_count = self.college.term_number(last) + 1 if last else None
+            assert not last or term_count > len(self.plan.terms), code
+            flags[code] = Flag(mark == "!", term_count, is_exact=bool(last) and not hedge)
+        assert flags.keys() == self.marks.keys()
+        return flags

@@ -1,13 +1,8 @@
 #!/usr/bin/env python3
-"""Runs the built program on made-up universities of real size, where no search should give up.
-
-To try more universities by hand, pass the first seed and the number of seeds.
-"""
-import sys
-
-from audit import audit
+"""Runs the built program on made-up universities of real size, where no search should give up."""
+from audit import QUICK, audit_all
 from made_up import make_university
 
-first, count = map(int, sys.argv[1:]) if sys.argv[1:] else (0, 45)
-unsettled = [seed for seed in range(first, first + count) if audit(seed, make_university(seed)).doubts()]
-assert not unsettled, f"a search gave up for seeds {unsettled}"
+if __name__ == "__main__":
+    doubts = audit_all(make_university, range(45), QUICK)
+    assert not doubts, f"a search gave up: {doubts}"

@@ -1,0 +1,17 @@
+#!/usr/bin/env python3
+"""Audits many made-up universities, failing every planned course in turn. It takes several minutes.
+
+    stet build && PROGRAM=tmp/main slow/audit_deeply.py [FIRST_SEED SEED_COUNT]
+"""
+import pathlib
+import sys
+
+sys.path.insert(0, str(pathlib.Path(__file__).parent.parent / "test"))
+from audit import DEEP, audit_all
+from made_up import make_overlapping, make_university
+
+if __name__ == "__main__":
+    first, count = map(int, sys.argv[1:]) if sys.argv[1:] else (0, 30)
+    for make in [make_university, make_overlapping]:
+        doubts = audit_all(make, range(first, first + count), DEEP)
+        print(f"{make.__name__}: {len(doubts)} of {count} runs had a doubt")
