@@ -11,7 +11,7 @@ from audit import DEEP, audit_all
 from made_up import make_overlapping, make_university
 
 if __name__ == "__main__":
-    first, count = map(int, sys.argv[1:]) if sys.argv[1:] else (0, 30)
+    first, count = map(int, sys.argv[1:]) if sys.argv[1:] else (50, 30)
     for make in [make_university, make_overlapping]:
         doubts = audit_all(make, range(first, first + count), DEEP)
         print(f"{make.__name__}: {len(doubts)} of {count} runs had a doubt")

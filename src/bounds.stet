@@ -3,9 +3,13 @@
 //
 // Each bound lets a requirement have its shareable courses for nothing. The courses that it still
 // needs are then its own, so they can be added up across requirements.
+//
+// That asks nothing of a requirement like "36 upper-division credits", whose courses are all
+// shareable. So a bound may have a lead: one requirement that pays for all of its courses, while
+// the others have its candidates for nothing.
 import ./catalog { CourseId, Season }
 import ./outlook { Outlook }
-import ./selection { Progress, Selection, Shortfall }
+import ./selection { Selection, Shortfall }
 import ./timetable { Job }
 
 // It takes at least `count` of the candidates, and at least `credits` from among them.
@@ -23,19 +27,30 @@ fn demand(outlook: Outlook, shortfall: Shortfall, is_free: fn(CourseId) -> Bool)
   Demand { candidates, count, credits: max(credits, rising[..count].sum()) }
 }
 
-// What each quota needs in new courses, even if the requirement gets every held one that it wants.
-fn demands_for_new(outlook: Outlook, selection: Selection, progress: Progress) -> List<Demand> {
-  progress.shortfalls.map(shortfall => {
-    demand(outlook, shortfall, id => selection.is_held[id] or progress.shareable[id])
+// What each requirement's quotas need in new courses, even if it gets every held one that it wants.
+fn demands_for_new(outlook: Outlook, selection: Selection, lead: Int?) -> List<List<Demand>> {
+  var is_free = copy selection.is_held
+  if lead is some(requirement) {
+    for shortfall in selection.requirements[requirement].shortfalls {
+      for id in shortfall.candidates { is_free[id] = true }
+    }
+  }
+
+  List.filled_by(selection.requirements.size, requirement => {
+    progress = selection.requirements[requirement]
+    progress.shortfalls.map(shortfall => if requirement == lead {
+      demand(outlook, shortfall, id => selection.is_held[id])
+    } else {
+      demand(outlook, shortfall, id => is_free[id] or progress.shareable[id])
+    })
   })
 }
 
 // Placeholders for the courses that have yet to be chosen. Each is as easy to fit as any course
 // that could take its place. The selection has to be settled.
-pub fn stand_ins(outlook: Outlook, selection: Selection) -> List<Job> {
+pub fn stand_ins(outlook: Outlook, selection: Selection, lead: Int? = none) -> List<Job> {
   var jobs = List<Job>()
-  for progress in selection.requirements {
-    demands = demands_for_new(outlook, selection, progress)
+  for demands in demands_for_new(outlook, selection, lead) {
     largest = demands.max_by(each_demand => each_demand.count) else continue
     earliest = largest.candidates.filter_map(id => outlook.courses[id].earliest).min() else continue
 
@@ -56,12 +71,37 @@ pub fn stand_ins(outlook: Outlook, selection: Selection) -> List<Job> {
 // A lower bound on the credits that have yet to be chosen, or none if the requirements have too few
 // courses between them. The selection has to be settled.
 pub fn credits_to_come(outlook: Outlook, selection: Selection) -> Int? {
-  separately = selection.requirements.sum(progress => {
-    demands_for_new(outlook, selection, progress).map(each_demand => each_demand.credits).max()
-      else 0
-  })
+  max(credits_demanded(outlook, selection, none), try cheapest_matching(outlook, selection))
+}
 
-  max(separately, try cheapest_matching(outlook, selection))
+fn credits_demanded(outlook: Outlook, selection: Selection, lead: Int?) -> Int {
+  demands_for_new(outlook, selection, lead)
+    .sum(demands => { demands.map(each_demand => each_demand.credits).max() else 0 })
+}
+
+// A requirement, and the bound on the credits to come when it's the lead.
+pub data Lead { requirement: Int, credits: Int }
+
+// A smaller requirement is better left to the search, which learns from its dead ends to decide it
+// first. As the lead, it would cut those short.
+const min_lead_courses = 3
+
+// The lead that gives the highest bound, if that's above the one that's known. The selection has to
+// be settled.
+pub fn best_lead(outlook: Outlook, selection: Selection, known_credits: Int) -> Lead? {
+  var best: Lead? = none
+  for requirement, progress in selection.requirements {
+    is_worth_trying = progress.shortfalls.any(shortfall => {
+      shortfall.candidates.any(id => progress.shareable[id])
+        and progress.counted.size + demand(outlook, shortfall, _ => false).count >= min_lead_courses
+    })
+
+    if not is_worth_trying { continue }
+    credits = credits_demanded(outlook, selection, requirement)
+    if credits > (best?.credits else known_credits) { best = Lead { requirement, credits } }
+  }
+
+  best
 }
 
 // Courses in the seats that the requirements have to fill.

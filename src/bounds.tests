@@ -1,3 +1,4 @@
+import ./model
 import ./problem { Problem }
 import ./samples { course, fall_only, pick, problem_of }
 
@@ -28,4 +29,39 @@ test "stand-ins are as light as the candidates, and keep to their seasons" {
     Job { credits: 200, seasons: fall_only, earliest: 0, after: [] },
     Job { credits: 300, seasons: fall_only, earliest: 0, after: [] },
   ]
+}
+
+test "as the lead, a requirement pays for the courses that it could share" {
+  courses = List.filled(4, course(also: ["Upper"])) + [course(1), course(1)]
+  requirements = [pick("A", 1, [0, 1]), pick("B", 1, [4, 5]), pick("Upper", 3, [0, 1, 2, 3])]
+  problem = problem_of(courses, requirements)
+  outlook = Outlook(problem, 8)
+  selection = Selection(problem, outlook)
+  expect least_credits(problem) == 400
+  expect best_lead(outlook, selection, 400) == Lead { requirement: 2, credits: 1000 }
+  expect stand_ins(outlook, selection, 2).map(job => job.credits) == [100, 300, 300, 300]
+}
+
+// The search uses a lead only after a dead end, which few small problems have.
+test "whichever requirement leads, no plan in the model has fewer new courses or credits" {
+  for problem in model.random_problems(1500) {
+    outlook = Outlook(problem, 4)
+    var selection = Selection(problem, outlook)
+    if not selection.settle(outlook) { continue }
+
+    completed = model.mask_of(problem.student.completed)
+    var reached = Set.of([completed])
+    for term in 0..4 { reached = model.after_term(problem, reached, term) }
+    added = reached.keys()
+      .filter(passed => model.graduates(problem, passed))
+      .map(passed => passed - completed)
+    for lead in 0..selection.requirements.size {
+      count = selection.chosen.size + stand_ins(outlook, selection, lead).size
+      credits = selection.credits + credits_demanded(outlook, selection, lead)
+      expect added.all(
+        mask => model.ids_in(problem, mask).size >= count
+          and model.hundredths(problem, mask) >= credits
+      )
+    }
+  }
 }

@@ -22,9 +22,41 @@ fn random_quota(edit rng: random.Rng, among: [CourseId], most: Int) -> Quota {
   }
 }
 
-pub fn random_problem(seed: Int) -> Problem {
+// An overlapping problem is larger, and has a requirement that each of its courses may count toward
+// on top of another, like "36 upper-division credits".
+pub type Family = plain | overlapping
+
+pub fn random_problem(seed: Int, family: Family = :plain) -> Problem {
   var rng = random.new(seed)
-  count = 3 + rng.below(5)
+  count = if family is :plain { 3 + rng.below(5) } else { 6 + rng.below(4) }
+  var problem = plain_problem(edit rng, count)
+  if family is :plain { return problem }
+
+  upper = some_of(edit rng, count, 0.7)
+  for id in upper { problem.catalog.courses[id].also_counts_toward.push("Upper") }
+  quota = Quota {
+    among: upper,
+    min_courses: rng.below(4),
+    min_credits: one_of(edit rng, [0, 6, 9]),
+  }
+
+  problem.degree.requirements.insert(rng.below(problem.degree.requirements.size + 1), Requirement {
+    name: "Upper",
+    eligible: upper,
+    quotas: [quota],
+  })
+
+  problem
+}
+
+// Some problems of each family. There are fewer of the larger ones, since the model is slow on
+// them.
+pub fn random_problems(plain_count: Int) -> List<Problem> {
+  List.filled_by(plain_count, seed => random_problem(seed))
+    + List.filled_by(plain_count / 3, seed => random_problem(seed, :overlapping))
+}
+
+fn plain_problem(edit rng: random.Rng, count: Int) -> Problem {
   seasons: List<Text> = if rng.chance(0.7) {
     ["Spring", "Fall"]
   } else {
@@ -91,7 +123,7 @@ pub fn mask_of(ids: [CourseId]) -> Int { ids.sum(id => 1 << id) }
 
 fn is_in(id: CourseId, mask: Int) -> Bool { ((mask >> id) & 1) == 1 }
 
-fn ids_in(problem: Problem, mask: Int) -> List<CourseId> {
+pub fn ids_in(problem: Problem, mask: Int) -> List<CourseId> {
   List.filled_by(problem.catalog.courses.size, id => id).filter(id => is_in(id, mask))
 }
 

@@ -29,8 +29,7 @@ test "a course that fits two requirements goes where it saves the most" {
 }
 
 test "in the model, no plan as short satisfies another requirement, or the same ones for fewer credits" {
-  for seed in 0..6000 {
-    problem = model.random_problem(seed)
+  for problem in model.random_problems(6000) {
     plan = best_plan(problem) catch :impossible { continue }
     completed = model.mask_of(problem.student.completed)
     var reached = Set.of([completed])

@@ -35,8 +35,7 @@ fn model_delays(problem: Problem, plan: Plan) -> Map<CourseId, Term> {
 }
 
 test "flags the same courses as the model, with the same dates" {
-  for seed in 0..3000 {
-    problem = model.random_problem(seed)
+  for problem in model.random_problems(3000) {
     plan = find_soonest(problem, 0, ample).plan catch :impossible { continue }
     delays = model_delays(problem, plan)
     risks = find_risks(problem, plan, ample)
@@ -49,8 +48,7 @@ test "flags the same courses as the model, with the same dates" {
 
 test "misses no risk, and is sure of no false one, when its searches give up" {
   var doubtful = 0
-  for seed in 0..3000 {
-    problem = model.random_problem(seed)
+  for problem in model.random_problems(3000) {
     plan = find_soonest(problem, 0, ample).plan catch :impossible { continue }
     delays = model_delays(problem, plan)
     risks = find_risks(problem, plan, Effort { left: 0 })

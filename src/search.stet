@@ -82,15 +82,26 @@ fn Search.complete(edit self, take selection: Selection) -> Plan? {
 
 // Returns terms for the chosen courses, in their order, or none if the selection is hopeless.
 fn Search.try_timetable(edit self, selection: Selection) -> List<Term>? {
-  credits = selection.credits + try bounds.credits_to_come(@outlook, selection)
-  if max(credits, @min_credits) > @max_credits { return none }
+  to_come = try bounds.credits_to_come(@outlook, selection)
+  if max(selection.credits + to_come, @min_credits) > @max_credits { return none }
 
-  // This test is slow in a large catalog, so it waits until the search has met trouble.
-  if not @blame.is_empty() and selection.credits < @min_credits {
-    _ = try @leave_room_for(selection, electives.candidates(@outlook, selection))
+  // These tests are slow in a large catalog, so they wait until the search has met trouble.
+  if not @blame.is_empty() {
+    if bounds.best_lead(@outlook, selection, to_come) is some(lead) {
+      if selection.credits + lead.credits > @max_credits { return none }
+      _ = try @arrange_with_stand_ins(selection, lead.requirement)
+    }
+
+    if selection.credits < @min_credits {
+      _ = try @leave_room_for(selection, electives.candidates(@outlook, selection))
+    }
   }
 
-  jobs = jobs_of(@outlook, selection) + bounds.stand_ins(@outlook, selection)
+  @arrange_with_stand_ins(selection, none)
+}
+
+fn Search.arrange_with_stand_ins(edit self, selection: Selection, lead: Int?) -> List<Term>? {
+  jobs = jobs_of(@outlook, selection) + bounds.stand_ins(@outlook, selection, lead)
   timetable.arrange(jobs, @outlook.slots, 0, edit @effort)
 }
 

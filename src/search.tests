@@ -4,8 +4,7 @@ import ./samples { course, pick, problem_of }
 const ample = Effort { left: 1_000_000 }
 
 test "finds a plan exactly when the model does" {
-  for seed in 0..2000 {
-    problem = model.random_problem(seed)
+  for problem in model.random_problems(2000) {
     soonest = model.soonest(problem, model.mask_of(problem.student.completed))
     for term_count in 0..6 {
       outcome = find_plan(problem, Goal { term_count }, ample)

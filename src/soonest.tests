@@ -4,8 +4,7 @@ import ./samples { course, fall_only, pick, problem_of }
 const ample = Effort { left: 1_000_000 }
 
 test "finishes as soon as the model does" {
-  for seed in 0..3000 {
-    problem = model.random_problem(seed)
+  for problem in model.random_problems(3000) {
     if model.soonest(problem, model.mask_of(problem.student.completed)) is some(needed) {
       soonest = find_soonest(problem, 0, ample)
       expect soonest.plan.terms.size == needed and soonest.min_terms == needed
@@ -17,8 +16,7 @@ test "finishes as soon as the model does" {
 
 test "says nothing false when its searches give up" {
   var doubtful = 0
-  for seed in 0..3000 {
-    problem = model.random_problem(seed)
+  for problem in model.random_problems(3000) {
     needed = model.soonest(problem, model.mask_of(problem.student.completed))
     soonest = find_soonest(problem, 0, Effort { left: 0 }) catch reason {
       expect reason is :gave_up or needed is none

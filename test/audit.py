@@ -35,6 +35,30 @@ def check_date(printout, depth):
         assert not sooner, f"she can finish sooner: {sooner}"
 
 
+def check_reassignment(printout, depth):
+    """Rule 5, and that she's told of each course that stays only because the plan needs it there."""
+    college = printout.college
+    old = {name: college.completed.intersection(codes) for name, codes in printout.plan.counted.items()}
+    satisfied = [name for name in old if college.meets(name, old[name])]
+
+    stays = set()
+    for to in old.keys() - satisfied:
+        for code in [code for code in college.completed if college.meets(to, old[to] | {code})]:
+            holders = [name for name in old if code in old[name] and not college.may_share(code, name)]
+            assert holders and not college.may_share(code, to), f"{code} is free to complete {to}"
+            [holder] = holders
+            if holder in satisfied and not college.meets(holder, old[holder] - {code}):
+                continue
+
+            assert not college.meets(holder, set(printout.plan.counted[holder]) - {code}), f"{holder} can spare {code}"
+            stays.add((code, to, holder))
+    assert stays == printout.stays, stays ^ printout.stays
+
+    for to in sorted({to for _, to, _ in stays}):
+        better = rival_plan(printout, len(printout.plan.terms), depth, by_old_credits=satisfied + [to])
+        assert not better, f"completed courses could satisfy {to} too: {better}"
+
+
 def replanned(college, history):
     """The program's own plan for her once those terms are over, joined to them and checked."""
     catalog, degree, student = college.files
@@ -71,6 +95,7 @@ def audit(seed, files, depth):
         printout = Printout(college, run(college))
         seconds = time.monotonic() - start
         check_date(printout, depth)
+        check_reassignment(printout, depth)
 
         planned = [code for codes in printout.plan.terms for code in codes]
         random.Random(seed).shuffle(planned)

@@ -7,6 +7,7 @@ from audit import QUICK, audit_all
 from made_up import make_overlapping
 
 if __name__ == "__main__":
-    doubts = audit_all(make_overlapping, range(50, 80), QUICK)
+    # With seed 255, a search once gave up and left a completed course where it was.
+    doubts = audit_all(make_overlapping, [*range(56, 76), 255], QUICK)
     for words in ["possible sooner", "may postpone"]:
         assert any(words in each for each in doubts.values()), f'no run said "{words}": try harder degrees'

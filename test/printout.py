@@ -36,6 +36,7 @@ class Printout:
         self.plan = Plan(self.read_terms(), self.read_counted())
         self.min_terms = self.read_headline()
         self.flags = self.read_flags()
+        self.stays = set(re.findall(r"^(\S+) would complete (.*?), but .* meets (.*) without it", self.text, re.M))
 
         total = college.check(self.plan)
         earned = college.credits_of(college.completed) + college.other_credits
