@@ -206,3 +206,33 @@ pub fn soonest(problem: Problem, passed: Int, start: Int = 0) -> Int? {
 
   none
 }
+
+// The requirements that the completed ones among their courses meet.
+pub fn satisfied(problem: Problem, counted: [List<CourseId>]) -> List<Int> {
+  completed = mask_of(problem.student.completed)
+  List.filled_by(counted.size, index => index).filter(index => {
+    satisfies(problem, problem.degree.requirements[index], mask_of(counted[index]) & completed)
+  })
+}
+
+// Each requirement and completed course where counting the one toward the other, and taking it from
+// wherever it can't then stay, satisfies more requirements and no fewer.
+pub fn moves(problem: Problem, counted: [List<CourseId>]) -> List<(Int, CourseId)> {
+  before = satisfied(problem, counted)
+  var found = List<(Int, CourseId)>()
+  for to, requirement in problem.degree.requirements {
+    for id in problem.student.completed.filter(id => not counted[to].has(id)) {
+      extras = problem.catalog.courses[id].also_counts_toward
+      after = satisfied(problem, List.filled_by(counted.size, index => {
+        if index == to { return counted[index] + [id] }
+        can_stay =
+          extras.has(requirement.name) or extras.has(problem.degree.requirements[index].name)
+        counted[index].filter(other => other != id or can_stay)
+      }))
+
+      if after.size > before.size and before.all(index => after.has(index)) { found.push((to, id)) }
+    }
+  }
+
+  found
+}

@@ -1,6 +1,7 @@
 // Makes the most of completed courses within a plan, by changing only what counts toward what.
 import ./catalog { CourseId }
 import ./problem { Problem, may_share }
+import ./rules
 
 // The courses that count toward each requirement.
 type Counted = List<List<CourseId>>
@@ -8,6 +9,8 @@ type Counted = List<List<CourseId>>
 fn without(ids: [CourseId], id: CourseId) -> List<CourseId> { ids.filter(other => other != id) }
 
 fn meets(problem: Problem, requirement: Int, ids: [CourseId]) -> Bool {
+  claim result == rules.meets(problem, requirement, ids)
+
   problem.degree.requirements[requirement].is_met_by(ids, problem.catalog)
 }
 
@@ -17,6 +20,8 @@ fn completed_among(problem: Problem, ids: [CourseId]) -> List<CourseId> {
 
 // Whether the completed ones among these courses meet the requirement by themselves.
 fn is_satisfied(problem: Problem, requirement: Int, ids: [CourseId]) -> Bool {
+  claim result == rules.is_satisfied(problem, requirement, ids)
+
   meets(problem, requirement, completed_among(problem, ids))
 }
 
@@ -40,23 +45,73 @@ fn donor(problem: Problem, counted: Counted, id: CourseId, to: Int) -> Int? {
 
 pub data Move { course: CourseId, from: Int?, to: Int }
 
+// The move of a completed course to a requirement that isn't satisfied, if it's one of `moves`.
+fn move_of(problem: Problem, counted: Counted, course: CourseId, to: Int) -> Move? {
+  claim if rules.would_satisfy_another(problem, counted, course, to) { result is not none }
+  claim if result is some(move) {
+    move.course == course and move.to == to and names_donor(problem, counted, move)
+  }
+
+  if counted[to].has(course) or not is_satisfied(problem, to, counted[to] + [course]) {
+    return none
+  }
+
+  from = donor(problem, counted, course, to)
+  if from is some(index) and is_satisfied(problem, index, counted[index]) {
+    if not is_satisfied(problem, index, without(counted[index], course)) { return none }
+  }
+
+  Move { course, from, to }
+}
+
+// The requirement that the move names, if any, has the course and would have to give it up.
+pub spec fn names_donor(problem: Problem, counted: Counted, move: Move) -> Bool {
+  from = move.from else return true
+  0 <= from < counted.size
+    and counted[from].has(move.course)
+    and not rules.catalog_allows_extra(problem, move.course, move.to)
+    and not rules.catalog_allows_extra(problem, move.course, from)
+}
+
+pub spec fn lists(moves: [Move], id: CourseId, to: Int) -> Bool {
+  any move in moves { move.course == id and move.to == to }
+}
+
 // Each completed course that alone would satisfy another requirement, and leave satisfied all
 // those that are.
 pub fn moves(problem: Problem, counted: Counted) -> List<Move> {
+  claim every to in 0..counted.size {
+    every id in problem.student.completed {
+      if rules.would_satisfy_another(problem, counted, id, to) { lists(result, id, to) }
+    }
+  }
+
+  claim every move in result { names_donor(problem, counted, move) }
+
   var found = List<Move>()
   for to, requirement in problem.degree.requirements {
+    invariant every move in found { names_donor(problem, counted, move) }
+    invariant every done in 0..to {
+      every id in problem.student.completed {
+        if rules.would_satisfy_another(problem, counted, id, done) { lists(found, id, done) }
+      }
+    }
+
     if is_satisfied(problem, to, counted[to]) { continue }
-    for course in completed_among(problem, requirement.eligible) {
-      if counted[to].has(course) or not is_satisfied(problem, to, counted[to] + [course]) {
-        continue
+    courses = completed_among(problem, requirement.eligible)
+    for at, course in courses {
+      invariant every move in found { names_donor(problem, counted, move) }
+      invariant every done in 0..to {
+        every id in problem.student.completed {
+          if rules.would_satisfy_another(problem, counted, id, done) { lists(found, id, done) }
+        }
       }
 
-      from = donor(problem, counted, course, to)
-      if from is some(index) and is_satisfied(problem, index, counted[index]) {
-        if not is_satisfied(problem, index, without(counted[index], course)) { continue }
+      invariant every id in courses[..at] {
+        if rules.would_satisfy_another(problem, counted, id, to) { lists(found, id, to) }
       }
 
-      found.push(Move { course, from, to })
+      if move_of(problem, counted, course, to) is some(move) { found.push(move) }
     }
   }
 
@@ -65,6 +120,10 @@ pub fn moves(problem: Problem, counted: Counted) -> List<Move> {
 
 // Whether the plan still meets the requirement that the course leaves.
 pub fn Move.is_harmless(self, problem: Problem, counted: Counted) -> Bool {
+  claim if not result and names_donor(problem, counted, self) {
+    rules.would_break_one(problem, counted, @course, @to)
+  }
+
   from = @from else return true
   meets(problem, from, without(counted[from], @course))
 }
@@ -87,6 +146,7 @@ fn trimmed(problem: Problem, counted: Counted, requirement: Int) -> List<CourseI
 
 pub fn reassigned(problem: Problem, take counted: Counted) -> Counted {
   claim every move in moves(problem, result) { not move.is_harmless(problem, result) }
+  claim rules.leaves_nothing_to_reassign(problem, result)
 
   // What one requirement lets go may help an earlier one, in the next round.
   loop {

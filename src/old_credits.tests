@@ -1,3 +1,5 @@
+import random
+import ./model
 import ./samples { course, pick, problem_of }
 
 const four = List.filled(4, course())
@@ -28,4 +30,30 @@ test "a course that may be shared satisfies a second requirement without leaving
   courses = [course(also: ["B"]), course()]
   problem = problem_of(courses, [pick("A", 1, [0]), pick("B", 1, [0, 1])], completed: [0])
   expect reassigned(problem, [[0], [1]]) == [[0], [0]]
+}
+
+// The proof says that no move is missed. This also shows that none is made up.
+test "finds the same moves as the model, however the completed courses are counted" {
+  var rng = random.new(1), move_count = 0
+  for problem in model.random_problems(3000) {
+    completed = problem.student.completed
+    requirements = problem.degree.requirements
+    var counted = List.filled(requirements.size, List<CourseId>())
+    for id in completed {
+      holder = rng.below(requirements.size + 1)
+      for index, requirement in requirements {
+        is_shared = problem.catalog.courses[id].also_counts_toward.has(requirement.name)
+        if requirement.eligible.has(id)
+            and (if is_shared { rng.chance(0.5) } else { index == holder }) {
+          counted[index].push(id)
+        }
+      }
+    }
+
+    found = moves(problem, counted).map(move => (move.to, move.course))
+    expect found.sorted() == model.moves(problem, counted).sorted()
+    move_count += found.size
+  }
+
+  expect move_count > 500
 }

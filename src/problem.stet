@@ -1,5 +1,6 @@
 // What the student asks: a catalog, the degree that she wants, and where she stands now.
 import ./catalog { Catalog, Course, CourseId, CreditTotal, Credits, Season }
+import ./rules
 
 // At least so many courses, and at least so many credits, from among some courses.
 pub data Quota { among: List<CourseId>, min_courses: Size, min_credits: Credits }
@@ -9,12 +10,16 @@ pub data Quota { among: List<CourseId>, min_courses: Size, min_credits: Credits 
 pub data Requirement { name: Text, eligible: List<CourseId>, quotas: List<Quota> }
 
 pub fn Quota.is_met_by(self, courses: [CourseId], catalog: Catalog) -> Bool {
+  claim result == rules.meets_quota(catalog, self, courses)
+
   listed = Set.of(@among)
   counting = courses.filter(id => listed.has(id))
   counting.size >= @min_courses and catalog.credits_of(counting) >= @min_credits
 }
 
 pub fn Requirement.is_met_by(self, courses: [CourseId], catalog: Catalog) -> Bool {
+  claim result == every quota in @quotas { rules.meets_quota(catalog, quota, courses) }
+
   @quotas.all(quota => quota.is_met_by(courses, catalog))
 }
 

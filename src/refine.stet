@@ -5,6 +5,7 @@ import ./effort { Effort }
 import ./old_credits
 import ./plan { Plan }
 import ./problem { Problem }
+import ./rules
 import ./search { Goal, find_plan }
 
 // A move that would leave its old requirement short may still work with other courses, so this
@@ -15,6 +16,8 @@ pub fn refined(problem: Problem, plan: Plan, effort: Effort) -> Plan {
   claim every move in old_credits.moves(problem, result.counted) {
     not move.is_harmless(problem, result.counted)
   }
+
+  claim rules.leaves_nothing_to_reassign(problem, result.counted)
 
   var best = lightest(problem, plan, [], effort)
   for requirement in 0..problem.degree.requirements.size {
@@ -38,6 +41,8 @@ fn lightest(problem: Problem, plan: Plan, by_old_credits: [Int], effort: Effort)
     not move.is_harmless(problem, result.counted)
   }
 
+  claim rules.leaves_nothing_to_reassign(problem, result.counted)
+
   var best = tidied(problem, plan)
   loop {
     goal = Goal {
@@ -56,6 +61,8 @@ fn tidied(problem: Problem, plan: Plan) -> Plan {
   claim every move in old_credits.moves(problem, result.counted) {
     not move.is_harmless(problem, result.counted)
   }
+
+  claim rules.leaves_nothing_to_reassign(problem, result.counted)
 
   var tidy = Plan { terms: plan.terms, counted: old_credits.reassigned(problem, plan.counted) }
   for _, id in reverse plan.courses() {

@@ -36,14 +36,7 @@ test "in the model, no plan as short satisfies another requirement, or the same 
     for term in 0..plan.terms.size { reached = model.after_term(problem, reached, term) }
 
     indexes = List.filled_by(plan.counted.size, index => index)
-    satisfied = indexes.filter(index => {
-      model.satisfies(
-        problem,
-        problem.degree.requirements[index],
-        model.mask_of(plan.counted[index]) & completed,
-      )
-    })
-
+    satisfied = model.satisfied(problem, plan.counted)
     for index in indexes.filter(index => not satisfied.has(index)) {
       expect not reached.any(passed => model.graduates(problem, passed, satisfied + [index]))
     }

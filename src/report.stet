@@ -5,10 +5,12 @@ import ./old_credits
 import ./plan { Plan }
 import ./problem { Problem }
 import ./risk { Risk }
+import ./rules
 
 // No plan has fewer than `min_terms` terms.
 pub fn report(problem: Problem, plan: Plan, min_terms: Size, risks: [Risk]) -> Text {
   proved require plan.is_valid(problem)
+  proved require rules.leaves_nothing_to_reassign(problem, plan.counted)
 
   sections = [
     headline(problem, plan, min_terms),

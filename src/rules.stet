@@ -1,7 +1,8 @@
-// The rules that a plan has to keep, in the spec's own terms. These never run: `Plan.is_valid` is
-// proved to accept only plans that keep them.
+// The rules that a plan has to keep, in the spec's own terms. These never run, and call none of
+// the program's code. `Plan.is_valid` is proved to accept only plans that keep those down to
+// `fulfills`.
 import ./catalog { Catalog, CourseId }
-import ./problem { Problem, Term }
+import ./problem { Problem, Quota, Term }
 
 // The exact credits of some courses. An id that isn't in the catalog earns none.
 pub spec fn hundredths(catalog: Catalog, ids: [CourseId]) -> Int {
@@ -60,6 +61,16 @@ pub spec fn are_distinct(ids: [CourseId]) -> Bool {
   }
 }
 
+pub spec fn meets_quota(catalog: Catalog, quota: Quota, ids: [CourseId]) -> Bool {
+  counting = ids.filter(id => quota.among.has(id))
+  counting.size >= quota.min_courses and hundredths(catalog, counting) >= quota.min_credits.units
+}
+
+pub spec fn meets(problem: Problem, requirement: Int, ids: [CourseId]) -> Bool {
+  named = problem.degree.requirements.get(requirement) else return false
+  every quota in named.quotas { meets_quota(problem.catalog, quota, ids) }
+}
+
 // The courses are different ones that she takes, and there are enough for each quota.
 pub spec fn fulfills(
   problem: Problem,
@@ -67,11 +78,71 @@ pub spec fn fulfills(
   ids: [CourseId],
   taken: [CourseId],
 ) -> Bool {
-  are_distinct(ids)
-    and (every id in ids { taken.has(id) })
-    and every quota in problem.degree.requirements[requirement].quotas {
-      counting = ids.filter(id => quota.among.has(id))
-      counting.size >= quota.min_courses
-        and hundredths(problem.catalog, counting) >= quota.min_credits.units
+  are_distinct(ids) and (every id in ids { taken.has(id) }) and meets(problem, requirement, ids)
+}
+
+// The completed ones among these courses meet the requirement by themselves.
+pub spec fn is_satisfied(problem: Problem, requirement: Int, ids: [CourseId]) -> Bool {
+  meets(problem, requirement, ids.filter(id => problem.student.completed.has(id)))
+}
+
+// What's left of the courses that count toward `other`, once `id` is reassigned to `to`.
+pub spec fn left_after(
+  problem: Problem,
+  id: CourseId,
+  to: Int,
+  other: Int,
+  ids: [CourseId],
+) -> [CourseId] {
+  if catalog_allows_extra(problem, id, to) or catalog_allows_extra(problem, id, other) {
+    return ids
+  }
+
+  ids.filter(each_id => each_id != id)
+}
+
+// Reassigning this completed course would alone satisfy `to`, and leave satisfied all that are.
+pub spec fn would_satisfy_another(
+  problem: Problem,
+  counted: [List<CourseId>],
+  id: CourseId,
+  to: Int,
+) -> Bool {
+  requirement = problem.degree.requirements.get(to) else return false
+  ids = counted.get(to) else return false
+  problem.student.completed.has(id)
+    and requirement.eligible.has(id)
+    and not ids.has(id)
+    and not is_satisfied(problem, to, ids)
+    and is_satisfied(problem, to, ids + [id])
+    and every other, others in counted {
+      if is_satisfied(problem, other, others) {
+        is_satisfied(problem, other, left_after(problem, id, to, other, others))
+      }
     }
+}
+
+// With the courses that are planned, some requirement would fall short after the reassignment.
+pub spec fn would_break_one(
+  problem: Problem,
+  counted: [List<CourseId>],
+  id: CourseId,
+  to: Int,
+) -> Bool {
+  any other in 0..counted.size {
+    left = left_after(problem, id, to, other, counted[other])
+    counted[other].has(id) and not left.has(id) and not meets(problem, other, left)
+  }
+}
+
+// "A completed course is reassigned whenever that alone would satisfy another requirement without
+// breaking one."
+pub spec fn leaves_nothing_to_reassign(problem: Problem, counted: [List<CourseId>]) -> Bool {
+  every to in 0..counted.size {
+    every id in problem.student.completed {
+      if would_satisfy_another(problem, counted, id, to) {
+        would_break_one(problem, counted, id, to)
+      }
+    }
+  }
 }
