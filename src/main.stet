@@ -67,9 +67,11 @@ fn run(options: Options) {
     }
   }
 
-  plan = refine.refined(problem, found.plan, effort)
+  refine.Refined { plan, unsettled } = refine.refined(problem, found.plan, effort)
   risks = risk.find_risks(problem, plan, effort)
-  io.with_stdout(add => add(report.report(problem, plan, found.min_terms, risks))) catch e {
+  io.with_stdout(
+    add => add(report.report(problem, plan, found.min_terms, unsettled, risks))
+  ) catch e {
     fail Failure { trouble: :lost_output, message: "the output is incomplete: {e}" }
   }
 }

@@ -8,30 +8,95 @@ import ./problem { Problem }
 import ./rules
 import ./search { Goal, find_plan }
 
+pub data Refined {
+  plan: Plan,
+  // The requirements that one more completed course would satisfy, where the search for a plan that
+  // allows it gave up.
+  unsettled: List<Int>,
+}
+
+// A plan as short, in which completed courses satisfy one more requirement.
+fn goal_to_satisfy(problem: Problem, plan: Plan, requirement: Int) -> Goal {
+  claim result.term_count == plan.terms.size and result.max_credits is none
+  claim every index in result.by_old_credits {
+    index == requirement or rules.is_satisfied(problem, index, plan.counted[index])
+  }
+
+  satisfied = old_credits.satisfied(problem, plan.counted)
+  Goal { term_count: plan.terms.size, by_old_credits: satisfied + [requirement] }
+}
+
 // A move that would leave its old requirement short may still work with other courses, so this
 // plans afresh for each requirement that old credits might satisfy. One pass is enough, since each
 // success only makes the later tries harder.
-pub fn refined(problem: Problem, plan: Plan, effort: Effort) -> Plan {
-  claim result.is_valid(problem)
-  claim every move in old_credits.moves(problem, result.counted) {
-    not move.is_harmless(problem, result.counted)
+pub fn refined(problem: Problem, plan: Plan, effort: Effort) -> Refined {
+  claim result.plan.is_valid(problem)
+  claim every move in old_credits.moves(problem, result.plan.counted) {
+    not move.is_harmless(problem, result.plan.counted)
   }
 
-  claim rules.leaves_nothing_to_reassign(problem, result.counted)
+  claim rules.leaves_nothing_to_reassign(problem, result.plan.counted)
+
+  // A course stays only if a whole search found no plan that moves it, or else she's told.
+  claim every to in 0..result.plan.counted.size {
+    every id in problem.student.completed {
+      if rules.would_satisfy_another(problem, result.plan.counted, id, to)
+          and not result.unsettled.has(to) {
+        find_plan(problem, goal_to_satisfy(problem, result.plan, to), effort) is :impossible
+      }
+    }
+  }
 
   var best = lightest(problem, plan, [], effort)
   for requirement in 0..problem.degree.requirements.size {
-    satisfied = old_credits.satisfied(problem, best.counted)
-    if satisfied.has(requirement) { continue }
+    if old_credits.satisfied(problem, best.counted).has(requirement) { continue }
 
-    goal = Goal { term_count: best.terms.size, by_old_credits: satisfied + [requirement] }
+    goal = goal_to_satisfy(problem, best, requirement)
     if find_plan(problem, goal, effort) is :found(found) {
       best = lightest(problem, found, goal.by_old_credits, effort)
     }
   }
 
-  if not best.is_valid(problem) { panic("tidying a plan broke a rule") }
-  best
+  // Each plan that's found here satisfies one more requirement, so this ends.
+  loop {
+    match review_moves(problem, best, effort) {
+      :better(found) =>
+        best = lightest(problem, found, old_credits.satisfied(problem, found.counted), effort)
+      :final(unsettled) => {
+        if not best.is_valid(problem) { panic("tidying a plan broke a rule") }
+        return Refined { plan: best, unsettled }
+      }
+    }
+  }
+}
+
+type Review = better(Plan) | final(unsettled: List<Int>)
+
+// Few plans leave a move unmade. Asking about each again shows whether its search gave up, and may
+// find a plan, now that more is settled.
+fn review_moves(problem: Problem, plan: Plan, effort: Effort) -> Review {
+  claim if result is :final(unsettled) {
+    every to in 0..plan.counted.size {
+      every id in problem.student.completed {
+        if rules.would_satisfy_another(problem, plan.counted, id, to) and not unsettled.has(to) {
+          find_plan(problem, goal_to_satisfy(problem, plan, to), effort) is :impossible
+        }
+      }
+    }
+  }
+
+  moves = old_credits.moves(problem, plan.counted)
+  var unsettled = List<Int>()
+  for to in 0..plan.counted.size {
+    if not moves.any(move => move.to == to) { continue }
+    match find_plan(problem, goal_to_satisfy(problem, plan, to), effort) {
+      :found(found) => return :better(found)
+      :impossible => {}
+      :gave_up => unsettled.push(to)
+    }
+  }
+
+  :final(unsettled)
 }
 
 // Asks for a plan with fewer credits until there's none. This matters less than the date, and the

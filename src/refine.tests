@@ -5,7 +5,7 @@ import ./soonest { find_soonest }
 const ample = Effort { left: 1_000_000 }
 
 fn best_plan(problem: Problem) -> Plan {
-  refined(problem, find_soonest(problem, 0, ample).plan, ample)
+  refined(problem, find_soonest(problem, 0, ample).plan, ample).plan
 }
 
 test "a completed course moves to the requirement that it finishes, and another is picked in its place" {
@@ -45,4 +45,26 @@ test "in the model, no plan as short satisfies another requirement, or the same 
     expect rivals.map(passed => model.hundredths(problem, passed)).min()
       == model.hundredths(problem, completed | model.mask_of(plan.courses()))
   }
+}
+
+test "when its searches give up, it owns up to each move that the model could make" {
+  effort = Effort { left: 0 }
+  var missed = 0
+  for problem in model.random_problems(6000) {
+    first = find_soonest(problem, 0, effort).plan catch _ { continue }
+    Refined { plan, unsettled } = refined(problem, first, effort)
+    expect plan.terms.size <= first.terms.size
+
+    var reached = Set.of([model.mask_of(problem.student.completed)])
+    for term in 0..plan.terms.size { reached = model.after_term(problem, reached, term) }
+    for (to, _) in model.moves(problem, plan.counted) {
+      wanted = model.satisfied(problem, plan.counted) + [to]
+      if reached.any(passed => model.graduates(problem, passed, wanted)) {
+        expect unsettled.has(to)
+        missed += 1
+      }
+    }
+  }
+
+  expect missed > 0
 }

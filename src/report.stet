@@ -7,8 +7,14 @@ import ./problem { Problem }
 import ./risk { Risk }
 import ./rules
 
-// No plan has fewer than `min_terms` terms.
-pub fn report(problem: Problem, plan: Plan, min_terms: Size, risks: [Risk]) -> Text {
+// No plan has fewer than `min_terms` terms. A move to an `unsettled` requirement may be possible.
+pub fn report(
+  problem: Problem,
+  plan: Plan,
+  min_terms: Size,
+  unsettled: [Int],
+  risks: [Risk],
+) -> Text {
   proved require plan.is_valid(problem)
   proved require rules.leaves_nothing_to_reassign(problem, plan.counted)
 
@@ -17,7 +23,7 @@ pub fn report(problem: Problem, plan: Plan, min_terms: Size, risks: [Risk]) -> T
     schedule(problem, plan, risks),
     failures(problem, risks),
     requirements(problem, plan),
-    declined_moves(problem, plan),
+    declined_moves(problem, plan, unsettled),
     totals(problem, plan),
   ]
   sections.filter(section => not section.is_empty()).join("\n")
@@ -161,11 +167,18 @@ fn requirements(problem: Problem, plan: Plan) -> Text {
 }
 
 // She may wonder why a completed course isn't where it would finish a requirement.
-fn declined_moves(problem: Problem, plan: Plan) -> Text {
+fn declined_moves(problem: Problem, plan: Plan, unsettled: [Int]) -> Text {
   lines = old_credits.moves(problem, plan.counted).map(move => {
     from = move.from else panic("a course that counts nowhere has been moved already")
+    doubt = if unsettled.has(move.to) {
+      "That search gave up, so there may be one. A higher --effort searches longer.\n"
+    } else {
+      ""
+    }
+
     "{problem.catalog.courses[move.course].code} would complete {problem.degree.requirements[move.to].name},"
       + " but no plan as short was found that meets {problem.degree.requirements[from].name} without it.\n"
+      + doubt
   })
 
   lines.join("")

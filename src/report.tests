@@ -9,7 +9,7 @@ test "owns up to each search that gave up" {
     Risk { course: 2, term: 2, is_certain: true, finish: :unknown },
   ]
 
-  lines = report(problem, plan, 2, risks).lines().map(line => Text(line))
+  lines = report(problem, plan, 2, [], risks).lines().map(line => Text(line))
   expect lines[..2] == [
     "BA: you can finish in Fall 2028.",
     "It may be possible sooner, though not before Spring 2028. A higher --effort searches longer.",
@@ -22,4 +22,14 @@ test "owns up to each search that gave up" {
     "  ! C2  Fall 2028    postpones graduation",
     "A higher --effort may settle those marked ?.",
   ]
+}
+
+test "says whether a completed course has to stay, or its search gave up" {
+  requirements = [pick("A", 2, [0, 1]), pick("B", 1, [0, 2])]
+  problem = problem_of(List.filled(3, course()), requirements, completed: [0])
+  plan = Plan { terms: [[1, 2]], counted: [[0, 1], [2]] }
+  stays = "C0 would complete B, but no plan as short was found that meets A without it.\n"
+  expect declined_moves(problem, plan, []) == stays
+  expect declined_moves(problem, plan, [1])
+    == stays + "That search gave up, so there may be one. A higher --effort searches longer.\n"
 }

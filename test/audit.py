@@ -52,8 +52,9 @@ def check_reassignment(printout, depth):
 
             assert not college.meets(holder, set(printout.plan.counted[holder]) - {code}), f"{holder} can spare {code}"
             stays.add((code, to, holder))
-    assert stays == printout.stays, stays ^ printout.stays
+    assert stays == printout.stays.keys(), stays ^ printout.stays.keys()
 
+    # Even if the program owns up to giving up, it mustn't miss a move that the rival can find.
     for to in sorted({to for _, to, _ in stays}):
         better = rival_plan(printout, len(printout.plan.terms), depth, by_old_credits=satisfied + [to])
         assert not better, f"completed courses could satisfy {to} too: {better}"

@@ -67,3 +67,16 @@ def make_overlapping(seed):
             course["also_counts_toward"].append("Upper")
     degree["requirements"].append({"name": "Upper", "tag": "upper", "credits": 36})
     return catalog, degree, student
+
+
+def make_contested(seed):
+    """Has her complete courses that Support can use, and that would each finish another requirement."""
+    catalog, degree, student = make_overlapping(seed)
+    requirements = {requirement["name"]: requirement for requirement in degree["requirements"]}
+    courses = {course["code"]: course for course in catalog["courses"]}
+    support = requirements["Support"]["from"]
+    student["completed"] = [code for code in student["completed"] if code not in support] + support[:2]
+    for number, code in enumerate(support[:2]):
+        others = [other for other in courses if other.startswith(f"D{3 + number}-")]
+        degree["requirements"].append({"name": f"Breadth{number}", "from": [code] + others[:10], "courses": 1})
+    return catalog, degree, student

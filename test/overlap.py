@@ -4,10 +4,12 @@
 Searches often give up here, and all that's printed still has to be true.
 """
 from audit import QUICK, audit_all
-from made_up import make_overlapping
+from made_up import make_contested, make_overlapping
 
 if __name__ == "__main__":
     # With seed 255, a search once gave up and left a completed course where it was.
     doubts = audit_all(make_overlapping, [*range(56, 76), 255], QUICK)
-    for words in ["possible sooner", "may postpone"]:
-        assert any(words in each for each in doubts.values()), f'no run said "{words}": try harder degrees'
+    # These include moves that can't be made (18), and one whose search gives up (61).
+    contested = audit_all(make_contested, [*range(10, 16), 18, 61], QUICK)
+    seen = {words for each in [*doubts.values(), *contested.values()] for words in each}
+    assert len(seen) == 4, f"only {seen} came up: it takes harder degrees to test each kind of doubt"

@@ -36,7 +36,7 @@ class Printout:
         self.plan = Plan(self.read_terms(), self.read_counted())
         self.min_terms = self.read_headline()
         self.flags = self.read_flags()
-        self.stays = set(re.findall(r"^(\S+) would complete (.*?), but .* meets (.*) without it", self.text, re.M))
+        self.stays = self.read_stays()
 
         total = college.check(self.plan)
         earned = college.credits_of(college.completed) + college.other_credits
@@ -44,7 +44,8 @@ class Printout:
         assert list(map(hundredths, figures.groups())) == [earned, total - earned, total]
 
     def doubts(self):
-        return [words for words in ["possible sooner", "may postpone", "at the latest"] if words in self.text]
+        hedges = ["possible sooner", "may postpone", "at the latest", "search gave up"]
+        return [words for words in hedges if words in self.text]
 
     def read_terms(self):
         terms = []
@@ -94,3 +95,8 @@ class Printout:
             flags[code] = Flag(mark == "!", term_count, is_exact=bool(last) and not hedge)
         assert flags.keys() == self.marks.keys()
         return flags
+
+    def read_stays(self):
+        """Whether it's certain, for each course that stays, the requirement it would complete, and its holder."""
+        pattern = r"^(\S+) would complete (.*?), but .* meets (.*) without it\.\n(That search gave up)?"
+        return {(code, to, holder): not hedge for code, to, holder, hedge in re.findall(pattern, self.text, re.M)}
