@@ -9,7 +9,7 @@ pub type CreditTotal = Decimal(2)
 pub type CourseId = Int
 
 // A position in `Catalog.seasons`.
-pub type Season = Int
+pub type Season = Size
 
 pub data Course {
   code: Text,

@@ -78,7 +78,7 @@ fn plain_problem(edit rng: random.Rng, count: Int) -> Problem {
       code: "C{id}",
       title: "",
       credits: one_of(edit rng, [0, 1.5, 2, 3, 3, 3, 3, 4, 4]),
-      offered: some_of(edit rng, seasons.size, 0.8),
+      offered: some_of(edit rng, seasons.size, 0.8).map(season => Size(season)),
       prerequisites,
       tags: [],
       also_counts_toward: names.filter(_ => rng.chance(0.1)),

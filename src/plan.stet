@@ -135,6 +135,8 @@ pub fn Plan.is_valid(self, problem: Problem) -> Bool {
       >= problem.degree.total_credits.units
   }
 
+  claim if result { rules.earns_degree(problem, self) }
+
   taken = problem.student.completed + @courses()
   has_no_repeats(taken)
     and can_be_followed(problem, @terms)

@@ -4,7 +4,7 @@ import ./catalog { CourseId, CreditTotal }
 import ./old_credits
 import ./plan { Plan }
 import ./problem { Problem }
-import ./risk { Risk }
+import ./risk { Risk, misses_no_risk }
 import ./rules
 
 // No plan has fewer than `min_terms` terms. A move to an `unsettled` requirement may be possible.
@@ -17,6 +17,7 @@ pub fn report(
 ) -> Text {
   proved require plan.is_valid(problem)
   proved require rules.leaves_nothing_to_reassign(problem, plan.counted)
+  proved require misses_no_risk(problem, plan, risks)
 
   sections = [
     headline(problem, plan, min_terms),

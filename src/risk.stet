@@ -3,6 +3,7 @@ import ./catalog { CourseId }
 import ./effort { Effort }
 import ./plan { Plan }
 import ./problem { Problem, Student, Term }
+import ./rules
 import ./search { Goal, find_plan }
 import ./soonest { find_soonest }
 
@@ -20,12 +21,21 @@ pub type Finish = exactly(Term) | at_latest(Term) | unknown
 type Verdict = safe(recovery: Plan) | risky(Risk)
 
 // Where she stands when a term ends in which she failed one course, having passed all the others.
-fn after_failing(problem: Problem, plan: Plan, term: Term, failed: CourseId) -> Problem {
+fn after_failing(problem: Problem, plan: Plan, term: Size, failed: CourseId) -> Problem {
   claim every id: CourseId {
     result.student.completed.has(id)
       == (problem.student.completed.has(id)
         or (id != failed and any done in 0..=term { plan.terms[done].has(id) }))
   }
+
+  // Her new first term is the one after the failure, and nothing else has changed.
+  claim every later: Size {
+    result.season_of(later) == problem.season_of(term + 1 + later)
+  }
+
+  claim result.catalog == problem.catalog and result.degree == problem.degree
+  claim result.student.max_credits == problem.student.max_credits
+    and result.student.other_credits == problem.student.other_credits
 
   passed = plan.terms[..term + 1].flatten().filter(id => id != failed)
   student = Student {
@@ -38,16 +48,53 @@ fn after_failing(problem: Problem, plan: Plan, term: Term, failed: CourseId) -> 
   Problem { ..problem, student }
 }
 
-fn judge(problem: Problem, plan: Plan, term: Term, course: CourseId, effort: Effort) -> Verdict {
+// Joins a recovery to the terms up to the failure, and checks the whole from her real first term.
+fn check_recovery(problem: Problem, plan: Plan, term: Size, failed: CourseId, recovery: Plan) {
+  claim rules.can_recover(problem, plan, term, failed, term + 1 + recovery.terms.size)
+
+  history = plan.terms[..term + 1].map(ids => ids.filter(id => id != failed))
+  whole = Plan { terms: history + recovery.terms, counted: recovery.counted }
+  if not whole.is_valid(problem) { panic("a recovery doesn't follow on from the failure") }
+  prove rules.starts_with_failure(whole, plan, term, failed)
+}
+
+// The date after the failure, if it gives one, is later than the plan's and can be met.
+pub spec fn has_feasible_date(problem: Problem, plan: Plan, risk: Risk) -> Bool {
+  match risk.finish {
+    :exactly(last) | :at_latest(last) =>
+      last >= plan.terms.size and rules.can_recover(problem, plan, risk.term, risk.course, last + 1)
+    :unknown => true
+  }
+}
+
+fn judge(problem: Problem, plan: Plan, term: Size, course: CourseId, effort: Effort) -> Verdict {
   claim if result is :safe(recovery) {
     recovery.is_valid(after_failing(problem, plan, term, course))
       and term + 1 + recovery.terms.size <= plan.terms.size
   }
 
+  claim match result {
+    :safe(_) => rules.can_recover(problem, plan, term, course, plan.terms.size)
+    :risky(risk) =>
+      risk.course == course and risk.term == term and has_feasible_date(problem, plan, risk)
+  }
+
+  // A search that gave up is never taken to show that she can't stay on time.
+  claim if result is :risky(risk) and risk.is_certain {
+    find_plan(
+      after_failing(problem, plan, term, course),
+      Goal { term_count: plan.terms.size - term - 1 },
+      effort,
+    ) is :impossible
+  }
+
   setback = after_failing(problem, plan, term, course)
   terms_left = plan.terms.size - term - 1
   is_certain = match find_plan(setback, Goal { term_count: terms_left }, effort) {
-    :found(recovery) => return :safe(recovery)
+    :found(recovery) => {
+      check_recovery(problem, plan, term, course, recovery)
+      return :safe(recovery)
+    }
     :impossible => true
     :gave_up => false
   }
@@ -60,6 +107,7 @@ fn judge(problem: Problem, plan: Plan, term: Term, course: CourseId, effort: Eff
     return :risky(Risk { course, term, is_certain, finish: :unknown })
   }
 
+  check_recovery(problem, plan, term, course, later.plan)
   term_count = later.plan.terms.size
   if term_count <= terms_left { return :safe(later.plan) }
   last = term + term_count
@@ -67,10 +115,44 @@ fn judge(problem: Problem, plan: Plan, term: Term, course: CourseId, effort: Eff
   :risky(Risk { course, term, is_certain, finish })
 }
 
+// She can fail the course and still graduate on time, or else it's flagged.
+pub spec fn is_safe_or_flagged(
+  problem: Problem,
+  plan: Plan,
+  risks: [Risk],
+  term: Term,
+  id: CourseId,
+) -> Bool {
+  rules.can_recover(problem, plan, term, id, plan.terms.size)
+    or any risk in risks { risk.course == id and risk.term == term }
+}
+
+pub spec fn misses_no_risk(problem: Problem, plan: Plan, risks: [Risk]) -> Bool {
+  every term, ids in plan.terms {
+    every id in ids { is_safe_or_flagged(problem, plan, risks, term, id) }
+  }
+}
+
 pub fn find_risks(problem: Problem, plan: Plan, effort: Effort) -> List<Risk> {
+  claim misses_no_risk(problem, plan, result)
+  claim every risk in result { has_feasible_date(problem, plan, risk) }
+
   var risks = List<Risk>()
   for term, courses in plan.terms {
-    for course in courses.sorted() {
+    invariant every risk in risks { has_feasible_date(problem, plan, risk) }
+    invariant every done in 0..term {
+      every id in plan.terms[done] { is_safe_or_flagged(problem, plan, risks, done, id) }
+    }
+
+    in_order = courses.sorted()
+    for at, course in in_order {
+      invariant every risk in risks { has_feasible_date(problem, plan, risk) }
+      invariant every done in 0..term {
+        every id in plan.terms[done] { is_safe_or_flagged(problem, plan, risks, done, id) }
+      }
+
+      invariant every id in in_order[..at] { is_safe_or_flagged(problem, plan, risks, term, id) }
+
       if judge(problem, plan, term, course, effort) is :risky(risk) { risks.push(risk) }
     }
   }

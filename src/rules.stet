@@ -1,7 +1,7 @@
 // The rules that a plan has to keep, in the spec's own terms. These never run, and call none of
-// the program's code. `Plan.is_valid` is proved to accept only plans that keep those down to
-// `fulfills`.
+// the program's code. `Plan.is_valid` is proved to accept only plans that keep `earns_degree`.
 import ./catalog { Catalog, CourseId }
+import ./plan { Plan }
 import ./problem { Problem, Quota, Term }
 
 // The exact credits of some courses. An id that isn't in the catalog earns none.
@@ -79,6 +79,42 @@ pub spec fn fulfills(
   taken: [CourseId],
 ) -> Bool {
   are_distinct(ids) and (every id in ids { taken.has(id) }) and meets(problem, requirement, ids)
+}
+
+// She can follow the plan, and then she graduates.
+pub spec fn earns_degree(problem: Problem, plan: Plan) -> Bool {
+  taken = problem.student.completed + plan.terms.flatten()
+  are_distinct(taken)
+    and (every term, ids in plan.terms {
+      suits_term(problem, term, ids) and follows_prerequisites(problem, plan.terms, term)
+    })
+    and plan.counted.size == problem.degree.requirements.size
+    and (every index, ids in plan.counted { fulfills(problem, index, ids, taken) })
+    and counts_twice_only_if_allowed(problem, plan.counted)
+    and hundredths(problem.catalog, taken) + problem.student.other_credits.units
+      >= problem.degree.total_credits.units
+}
+
+// Up to the end of the term, she has passed just what the plan lists, apart from the failed course.
+pub spec fn starts_with_failure(other: Plan, plan: Plan, term: Term, failed: CourseId) -> Bool {
+  0 <= term < min(plan.terms.size, other.terms.size) and every done in 0..=term {
+    other.terms[done] == plan.terms[done].filter(id => id != failed)
+  }
+}
+
+// She can fail the course in that term, and still graduate within `term_count` terms in all.
+pub spec fn can_recover(
+  problem: Problem,
+  plan: Plan,
+  term: Term,
+  failed: CourseId,
+  term_count: Int,
+) -> Bool {
+  any other: Plan {
+    earns_degree(problem, other)
+      and starts_with_failure(other, plan, term, failed)
+      and other.terms.size <= term_count
+  }
 }
 
 // The completed ones among these courses meet the requirement by themselves.
