@@ -2,7 +2,7 @@
 import ./effort { Effort }
 import ./outlook
 import ./plan { Plan }
-import ./problem { Problem }
+import ./problem { Problem, Term }
 import ./search { Goal, Outcome, find_plan }
 
 // No plan has fewer than `min_terms` terms. This one has more only if a search gave up.
@@ -18,13 +18,35 @@ pub fn with_unlimited_time(problem: Problem, effort: Effort) -> Outcome {
   find_plan(finished, Goal { term_count: 0 }, effort)
 }
 
+// A whole search found no plan of `term_count` terms, or the caller knows that there's none.
+spec fn is_too_few(problem: Problem, floor: Size, effort: Effort, term_count: Int) -> Bool {
+  term_count < floor or find_plan(problem, Goal { term_count }, effort) is :impossible
+}
+
+spec fn sits_out(problem: Problem, from: Term, to: Term) -> Bool {
+  every term in from..to { not problem.attends(term) }
+}
+
 // The caller may know already that there's no plan with fewer than `floor` terms.
 pub fn find_soonest(problem: Problem, floor: Size, effort: Effort) -> Soonest {
   claim if succeeds { result.plan.is_valid(problem) }
 
+  // A search that gave up is never taken to show that there's no plan, or none that's sooner.
+  claim if fails NoPlan.impossible { with_unlimited_time(problem, effort) is :impossible }
+  claim if succeeds { result.min_terms <= result.plan.terms.size }
+  claim if succeeds {
+    any term_count in -1..result.min_terms {
+      is_too_few(problem, floor, effort, term_count)
+        and sits_out(problem, term_count, result.min_terms - 1)
+    }
+  }
+
   var best = first_plan(problem, floor, effort)
   var min_terms = best.terms.size, term_count = best.terms.size
   while term_count > floor {
+    invariant term_count <= min_terms <= best.terms.size
+    invariant sits_out(problem, term_count - 1, min_terms - 1)
+
     term_count -= 1
 
     // A plan never ends with a term that she sits out.
@@ -47,6 +69,7 @@ pub fn find_soonest(problem: Problem, floor: Size, effort: Effort) -> Soonest {
 // Allows more and more terms until a plan turns up.
 fn first_plan(problem: Problem, floor: Size, effort: Effort) -> Plan {
   claim if succeeds { result.is_valid(problem) }
+  claim if fails NoPlan.impossible { with_unlimited_time(problem, effort) is :impossible }
 
   match with_unlimited_time(problem, effort) {
     :found(_) => {}
