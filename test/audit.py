@@ -35,8 +35,11 @@ def check_date(printout, depth):
         assert not sooner, f"she can finish sooner: {sooner}"
 
 
-def check_reassignment(printout, depth):
-    """Rule 5, and that she's told of each course that stays only because the plan needs it there."""
+def check_stays(printout):
+    """A course that would complete another requirement stays only if it's needed, and she's told.
+
+    Returns the requirements that completed courses satisfy.
+    """
     college = printout.college
     old = {name: college.completed.intersection(codes) for name, codes in printout.plan.counted.items()}
     satisfied = [name for name in old if college.meets(name, old[name])]
@@ -53,9 +56,15 @@ def check_reassignment(printout, depth):
             assert not college.meets(holder, set(printout.plan.counted[holder]) - {code}), f"{holder} can spare {code}"
             stays.add((code, to, holder))
     assert stays == printout.stays.keys(), stays ^ printout.stays.keys()
+    return satisfied
+
+
+def check_reassignment(printout, depth):
+    """Rule 5."""
+    satisfied = check_stays(printout)
 
     # Even if the program owns up to giving up, it mustn't miss a move that the rival can find.
-    for to in sorted({to for _, to, _ in stays}):
+    for to in sorted({to for _, to, _ in printout.stays}):
         better = rival_plan(printout, len(printout.plan.terms), depth, by_old_credits=satisfied + [to])
         assert not better, f"completed courses could satisfy {to} too: {better}"
 

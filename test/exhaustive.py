@@ -1,0 +1,73 @@
+"""Exact answers for a college of a dozen courses or so, by trying everything.
+
+Having passed more courses never hurts her, so it tries only the loads that have no room for more.
+"""
+import functools
+import itertools
+
+
+def subsets(codes):
+    return [frozenset(each) for size in range(len(codes) + 1) for each in itertools.combinations(codes, size)]
+
+
+class Exhaustive:
+    def __init__(self, college):
+        self.college = college
+        self.ways = {name: self.least_ways(name) for name in college.requirements}
+        self.graduates = functools.cache(self.graduates)
+        self.can_finish = functools.cache(self.can_finish)
+
+    def least_ways(self, name):
+        """Each set of courses that meets a requirement with none to spare, and those that it uses up."""
+        enough = {
+            codes for codes in subsets(self.college.requirements[name][0].among) if self.college.meets(name, codes)
+        }
+        return [
+            (codes, {code for code in codes if not self.college.may_share(code, name)})
+            for codes in enough if not any(codes - {code} in enough for code in codes)
+        ]
+
+    def graduates(self, passed, by_old_credits):
+        college = self.college
+        if college.credits_of(passed) + college.other_credits < college.total:
+            return False
+
+        used_up = {frozenset()}
+        for name, ways in self.ways.items():
+            allowed = college.completed if name in by_old_credits else passed
+            owns = [own for codes, own in ways if codes <= allowed]
+            used_up = {used | own for used in used_up for own in owns if not used & own}
+        return bool(used_up)
+
+    def open_courses(self, passed, term):
+        college, season = self.college, self.college.season(term)
+        return [
+            code for code, course in college.courses.items()
+            if code not in passed and season in course["offered"]
+            and college.credits[code] <= college.limits.get(season, -1)
+            and all(passed.intersection(choices) for choices in college.needs[code])
+        ]
+
+    def full_loads(self, passed, term):
+        credits, codes = self.college.credits, self.open_courses(passed, term)
+        loads = [(frozenset(), self.college.limits.get(self.college.season(term), 0))]
+        for code in codes:
+            loads += [(load | {code}, room - credits[code]) for load, room in loads if credits[code] <= room]
+        return [load for load, room in loads if all(code in load or credits[code] > room for code in codes)]
+
+    def can_finish(self, passed, term, term_count, by_old_credits=frozenset()):
+        if term == term_count:
+            return self.graduates(passed, by_old_credits)
+        return any(
+            self.can_finish(passed | load, term + 1, term_count, by_old_credits)
+            for load in self.full_loads(passed, term)
+        )
+
+    def soonest(self, passed, term):
+        """How many terms will have gone by when she can first graduate, or None if she never can."""
+        some_day = passed = frozenset(passed)
+        for later in range(len(self.college.courses) * len(self.college.seasons)):
+            some_day = some_day.union(self.open_courses(some_day, later))
+        if not self.graduates(some_day, frozenset()):
+            return None
+        return next(count for count in itertools.count(term) if self.can_finish(passed, term, count))

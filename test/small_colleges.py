@@ -1,0 +1,118 @@
+#!/usr/bin/env python3
+"""Compares all that the built program prints with exact answers, for colleges of 8 to 13 courses.
+
+It goes from the JSON files to the printed text, and uses every field that the README lists. To try
+more colleges by hand, pass the first seed and the number of seeds.
+"""
+import collections
+import random
+import sys
+
+from audit import check_stays
+from college import College
+from exhaustive import Exhaustive
+from printout import Flag, Printout, run
+
+CALENDARS = [["Year"], ["Spring", "Fall"], ["Spring", "Summer", "Fall"], ["Winter", "Spring", "Summer", "Fall"]]
+TAGS = ["lab", "upper"]
+
+
+def some_of(rng, items, chance):
+    """At least one of the items."""
+    return [item for item in items if rng.random() < chance] or [rng.choice(items)]
+
+
+def make_quota(rng, within, tags, most):
+    """A quota in any of its forms, and the courses that it selects."""
+    quota = {"from": some_of(rng, within, 0.45)} if rng.random() < 0.7 else {}
+    among = quota.get("from", within)
+    tag = rng.choice(TAGS)
+    if rng.random() < 0.35 and any(tag in tags[code] for code in among):
+        quota["tag"], among = tag, [code for code in among if tag in tags[code]]
+
+    if quota and len(among) <= most and rng.random() < 0.6:
+        return quota, among
+    for field in rng.choice([["courses"], ["courses"], ["credits"], ["courses", "credits"]]):
+        count = rng.randint(1, min(most, len(among)))
+        quota[field] = count if field == "courses" else rng.choice([2.25, 3]) * count
+    return quota, among
+
+
+def make_college(seed):
+    rng = random.Random(seed)
+    seasons = rng.choice(CALENDARS)
+    codes = [f"C{number}" for number in range(rng.randint(8, 13))]
+    tags = {code: [tag for tag in TAGS if rng.random() < 0.5] for code in codes}
+
+    requirements = []
+    for number in range(rng.randint(2, 4)):
+        whole, among = make_quota(rng, codes, tags, 3)
+        parts = [make_quota(rng, among, tags, 1)[0] for _ in range(rng.choice([0, 0, 1, 2]))]
+        requirements.append({"name": f"R{number}", **whole, "including": parts})
+    if rng.random() < 0.5 and any("upper" in each for each in tags.values()):
+        requirements.append({"name": "Upper", "tag": "upper", "credits": rng.choice([6, 9, 12])})
+    rng.shuffle(requirements)
+
+    courses = []
+    for number, code in enumerate(codes):
+        earlier = codes if rng.random() < 0.05 else codes[:number]
+        courses.append({
+            "code": code,
+            "title": rng.choice(["", "Writing II", "Étude\nin two lines"]),
+            "credits": rng.choice([0, 0.1, 1.5, 2.25, 3, 3, 3, 3, 4, 4]),
+            "offered": some_of(rng, seasons, 0.7) if rng.random() < 0.95 else [],
+            "prerequisites": [" or ".join(some_of(rng, earlier, 0.1)) for _ in range(rng.randint(0, 4) // 2) if earlier],
+            "tags": tags[code],
+            "also_counts_toward": ["Upper"] * ("upper" in tags[code])
+            + [f"R{other}" for other in range(4) if rng.random() < 0.06],
+        })
+    rng.shuffle(courses)
+
+    student = {
+        "completed": rng.choices(codes, k=rng.randint(0, 5)),
+        "other_credits": rng.choice([0, 0, 0.2, 3]),
+        "first_term": f"{rng.choice(seasons)} {rng.randint(2027, 2030)}",
+        "max_credits": {season: rng.choice([4, 6, 6, 7.5, 9, 12]) for season in some_of(rng, seasons, 0.85)},
+    }
+    degree = {"name": "BA", "total_credits": rng.choice([0, 0, 15, 19.35, 24]), "requirements": requirements}
+    return {"terms": seasons, "courses": courses}, degree, student
+
+
+def check(college, seen):
+    exact, result = Exhaustive(college), run(college)
+    term_count = exact.soonest(college.completed, 0)
+    if term_count is None:
+        assert result.returncode == 1 and "no plan earns this degree" in result.stderr and not result.stdout
+        seen["no plan"] += 1
+        return
+
+    printout = Printout(college, result)
+    assert printout.min_terms == len(printout.plan.terms) == term_count and not printout.doubts()
+
+    flags, passed = {}, set(college.completed)
+    for term, codes in enumerate(printout.plan.terms):
+        passed.update(codes)
+        for failed in codes:
+            needed = exact.soonest(passed - {failed}, term + 1)
+            if needed > term_count:
+                flags[failed] = Flag(is_certain=True, term_count=needed, is_exact=True)
+            seen["flagged" if failed in flags else "safe"] += 1
+    assert printout.flags == flags
+
+    satisfied = frozenset(check_stays(printout))
+    for name in college.requirements.keys() - satisfied:
+        assert not exact.can_finish(frozenset(college.completed), 0, term_count, satisfied | {name}), name
+    seen["stays"] += len(printout.stays)
+
+
+if __name__ == "__main__":
+    first, count = map(int, sys.argv[1:]) if sys.argv[1:] else (0, 1200)
+    seen = collections.Counter()
+    for seed in range(first, first + count):
+        try:
+            check(College(*make_college(seed)), seen)
+        except AssertionError as error:
+            raise AssertionError(f"seed {seed}: {error}") from error
+
+    print(dict(seen))
+    assert all(seen[kind] >= count / 50 for kind in ["no plan", "flagged", "safe", "stays"]), seen
