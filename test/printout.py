@@ -9,13 +9,13 @@ from dataclasses import dataclass
 from college import Plan, hundredths
 
 
-def run(college):
+def run(college, *options):
     with tempfile.TemporaryDirectory(dir=".") as folder:
         paths = [f"{folder}/{name}.json" for name in ["catalog", "degree", "student"]]
         for path, contents in zip(paths, college.files):
             with open(path, "w") as file:
                 json.dump(contents, file)
-        return subprocess.run([os.environ["PROGRAM"], *paths], capture_output=True, text=True)
+        return subprocess.run([os.environ["PROGRAM"], *paths, *options], capture_output=True, text=True)
 
 
 @dataclass

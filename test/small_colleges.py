@@ -16,6 +16,9 @@ from printout import Flag, Printout, run
 CALENDARS = [["Year"], ["Spring", "Fall"], ["Spring", "Summer", "Fall"], ["Winter", "Spring", "Summer", "Fall"]]
 TAGS = ["lab", "upper"]
 
+# A search gives up on these, small as they are, unless it's given more effort.
+HARD_SEEDS = [101927, 200595, 402549]
+
 
 def some_of(rng, items, chance):
     """At least one of the items."""
@@ -87,6 +90,10 @@ def check(college, seen):
         return
 
     printout = Printout(college, result)
+    if printout.doubts():
+        assert printout.min_terms <= term_count
+        printout = Printout(college, run(college, "--effort", "100"))
+        seen["needed more effort"] += 1
     assert printout.min_terms == len(printout.plan.terms) == term_count and not printout.doubts()
 
     flags, passed = {}, set(college.completed)
@@ -108,7 +115,7 @@ def check(college, seen):
 if __name__ == "__main__":
     first, count = map(int, sys.argv[1:]) if sys.argv[1:] else (0, 1200)
     seen = collections.Counter()
-    for seed in range(first, first + count):
+    for seed in [*range(first, first + count), *HARD_SEEDS]:
         try:
             check(College(*make_college(seed)), seen)
         except AssertionError as error:
@@ -116,3 +123,4 @@ if __name__ == "__main__":
 
     print(dict(seen))
     assert all(seen[kind] >= count / 50 for kind in ["no plan", "flagged", "safe", "stays"]), seen
+    assert 0 < seen["needed more effort"] <= len(HARD_SEEDS) + count / 1000, seen
