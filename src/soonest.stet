@@ -18,13 +18,21 @@ pub fn with_unlimited_time(problem: Problem, effort: Effort) -> Outcome {
   find_plan(finished, Goal { term_count: 0 }, effort)
 }
 
-// A whole search found no plan of `term_count` terms, or the caller knows that there's none.
-spec fn is_too_few(problem: Problem, floor: Size, effort: Effort, term_count: Int) -> Bool {
-  term_count < floor or find_plan(problem, Goal { term_count }, effort) is :impossible
-}
-
 spec fn sits_out(problem: Problem, from: Term, to: Term) -> Bool {
   every term in from..to { not problem.attends(term) }
+}
+
+// A whole search found no plan of `term_count` terms, or the caller knows that there's none. Any
+// more terms short of `min_terms` are ones that she sits out.
+spec fn rules_out_sooner(
+  problem: Problem,
+  floor: Size,
+  effort: Effort,
+  term_count: Int,
+  min_terms: Int,
+) -> Bool {
+  (term_count < floor or find_plan(problem, Goal { term_count }, effort) is :impossible)
+    and sits_out(problem, term_count, min_terms - 1)
 }
 
 // The caller may know already that there's no plan with fewer than `floor` terms.
@@ -36,8 +44,7 @@ pub fn find_soonest(problem: Problem, floor: Size, effort: Effort) -> Soonest {
   claim if succeeds { result.min_terms <= result.plan.terms.size }
   claim if succeeds {
     any term_count in -1..result.min_terms {
-      is_too_few(problem, floor, effort, term_count)
-        and sits_out(problem, term_count, result.min_terms - 1)
+      rules_out_sooner(problem, floor, effort, term_count, result.min_terms)
     }
   }
 
@@ -56,13 +63,19 @@ pub fn find_soonest(problem: Problem, floor: Size, effort: Effort) -> Soonest {
         term_count = plan.terms.size
         best = plan
       }
-      :impossible => break
+      :impossible => {
+        // This names the `term_count` that the claim says exists.
+        prove rules_out_sooner(problem, floor, effort, term_count, min_terms)
+        return Soonest { plan: best, min_terms }
+      }
       :gave_up => {}
     }
 
     min_terms = term_count
   }
 
+  // Here the caller's floor rules out the rest.
+  prove rules_out_sooner(problem, floor, effort, term_count - 1, min_terms)
   Soonest { plan: best, min_terms }
 }
 
