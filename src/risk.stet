@@ -55,7 +55,6 @@ fn check_recovery(problem: Problem, plan: Plan, term: Size, failed: CourseId, re
   history = plan.terms[..term + 1].map(ids => ids.filter(id => id != failed))
   whole = Plan { terms: history + recovery.terms, counted: recovery.counted }
   if not whole.is_valid(problem) { panic("a recovery doesn't follow on from the failure") }
-  prove rules.starts_with_failure(whole, plan, term, failed)
 }
 
 // The date after the failure, if it gives one, is later than the plan's and can be met.
@@ -139,14 +138,8 @@ pub fn find_risks(problem: Problem, plan: Plan, effort: Effort) -> List<Risk> {
 
   var risks = List<Risk>()
   for term, courses in plan.terms {
-    invariant every risk in risks { has_feasible_date(problem, plan, risk) }
-    invariant every done in 0..term {
-      every id in plan.terms[done] { is_safe_or_flagged(problem, plan, risks, done, id) }
-    }
-
     in_order = courses.sorted()
     for at, course in in_order {
-      invariant every risk in risks { has_feasible_date(problem, plan, risk) }
       invariant every done in 0..term {
         every id in plan.terms[done] { is_safe_or_flagged(problem, plan, risks, done, id) }
       }

@@ -22,16 +22,9 @@ spec fn sits_out(problem: Problem, from: Term, to: Term) -> Bool {
   every term in from..to { not problem.attends(term) }
 }
 
-// A whole search found no plan of `term_count` terms, or the caller knows that there's none. Any
-// more terms short of `min_terms` are ones that she sits out.
-spec fn rules_out_sooner(
-  problem: Problem,
-  floor: Size,
-  effort: Effort,
-  term_count: Int,
-  min_terms: Int,
-) -> Bool {
-  (term_count < floor or find_plan(problem, Goal { term_count }, effort) is :impossible)
+// Of the plans shorter than `min_terms`, the longest could have this many terms.
+spec fn is_next_sooner(problem: Problem, term_count: Int, min_terms: Int) -> Bool {
+  (term_count == 0 or problem.attends(term_count - 1))
     and sits_out(problem, term_count, min_terms - 1)
 }
 
@@ -43,8 +36,10 @@ pub fn find_soonest(problem: Problem, floor: Size, effort: Effort) -> Soonest {
   claim if fails NoPlan.impossible { with_unlimited_time(problem, effort) is :impossible }
   claim if succeeds { result.min_terms <= result.plan.terms.size }
   claim if succeeds {
-    any term_count in -1..result.min_terms {
-      rules_out_sooner(problem, floor, effort, term_count, result.min_terms)
+    every term_count in floor..result.min_terms {
+      if is_next_sooner(problem, term_count, result.min_terms) {
+        find_plan(problem, Goal { term_count }, effort) is :impossible
+      }
     }
   }
 
@@ -52,6 +47,8 @@ pub fn find_soonest(problem: Problem, floor: Size, effort: Effort) -> Soonest {
   var min_terms = best.terms.size, term_count = best.terms.size
   while term_count > floor {
     invariant term_count <= min_terms <= best.terms.size
+
+    // The counts that have been skipped since the last search all end in terms that she sits out.
     invariant sits_out(problem, term_count - 1, min_terms - 1)
 
     term_count -= 1
@@ -63,19 +60,13 @@ pub fn find_soonest(problem: Problem, floor: Size, effort: Effort) -> Soonest {
         term_count = plan.terms.size
         best = plan
       }
-      :impossible => {
-        // This names the `term_count` that the claim says exists.
-        prove rules_out_sooner(problem, floor, effort, term_count, min_terms)
-        return Soonest { plan: best, min_terms }
-      }
+      :impossible => break
       :gave_up => {}
     }
 
     min_terms = term_count
   }
 
-  // Here the caller's floor rules out the rest.
-  prove rules_out_sooner(problem, floor, effort, term_count - 1, min_terms)
   Soonest { plan: best, min_terms }
 }
 
