@@ -66,6 +66,19 @@ pub spec fn has_feasible_date(problem: Problem, plan: Plan, risk: Risk) -> Bool 
   }
 }
 
+// A search that gave up is never taken to show that she can't stay on time.
+pub spec fn is_certain_with_reason(
+  problem: Problem,
+  plan: Plan,
+  risk: Risk,
+  effort: Effort,
+) -> Bool {
+  if not risk.is_certain { return true }
+  if not 0 <= risk.term < plan.terms.size { return false }
+  on_time = Goal { term_count: plan.terms.size - risk.term - 1 }
+  find_plan(after_failing(problem, plan, risk.term, risk.course), on_time, effort) is :impossible
+}
+
 fn judge(problem: Problem, plan: Plan, term: Size, course: CourseId, effort: Effort) -> Verdict {
   claim if result is :safe(recovery) {
     recovery.is_valid(after_failing(problem, plan, term, course))
@@ -78,14 +91,7 @@ fn judge(problem: Problem, plan: Plan, term: Size, course: CourseId, effort: Eff
       risk.course == course and risk.term == term and has_feasible_date(problem, plan, risk)
   }
 
-  // A search that gave up is never taken to show that she can't stay on time.
-  claim if result is :risky(risk) and risk.is_certain {
-    find_plan(
-      after_failing(problem, plan, term, course),
-      Goal { term_count: plan.terms.size - term - 1 },
-      effort,
-    ) is :impossible
-  }
+  claim if result is :risky(risk) { is_certain_with_reason(problem, plan, risk, effort) }
 
   setback = after_failing(problem, plan, term, course)
   terms_left = plan.terms.size - term - 1
@@ -135,6 +141,7 @@ pub spec fn misses_no_risk(problem: Problem, plan: Plan, risks: [Risk]) -> Bool 
 pub fn find_risks(problem: Problem, plan: Plan, effort: Effort) -> List<Risk> {
   claim misses_no_risk(problem, plan, result)
   claim every risk in result { has_feasible_date(problem, plan, risk) }
+  claim every risk in result { is_certain_with_reason(problem, plan, risk, effort) }
 
   var risks = List<Risk>()
   for term, courses in plan.terms {
