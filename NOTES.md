@@ -5,6 +5,9 @@
   courses met that requirement and no longer would, or if the requirement could then no longer be
   met by the graduation term. So an old credit stays where it is if moving it would postpone
   graduation. It does move if the only price is more credits in the same terms.
+- **What if a search can't tell in time whether a move would postpone graduation?** Rule 5 asks for
+  the move if it wouldn't, but deciding that is as hard as planning. We keep the date, leave the
+  course where it is, and say that the search gave up, so that she can raise `--effort`.
 - **What is "one failure"?** She fails that one course, passes all else up to the end of its term,
   and then plans afresh. She may retake the course or take another in its place.
 - **How does the catalog allow a course to count twice?** The course names the requirements that it
