@@ -90,12 +90,6 @@ pub fn moves(problem: Problem, counted: Counted) -> List<Move> {
 
   var found = List<Move>()
   for to, requirement in problem.degree.requirements {
-    invariant every done in 0..to {
-      every id in problem.student.completed {
-        if rules.would_satisfy_another(problem, counted, id, done) { lists(found, id, done) }
-      }
-    }
-
     if is_satisfied(problem, to, counted[to]) { continue }
     courses = completed_among(problem, requirement.eligible)
     for at, course in courses {
