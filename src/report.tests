@@ -33,3 +33,10 @@ test "says whether a completed course has to stay, or its search gave up" {
   expect declined_moves(problem, plan, [1])
     == stays + "That search gave up, so there may be one. A higher --effort searches longer.\n"
 }
+
+test "a course is a free elective if a required one meets the prerequisite that it could" {
+  courses = [course(), course(), course(after: [[0, 1]])]
+  problem = problem_of(courses, [pick("R", 2, [0, 2])], total_credits: 9)
+  plan = Plan { terms: [[0, 1], [2]], counted: [[0, 2]] }
+  expect schedule(problem, plan, []).lines()[2] == "    C1    3  free elective"
+}
