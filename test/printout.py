@@ -32,7 +32,7 @@ class Printout:
     def __init__(self, college, result):
         assert result.returncode == 0, result.stderr
         self.college, self.text = college, result.stdout
-        self.marks = {}
+        self.marks, self.purposes = {}, {}
         self.plan = Plan(self.read_terms(), self.read_counted())
         self.min_terms = self.read_headline()
         self.flags = self.read_flags()
@@ -42,6 +42,27 @@ class Printout:
         earned = college.credits_of(college.completed) + college.other_credits
         figures = re.search(r"^Credits: (\S+) earned \+ (\S+) planned = ([\d.]+)", self.text, re.M)
         assert list(map(hundredths, figures.groups())) == [earned, total - earned, total]
+        self.check_purposes()
+
+    def check_purposes(self):
+        """She could swap all the free electives for others, but no course that's called a prerequisite."""
+        free = {code for code, purpose in self.purposes.items() if purpose == "free elective"}
+        passed, dependents = set(self.college.completed), {code: set() for code in self.purposes}
+        for codes in self.plan.terms:
+            for code in codes:
+                for choices in self.college.needs[code]:
+                    ways = passed.intersection(choices)
+                    assert ways, f"{code} depends on a free elective"
+                    if len(ways) == 1:
+                        dependents.setdefault(ways.pop(), set()).add(code)
+            passed.update(set(codes) - free)
+
+        for code, purpose in self.purposes.items():
+            if names := [name for name, codes in self.plan.counted.items() if code in codes]:
+                assert purpose == " and ".join(names), code
+            elif code not in free:
+                named = set(purpose.removeprefix("prerequisite of ").split(", "))
+                assert named == dependents[code], f"{code} is called a {purpose}, and is needed by {dependents[code]}"
 
     def doubts(self):
         hedges = ["possible sooner", "may postpone", "at the latest", "search gave up"]
@@ -56,6 +77,7 @@ class Printout:
             codes = [row[4:].split()[0] for row in rows.splitlines()]
             assert self.college.credits_of(codes) == (hundredths(load) if codes else 0), name
             self.marks |= {code: row[2] for code, row in zip(codes, rows.splitlines()) if row[2] != " "}
+            self.purposes |= {code: row.rsplit("  ", 1)[1] for code, row in zip(codes, rows.splitlines())}
             terms.append(codes)
         return terms
 
