@@ -37,4 +37,6 @@
 - Credit amounts are minimums, so a plan may go over one, and a term has no minimum load.
 - Required courses go as early as they fit, and free electives fill the room that's left. Any course
   in the catalog may be picked as a free elective.
+- A course is called a prerequisite only of those that she couldn't take without it. She can swap
+  all of the free electives for others, and still have every prerequisite.
 - The same files and `--effort` always give the same plan.

@@ -10,9 +10,8 @@ pub data Plan {
 
 pub fn Plan.courses(self) -> List<CourseId> { @terms.flatten() }
 
-pub fn Plan.term_of(self, id: CourseId) -> Term {
-  @terms.find_where(courses => courses.has(id)) else panic("the course is in the plan")
-}
+// Whether the course counts toward any requirement.
+pub fn Plan.counts(self, id: CourseId) -> Bool { @counted.any(ids => ids.has(id)) }
 
 // The credits that she'll have when she graduates.
 pub fn Plan.total_credits(self, problem: Problem) -> CreditTotal {
@@ -44,7 +43,7 @@ fn fits_term(problem: Problem, term: Term, courses: [CourseId]) -> Bool {
     and courses.all(id => problem.catalog.courses[id].offered.has(season))
 }
 
-fn has_prerequisites(course: Course, passed: Set<CourseId>) -> Bool {
+pub fn has_prerequisites(course: Course, passed: Set<CourseId>) -> Bool {
   course.prerequisites.all(choices => choices.any(id => passed.has(id)))
 }
 

@@ -131,7 +131,7 @@ fn tidied(problem: Problem, plan: Plan) -> Plan {
 
   var tidy = Plan { terms: plan.terms, counted: old_credits.reassigned(problem, plan.counted) }
   for _, id in reverse plan.courses() {
-    if tidy.counted.any(ids => ids.has(id)) { continue }
+    if tidy.counts(id) { continue }
     shorter = without(tidy, id)
     if shorter.is_valid(problem) { tidy = shorter }
   }

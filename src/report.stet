@@ -4,6 +4,7 @@ import ./catalog { CourseId, CreditTotal }
 import ./old_credits
 import ./plan { Plan }
 import ./problem { Problem }
+import ./purpose { dependents, free_electives }
 import ./risk { Risk, misses_no_risk }
 import ./rules
 
@@ -59,21 +60,15 @@ fn headline(problem: Problem, plan: Plan, min_terms: Size) -> Text {
 }
 
 // Why the course is in the plan.
-fn purpose(problem: Problem, plan: Plan, id: CourseId) -> Text {
+fn purpose(problem: Problem, plan: Plan, id: CourseId, free: Set<CourseId>) -> Text {
   var names = List<Text>()
   for index, requirement in problem.degree.requirements {
     if plan.counted[index].has(id) { names.push(requirement.name) }
   }
 
   if not names.is_empty() { return names.join(" and ") }
-  later = plan.terms.last_items(plan.terms.size - 1 - plan.term_of(id)).flatten()
-  opened = later.filter(other => {
-    problem.catalog.courses[other].prerequisites.any(choices => {
-      choices.has(id) and not choices.any(choice => problem.student.completed.has(choice))
-    })
-  })
-
-  if opened.is_empty() { "free elective" } else { "prerequisite of {codes(problem, opened)}" }
+  if free.has(id) { return "free elective" }
+  "prerequisite of {codes(problem, dependents(problem, plan, id, free))}"
 }
 
 fn flag(risk: Risk) -> Text {
@@ -81,6 +76,8 @@ fn flag(risk: Risk) -> Text {
 }
 
 fn schedule(problem: Problem, plan: Plan, risks: [Risk]) -> Text {
+  free = free_electives(problem, plan)
+
   // The terms share one table, so that their columns line up.
   rows = plan.terms.flat_map(ids => ids.sorted()).map(id => {
     course = problem.catalog.courses[id]
@@ -89,7 +86,7 @@ fn schedule(problem: Problem, plan: Plan, risks: [Risk]) -> Text {
       "{mark} {course.code}",
       course.title,
       number(course.credits),
-      purpose(problem, plan, id),
+      purpose(problem, plan, id, free),
     ].list()
   })
 
@@ -162,7 +159,7 @@ fn requirements(problem: Problem, plan: Plan) -> Text {
     if plan.counted[index].is_empty() { rows.push([requirement.name, "needs nothing"]) }
   }
 
-  spare = problem.student.completed.filter(id => not plan.counted.any(ids => ids.has(id)))
+  spare = problem.student.completed.filter(id => not plan.counts(id))
   rows.append(listing(problem, "(no requirement)", [("completed", spare)]))
   if rows.is_empty() { "" } else { "What counts toward what\n" + indented(rows).join("") }
 }
