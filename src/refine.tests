@@ -28,6 +28,14 @@ test "a course that fits two requirements goes where it saves the most" {
   expect plan.counted == [[1], [0]]
 }
 
+test "a later course takes the room of one that's no longer needed" {
+  courses = [course(), course(), course(after: [[1]]), course(), course()]
+  requirements = [pick("A", 1, [0, 4]), pick("B", 3, [1, 2, 3])]
+  problem = problem_of(courses, requirements, completed: [4], max_credits: 6)
+  plan = Plan { terms: [[0, 1], [2, 3]], counted: [[0], [1, 2, 3]] }
+  expect refined(problem, plan, ample).plan.terms == [[1, 3], [2]]
+}
+
 test "in the model, no plan as short satisfies another requirement, or the same ones for fewer credits" {
   for problem in model.random_problems(6000) {
     plan = best_plan(problem) catch :impossible { continue }
