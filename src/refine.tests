@@ -76,3 +76,28 @@ test "when its searches give up, it owns up to each move that the model could ma
 
   expect missed > 0
 }
+
+// The courses that she could take in an earlier term, on top of those that it has.
+fn waiting_courses(problem: Problem, plan: Plan) -> List<CourseId> {
+  var waiting = List<CourseId>(), passed = model.mask_of(problem.student.completed)
+  for term, ids in plan.terms {
+    possible = model.after_term(problem, Set.of([passed]), term)
+    passed |= model.mask_of(ids)
+    later = plan.terms[term + 1..].flatten()
+    waiting.append(later.filter(id => possible.has(passed | model.mask_of([id]))))
+  }
+
+  waiting
+}
+
+test "no course waits while an earlier term could have it, however many are dropped" {
+  for problem in model.random_problems(6000) {
+    // A plan for a higher total has courses that she doesn't need.
+    var harder = copy problem
+    harder.degree.total_credits += 6
+    for asked in [problem, harder] {
+      first = find_soonest(asked, 0, ample).plan catch :impossible { continue }
+      expect waiting_courses(problem, refined(problem, first, ample).plan).is_empty()
+    }
+  }
+}

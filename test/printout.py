@@ -43,6 +43,7 @@ class Printout:
         figures = re.search(r"^Credits: (\S+) earned \+ (\S+) planned = ([\d.]+)", self.text, re.M)
         assert list(map(hundredths, figures.groups())) == [earned, total - earned, total]
         self.check_purposes()
+        self.check_nothing_waits()
 
     def check_purposes(self):
         """She could swap all the free electives for others, but no course that's called a prerequisite."""
@@ -63,6 +64,18 @@ class Printout:
             elif code not in free:
                 named = set(purpose.removeprefix("prerequisite of ").split(", "))
                 assert named == dependents[code], f"{code} is called a {purpose}, and is needed by {dependents[code]}"
+
+    def check_nothing_waits(self):
+        """No course is put off past a term in which she could take it on top of the others."""
+        college, passed = self.college, set(self.college.completed)
+        for term, codes in enumerate(self.plan.terms):
+            season = college.season(term)
+            room = college.limits.get(season, -1) - college.credits_of(codes)
+            for code in sum(self.plan.terms[term + 1:], []):
+                is_open = all(passed.intersection(choices) for choices in college.needs[code])
+                fits = season in college.courses[code]["offered"] and college.credits[code] <= room
+                assert not (is_open and fits), f"{code} could be taken in {college.term_name(term)}"
+            passed.update(codes)
 
     def doubts(self):
         hedges = ["possible sooner", "may postpone", "at the latest", "search gave up"]
