@@ -35,8 +35,9 @@
   many degrees. Any other unknown course, term or field is refused, and so is a requirement or a
   condition that matches no course. Names are compared exactly, and the first year is 1 to 9999.
 - Credit amounts are minimums, so a plan may go over one, and a term has no minimum load.
-- Required courses go as early as they fit, and free electives fill the room that's left. Any course
-  in the catalog may be picked as a free elective.
+- No course waits for a later term if an earlier one could have it too. Free electives mostly come
+  last, but one may go before a required course, as when the credits fit better that way.
+- Any course in the catalog may be picked as a free elective.
 - A course is called a prerequisite only of those that she couldn't take without it. She can swap
   all of the free electives for others, and still have every prerequisite.
 - The same files and `--effort` always give the same plan.

@@ -34,7 +34,7 @@ fn has_no_repeats(ids: [CourseId]) -> Bool {
   true
 }
 
-fn fits_term(problem: Problem, term: Term, courses: [CourseId]) -> Bool {
+pub fn fits_term(problem: Problem, term: Term, courses: [CourseId]) -> Bool {
   claim result == rules.suits_term(problem, term, courses)
 
   season = problem.season_of(term)

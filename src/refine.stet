@@ -1,6 +1,6 @@
 // Improves a plan without making it longer: it asks for fewer credits, and gets more from the old
 // ones.
-import ./catalog { CourseId }
+import ./compact { compacted }
 import ./effort { Effort }
 import ./old_credits
 import ./plan { Plan }
@@ -121,7 +121,7 @@ fn lightest(problem: Problem, plan: Plan, by_old_credits: [Int], effort: Effort)
   }
 }
 
-// Reassigns completed courses, and drops the planned ones that then serve no purpose.
+// Reassigns completed courses, and does without the planned ones that then serve no purpose.
 fn tidied(problem: Problem, plan: Plan) -> Plan {
   claim every move in old_credits.moves(problem, result.counted) {
     not move.is_harmless(problem, result.counted)
@@ -129,18 +129,6 @@ fn tidied(problem: Problem, plan: Plan) -> Plan {
 
   claim rules.leaves_nothing_to_reassign(problem, result.counted)
 
-  var tidy = Plan { terms: plan.terms, counted: old_credits.reassigned(problem, plan.counted) }
-  for _, id in reverse plan.courses() {
-    if tidy.counts(id) { continue }
-    shorter = without(tidy, id)
-    if shorter.is_valid(problem) { tidy = shorter }
-  }
-
-  tidy
-}
-
-fn without(plan: Plan, id: CourseId) -> Plan {
-  var terms = plan.terms.map(ids => ids.filter(other => other != id))
-  while terms.last() is some(last) and last.is_empty() { terms.pop() }
-  Plan { terms, counted: plan.counted }
+  counted = old_credits.reassigned(problem, plan.counted)
+  Plan { terms: compacted(problem, Plan { terms: plan.terms, counted }).terms, counted }
 }

@@ -1,3 +1,4 @@
+import ./catalog { CourseId }
 import ./model
 import ./samples { course, pick, problem_of }
 import ./soonest { find_soonest }
