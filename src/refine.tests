@@ -1,4 +1,4 @@
-import ./catalog { CourseId }
+import ./catalog { CourseId, Credits }
 import ./model
 import ./samples { course, pick, problem_of }
 import ./soonest { find_soonest }
@@ -35,6 +35,16 @@ test "a later course takes the room of one that's no longer needed" {
   problem = problem_of(courses, requirements, completed: [4], max_credits: 6)
   plan = Plan { terms: [[0, 1], [2, 3]], counted: [[0], [1, 2, 3]] }
   expect refined(problem, plan, ample).plan.terms == [[1, 3], [2]]
+}
+
+test "owns up to a move that it gave up on, when the other half of the requirement is a spare course" {
+  // With C1 moved to B, C0 and C1 satisfy it. A then takes C3, which is a tight fit.
+  courses = [1, 1, 2, 2, 5, 4, 3, 3, 3].map(credits => course(Credits(credits)))
+  requirements = [pick("A", 6, [1, 3, 4, 5, 6, 7, 8]), pick("B", 0, [0, 1, 2], credits: 2)]
+  problem = problem_of(courses, requirements, completed: [0, 1], max_credits: 10)
+  plan = Plan { terms: [[2, 4, 6], [5, 7, 8]], counted: [[1, 4, 5, 6, 7, 8], [0, 2]] }
+  expect refined(problem, plan, ample).plan.counted[1].sorted() == [0, 1]
+  expect refined(problem, plan, Effort { left: 0 }).unsettled == [1]
 }
 
 test "in the model, no plan as short satisfies another requirement, or the same ones for fewer credits" {
