@@ -37,13 +37,11 @@ pub fn refined(problem: Problem, plan: Plan, effort: Effort) -> Refined {
 
   claim rules.leaves_nothing_to_reassign(problem, result.plan.counted)
 
-  // A course stays only if a whole search found no plan that moves it, or else she's told.
-  claim every to in 0..result.plan.counted.size {
-    every id in problem.student.completed {
-      if rules.would_satisfy_another(problem, result.plan.counted, id, to)
-          and not result.unsettled.has(to) {
-        find_plan(problem, goal_to_satisfy(problem, result.plan, to), effort) is :impossible
-      }
+  // Completed courses leave a requirement unsatisfied only if a whole search found no other way to
+  // count them, or else she's told.
+  claim every to, ids in result.plan.counted {
+    if not rules.is_satisfied(problem, to, ids) and not result.unsettled.has(to) {
+      find_plan(problem, goal_to_satisfy(problem, result.plan, to), effort) is :impossible
     }
   }
 

@@ -66,7 +66,7 @@ test "in the model, no plan as short satisfies another requirement, or the same 
   }
 }
 
-test "when its searches give up, it owns up to each move that the model could make" {
+test "when its searches give up, it owns up to each requirement that the model could satisfy too" {
   effort = Effort { left: 0 }
   var missed = 0
   for problem in model.random_problems(6000) {
@@ -76,9 +76,10 @@ test "when its searches give up, it owns up to each move that the model could ma
 
     var reached = Set.of([model.mask_of(problem.student.completed)])
     for term in 0..plan.terms.size { reached = model.after_term(problem, reached, term) }
-    for (to, _) in model.moves(problem, plan.counted) {
-      wanted = model.satisfied(problem, plan.counted) + [to]
-      if reached.any(passed => model.graduates(problem, passed, wanted)) {
+    satisfied = model.satisfied(problem, plan.counted)
+    for to in 0..plan.counted.size {
+      if satisfied.has(to) { continue }
+      if reached.any(passed => model.graduates(problem, passed, satisfied + [to])) {
         expect unsettled.has(to)
         missed += 1
       }
