@@ -26,7 +26,8 @@
 ## Other rules
 - A completed course that alone would finish a requirement, but has to stay in another that isn't
   finished yet, gets a line that says so. If the search for a way to move it gave up, a second line
-  says that.
+  says that. Any other requirement gets a line if the search for a way to satisfy it with completed
+  courses gave up.
 - A completed course has to be in the catalog. It counts once however often it's listed, and counts
   even if its own prerequisites weren't completed.
 - Prerequisites are finished in an earlier term. There are no corequisites or minimum grades.

@@ -19,7 +19,7 @@ fn completed_among(problem: Problem, ids: [CourseId]) -> List<CourseId> {
 }
 
 // Whether the completed ones among these courses meet the requirement by themselves.
-fn is_satisfied(problem: Problem, requirement: Int, ids: [CourseId]) -> Bool {
+pub fn is_satisfied(problem: Problem, requirement: Int, ids: [CourseId]) -> Bool {
   claim result == rules.is_satisfied(problem, requirement, ids)
 
   meets(problem, requirement, completed_among(problem, ids))

@@ -10,7 +10,7 @@ import ./search { Goal, find_plan }
 
 pub data Refined {
   plan: Plan,
-  // The requirements that one more completed course would satisfy, where the search for a plan that
+  // The requirements that completed courses might satisfy too, where the search for a plan that
   // allows it gave up.
   unsettled: List<Int>,
 }
@@ -27,8 +27,7 @@ fn goal_to_satisfy(problem: Problem, plan: Plan, requirement: Int) -> Goal {
 }
 
 // A move that would leave its old requirement short may still work with other courses, so this
-// plans afresh for each requirement that old credits might satisfy. One pass is enough, since each
-// success only makes the later tries harder.
+// plans afresh for each requirement that old credits might satisfy.
 pub fn refined(problem: Problem, plan: Plan, effort: Effort) -> Refined {
   claim result.plan.is_valid(problem)
   claim every move in old_credits.moves(problem, result.plan.counted) {
@@ -46,18 +45,10 @@ pub fn refined(problem: Problem, plan: Plan, effort: Effort) -> Refined {
   }
 
   var best = lightest(problem, plan, [], effort)
-  for requirement in 0..problem.degree.requirements.size {
-    if old_credits.satisfied(problem, best.counted).has(requirement) { continue }
-
-    goal = goal_to_satisfy(problem, best, requirement)
-    if find_plan(problem, goal, effort) is :found(found) {
-      best = lightest(problem, found, goal.by_old_credits, effort)
-    }
-  }
 
   // Each plan that's found here satisfies one more requirement, so this ends.
   loop {
-    match review_moves(problem, best, effort) {
+    match review(problem, best, effort) {
       :better(found) =>
         best = lightest(problem, found, old_credits.satisfied(problem, found.counted), effort)
       :final(unsettled) => {
@@ -70,23 +61,19 @@ pub fn refined(problem: Problem, plan: Plan, effort: Effort) -> Refined {
 
 type Review = better(Plan) | final(unsettled: List<Int>)
 
-// Few plans leave a move unmade. Asking about each again shows whether its search gave up, and may
-// find a plan, now that more is settled.
-fn review_moves(problem: Problem, plan: Plan, effort: Effort) -> Review {
+// Looks for a plan as short in which completed courses satisfy any one more requirement.
+fn review(problem: Problem, plan: Plan, effort: Effort) -> Review {
   claim if result is :final(unsettled) {
-    every to in 0..plan.counted.size {
-      every id in problem.student.completed {
-        if rules.would_satisfy_another(problem, plan.counted, id, to) and not unsettled.has(to) {
-          find_plan(problem, goal_to_satisfy(problem, plan, to), effort) is :impossible
-        }
+    every to, ids in plan.counted {
+      if not rules.is_satisfied(problem, to, ids) and not unsettled.has(to) {
+        find_plan(problem, goal_to_satisfy(problem, plan, to), effort) is :impossible
       }
     }
   }
 
-  moves = old_credits.moves(problem, plan.counted)
   var unsettled = List<Int>()
-  for to in 0..plan.counted.size {
-    if not moves.any(move => move.to == to) { continue }
+  for to, ids in plan.counted {
+    if old_credits.is_satisfied(problem, to, ids) { continue }
     match find_plan(problem, goal_to_satisfy(problem, plan, to), effort) {
       :found(found) => return :better(found)
       :impossible => {}

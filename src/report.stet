@@ -8,7 +8,7 @@ import ./purpose { dependents, free_electives }
 import ./risk { Risk, misses_no_risk }
 import ./rules
 
-// No plan has fewer than `min_terms` terms. A move to an `unsettled` requirement may be possible.
+// No plan has fewer than `min_terms` terms. Old credits might satisfy the `unsettled` requirements.
 pub fn report(
   problem: Problem,
   plan: Plan,
@@ -166,7 +166,8 @@ fn requirements(problem: Problem, plan: Plan) -> Text {
 
 // She may wonder why a completed course isn't where it would finish a requirement.
 fn declined_moves(problem: Problem, plan: Plan, unsettled: [Int]) -> Text {
-  lines = old_credits.moves(problem, plan.counted).map(move => {
+  moves = old_credits.moves(problem, plan.counted)
+  lines = moves.map(move => {
     from = move.from else panic("a course that counts nowhere has been moved already")
     doubt = if unsettled.has(move.to) {
       "That search gave up, so there may be one. A higher --effort searches longer.\n"
@@ -179,7 +180,13 @@ fn declined_moves(problem: Problem, plan: Plan, unsettled: [Int]) -> Text {
       + doubt
   })
 
-  lines.join("")
+  // It may take several moves to satisfy a requirement.
+  others = unsettled.filter(to => not moves.any(move => move.to == to)).map(to => {
+    "Your completed courses may be enough for {problem.degree.requirements[to].name} too,"
+      + " but that search gave up. A higher --effort searches longer.\n"
+  })
+
+  (lines + others).join("")
 }
 
 fn totals(problem: Problem, plan: Plan) -> Text {

@@ -34,6 +34,17 @@ test "says whether a completed course has to stay, or its search gave up" {
     == stays + "That search gave up, so there may be one. A higher --effort searches longer.\n"
 }
 
+test "says so if it gave up on a requirement that no one move would satisfy" {
+  courses = [course(), course(), course(6), course(), course()]
+  requirements = [pick("A", 2, [1, 3, 4]), pick("B", 0, [0, 1, 2], credits: 6)]
+  problem = problem_of(courses, requirements, completed: [0, 1])
+  plan = Plan { terms: [[2, 3]], counted: [[1, 3], [2]] }
+  expect declined_moves(problem, plan, []) == ""
+  expect declined_moves(problem, plan, [1])
+    == "Your completed courses may be enough for B too, but that search gave up."
+      + " A higher --effort searches longer.\n"
+}
+
 test "a course is a free elective if a required one meets the prerequisite that it could" {
   courses = [course(), course(), course(after: [[0, 1]])]
   problem = problem_of(courses, [pick("R", 2, [0, 2])], total_credits: 9)
