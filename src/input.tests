@@ -37,6 +37,14 @@ test "a mistake in a catalog is refused, and named" {
   expect read_catalog(`{"terms": ["Fall", "Fall"], "courses": []}`) fails InvalidInput { .. }
 }
 
+test "a name with any kind of space around it is refused, since it would match nothing" {
+  name = each(`"Writing "`, `"Writing\u00a0"`, `"\u3000Writing"`, `"\u00a0"`)
+  field = each("also_counts_toward", "tags")
+  expect catalog_error(
+    `{"code": "A", "credits": 3, "offered": [], "` + field + `": [` + name + "]}"
+  ).contains("spaces around it")
+}
+
 test "credits that are out of range or would be rounded are refused" {
   credits = each("-1", "10000.01", "3.333", "1e30")
   expect catalog_error(`{"code": "A", "offered": [], "credits": ` + credits + "}")
