@@ -1,6 +1,7 @@
 // Reads the user's JSON files, and turns the names in them into positions.
 import json { Json }
 import scan
+import unicode
 import ./catalog { Catalog, Course, CourseId, Credits, Season }
 import ./problem { Degree, Quota, Requirement, Student }
 
@@ -10,7 +11,9 @@ type Name = Text
   where is_name(it), "can't be blank, have spaces around it or hold a control character"
 
 fn is_name(text: Str) -> Bool {
-  not text.is_empty() and text == text.trim() and not text.chars.any(c => c.is_unsafe_to_print())
+  not text.is_empty()
+    and text == unicode.trim(text)
+    and not text.chars.any(c => c.is_unsafe_to_print())
 }
 
 data CatalogFile { terms: List<Name>, courses: List<CourseEntry> }
