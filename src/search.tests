@@ -24,6 +24,14 @@ test "sees at once that three requirements can't get 18 courses from 17" {
   expect find_plan(problem, Goal { term_count: 9 }, Effort { left: 0 }) is :impossible
 }
 
+test "sees at once that 30 old credits and one term can't give three requirements 20 each" {
+  courses = List.filled_by(40, id => course(if id % 2 == 0 { 4 } else { 1 }))
+  ids = List.filled_by(40, id => id)
+  requirements = ["A", "B", "C"].map(name => pick(name, 0, ids, credits: 20))
+  problem = problem_of(courses, requirements, completed: ids[..12])
+  expect find_plan(problem, Goal { term_count: 1 }, Effort { left: 0 }) is :impossible
+}
+
 test "takes free electives to reach the total, even one with a prerequisite that earns nothing" {
   courses = [course(), course(0), course(after: [[1]])]
   problem = problem_of(courses, [pick("A", 1, [0])], total_credits: 6)
