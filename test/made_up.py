@@ -80,3 +80,32 @@ def make_contested(seed):
         others = [other for other in courses if other.startswith(f"D{3 + number}-")]
         degree["requirements"].append({"name": f"Breadth{number}", "from": [code] + others[:10], "courses": 1})
     return catalog, degree, student
+
+
+def make_switcher(seed):
+    """A student with many old courses, most of which fit several requirements that are in credits."""
+    rng = random.Random(seed)
+    size, area_count = rng.choice([60, 120, 300]), rng.randint(4, 8)
+    courses = [
+        {
+            "code": f"C{number}",
+            "credits": rng.choice([3, 3, 3, 4, 4, 1, 2, 5]),
+            "offered": rng.choice([["Fall"], ["Spring"], ["Fall", "Spring"]]),
+            "tags": [f"area{area}" for area in range(area_count) if rng.random() < 0.35],
+        }
+        for number in range(size)
+    ]
+    degree = {
+        "name": "BA",
+        "total_credits": rng.choice([0, 120]),
+        "requirements": [
+            {"name": f"Area{area}", "tag": f"area{area}", "credits": rng.choice([6, 9, 12, 15])}
+            for area in range(area_count)
+        ],
+    }
+    student = {
+        "completed": [course["code"] for course in courses[: rng.randint(8, 30)]],
+        "first_term": "Fall 2027",
+        "max_credits": {"Fall": 15, "Spring": 15},
+    }
+    return {"terms": SEASONS, "courses": courses}, degree, student
