@@ -7,6 +7,7 @@
 // That asks nothing of a requirement like "36 upper-division credits", whose courses are all
 // shareable. So a bound may have a lead: one requirement that pays for all of its courses, while
 // the others have its candidates for nothing.
+import graph { Network }
 import ./catalog { CourseId, Season }
 import ./outlook { Outlook }
 import ./selection { Selection, Shortfall }
@@ -71,7 +72,36 @@ pub fn stand_ins(outlook: Outlook, selection: Selection, lead: Int? = none) -> L
 // A lower bound on the credits that have yet to be chosen, or none if the requirements have too few
 // courses between them. The selection has to be settled.
 pub fn credits_to_come(outlook: Outlook, selection: Selection) -> Int? {
-  max(credits_demanded(outlook, selection, none), try cheapest_matching(outlook, selection))
+  by_courses = try cheapest_matching(outlook, selection)
+  by_credits = max(credits_demanded(outlook, selection, none), credits_unfunded(outlook, selection))
+  max(by_courses, by_credits)
+}
+
+// The credits that the requirements would still lack, even if each held course could be split
+// between them. Its credits flow from the source, through it and the requirements, to the sink.
+fn credits_unfunded(outlook: Outlook, selection: Selection) -> Int {
+  source = selection.requirements.size
+  sink = source + 1
+  var pipes = Map<(Int, Int), u32>(), nodes = Map<CourseId, Int>(), wanted = 0
+  for requirement, progress in selection.requirements {
+    demands =
+      progress.shortfalls.map(shortfall => demand(outlook, shortfall, id => progress.shareable[id]))
+    largest = demands.max_by(each_demand => each_demand.credits) else continue
+
+    // A pipe's capacity is a u32. Asking for less only lowers the bound.
+    credits = min(largest.credits, u32.max_value())
+    wanted += credits
+    pipes[(requirement, sink)] = u32(credits)
+    for id in largest.candidates.filter(id => selection.is_held[id]) {
+      node = nodes.get_or_insert(id, sink + 1 + nodes.size)
+      pipes[(source, node)] = u32(outlook.courses[id].credits)
+      pipes[(node, requirement)] = u32(outlook.courses[id].credits)
+    }
+  }
+
+  network =
+    Network.from_edges(sink + 1 + nodes.size, pipes.keys()) else panic("each pipe joins two nodes")
+  wanted - network.max_flow(source, sink, pipes.values()).total
 }
 
 fn credits_demanded(outlook: Outlook, selection: Selection, lead: Int?) -> Int {

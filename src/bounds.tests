@@ -21,6 +21,17 @@ test "a requirement in credits costs what the completed courses leave" {
   expect least_credits(problem) == 650
 }
 
+test "requirements in credits can't both have the same old credits, or another's surplus" {
+  courses = [course(4), course(4), course(9)] + List.filled(10, course(1))
+  small = List.filled_by(10, at => 3 + at)
+  requirements = [
+    pick("A", 0, [0, 1] + small, credits: 7),
+    pick("B", 0, [0, 1] + small, credits: 7),
+    pick("C", 0, [2], credits: 3),
+  ]
+  expect least_credits(problem_of(courses, requirements, completed: [0, 1, 2])) == 600
+}
+
 test "stand-ins are as light as the candidates, and keep to their seasons" {
   courses = [course(4, fall_only), course(2, fall_only), course(3, fall_only), course()]
   problem = problem_of(courses, [pick("A", 3, [0, 1, 2, 3])], completed: [3])
