@@ -98,6 +98,26 @@ test "exits with 2 for bad input, and names the file" with scenarios {
   })
 }
 
+test "exits with 4 if it gives up, and settles the case with more effort" with scenarios {
+  // Every course has an even number of credits, so they can't be split into two odd halves.
+  courses = List.filled_by(21, id => {
+    `{"offered": ["Fall"], "code": "C` + "{id}" + `", "credits": ` + "{2 * (id + 1)}" + "}"
+  })
+
+  halves = `{"name": "A", "credits": 231}, {"name": "B", "credits": 231}`
+  with_tool(() => {
+    write_file("c", `{"terms": ["Fall"], "courses": [` + courses.join(",") + "]}")
+    write_file("d", `{"name": "BA", "requirements": [` + halves + "]}")
+    write_file("s", `{"first_term": "Fall 2027", "max_credits": {"Fall": 60}}`)
+    expect run_command("c d s") == CommandResult {
+      exit_code: 4,
+      stderr: "gradpath: found no plan, though there may be one. A higher --effort searches longer.\n",
+    }
+
+    expect run_command("c d s --effort 100").exit_code == 1
+  })
+}
+
 const example_catalog: [u8] = embed "../example/catalog.json"
 const example_degree: [u8] = embed "../example/degree.json"
 const example_student: [u8] = embed "../example/student.json"
