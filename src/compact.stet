@@ -6,6 +6,8 @@ import ./purpose { free_electives }
 
 // A course that comes forward may meet a prerequisite in another's place, so this goes in rounds.
 pub fn compacted(problem: Problem, take plan: Plan) -> Plan {
+  claim result.terms.size <= old plan.terms.size
+
   loop {
     before = copy plan.terms
     drop_needless(problem, edit plan)
@@ -22,6 +24,8 @@ fn without(terms: [List<CourseId>], id: CourseId) -> List<List<CourseId>> {
 }
 
 fn drop_needless(problem: Problem, edit plan: Plan) {
+  claim plan.terms.size == old plan.terms.size
+
   for _, id in reverse plan.courses() {
     if plan.counts(id) { continue }
     lighter = Plan { ..plan, terms: without(plan.terms, id) }
@@ -31,6 +35,8 @@ fn drop_needless(problem: Problem, edit plan: Plan) {
 
 // A course that comes forward can be failed with no delay, since its old place is still open.
 fn bring_forward(problem: Problem, edit plan: Plan) {
+  claim plan.terms.size == old plan.terms.size
+
   free = free_electives(problem, plan)
   var passed = Set.of(problem.student.completed)
   for term in 0..plan.terms.size {

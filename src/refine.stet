@@ -30,6 +30,7 @@ fn goal_to_satisfy(problem: Problem, plan: Plan, requirement: Int) -> Goal {
 // plans afresh for each requirement that old credits might satisfy.
 pub fn refined(problem: Problem, plan: Plan, effort: Effort) -> Refined {
   claim result.plan.is_valid(problem)
+  claim result.plan.terms.size <= plan.terms.size
   claim every move in old_credits.moves(problem, result.plan.counted) {
     not move.is_harmless(problem, result.plan.counted)
   }
@@ -63,6 +64,7 @@ type Review = better(Plan) | final(unsettled: List<Int>)
 
 // Looks for a plan as short in which completed courses satisfy any one more requirement.
 fn review(problem: Problem, plan: Plan, effort: Effort) -> Review {
+  claim if result is :better(found) { found.terms.size <= plan.terms.size }
   claim if result is :final(unsettled) {
     every to, ids in plan.counted {
       if not rules.is_satisfied(problem, to, ids) and not unsettled.has(to) {
@@ -87,6 +89,7 @@ fn review(problem: Problem, plan: Plan, effort: Effort) -> Review {
 // Asks for a plan with fewer credits until there's none. This matters less than the date, and the
 // last search often has to give up, so it gets a share of the effort.
 fn lightest(problem: Problem, plan: Plan, by_old_credits: [Int], effort: Effort) -> Plan {
+  claim result.terms.size <= plan.terms.size
   claim every move in old_credits.moves(problem, result.counted) {
     not move.is_harmless(problem, result.counted)
   }
@@ -108,6 +111,7 @@ fn lightest(problem: Problem, plan: Plan, by_old_credits: [Int], effort: Effort)
 
 // Reassigns completed courses, and does without the planned ones that then serve no purpose.
 fn tidied(problem: Problem, plan: Plan) -> Plan {
+  claim result.terms.size <= plan.terms.size
   claim every move in old_credits.moves(problem, result.counted) {
     not move.is_harmless(problem, result.counted)
   }

@@ -46,6 +46,9 @@ fn indented(rows: [List<Text>], alignments: [unicode.Align] = []) -> List<Text> 
 }
 
 fn headline(problem: Problem, plan: Plan, min_terms: Size) -> Text {
+  // Otherwise a search was wrong to answer that there's no plan this short.
+  require min_terms <= plan.terms.size
+
   name = problem.degree.name
   term_count = plan.terms.size
   if term_count == 0 { return "{name}: you have already met every requirement.\n" }
