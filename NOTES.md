@@ -12,6 +12,15 @@
   and then plans afresh. She may retake the course or take another in its place.
 - **How does the catalog allow a course to count twice?** The course names the requirements that it
   may count toward on top of one other. A degree's credit total isn't a requirement in this sense.
+- **Should a catalog say which term begins the year?** We take `terms` to start in January. With
+  `["Fall", "Spring"]`, the plan is right but Fall 2027 is followed by "Spring 2027". A term's name
+  doesn't tell us its month, so refusing that would take a new, required field.
+- **Should an unknown name in `also_counts_toward` get a warning?** We ignore it, since one catalog
+  serves many degrees. So a misspelled one can make her date later with no word said, and so can a
+  misspelled tag on a course. A warning would also name every other degree's requirements.
+- **Should she be told when the search for fewer credits gives up?** We say nothing, since the spec
+  doesn't ask for the fewest and her date doesn't change. It's common in large catalogs, and she may
+  then take a few more credits than she has to.
 
 ## Rules that must always hold
 1. If I pass what the plan lists, I graduate: every requirement is met.
@@ -32,9 +41,9 @@
   even if its own prerequisites weren't completed.
 - Prerequisites are finished in an earlier term. There are no corequisites or minimum grades.
 - One course may meet several `including` conditions of the same requirement.
-- A name in `also_counts_toward` that the degree doesn't have is ignored, since one catalog serves
-  many degrees. Any other unknown course, term or field is refused, and so is a requirement or a
-  condition that matches no course. Names are compared exactly, and the first year is 1 to 9999.
+- An unknown course, term or field is refused, and so is a requirement or a condition that matches
+  no course. The first year is 1 to 9999.
+- Names are compared exactly, and one with any kind of space before or after it is refused.
 - Credit amounts are minimums, so a plan may go over one, and a term has no minimum load.
 - No course waits for a later term if an earlier one could have it too. Free electives mostly come
   last, but one may go before a required course, as when the credits fit better that way.
