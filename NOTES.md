@@ -1,26 +1,7 @@
 # Notes
 
 ## Open questions about the spec
-- **When does moving a completed course "break" a requirement?** We say that it does if completed
-  courses met that requirement and no longer would, or if the requirement could then no longer be
-  met by the graduation term. So an old credit stays where it is if moving it would postpone
-  graduation. It does move if the only price is more credits in the same terms.
-- **What if a search can't tell in time whether a move would postpone graduation?** Rule 5 asks for
-  the move if it wouldn't, but deciding that is as hard as planning. We keep the date, leave the
-  course where it is, and say that the search gave up, so that she can raise `--effort`.
-- **What is "one failure"?** She fails that one course, passes all else up to the end of its term,
-  and then plans afresh. She may retake the course or take another in its place.
-- **How does the catalog allow a course to count twice?** The course names the requirements that it
-  may count toward on top of one other. A degree's credit total isn't a requirement in this sense.
-- **Should a catalog say which term begins the year?** We take `terms` to start in January. With
-  `["Fall", "Spring"]`, the plan is right but Fall 2027 is followed by "Spring 2027". A term's name
-  doesn't tell us its month, so refusing that would take a new, required field.
-- **Should an unknown name in `also_counts_toward` get a warning?** We ignore it, since one catalog
-  serves many degrees. So a misspelled one can make her date later with no word said, and so can a
-  misspelled tag on a course. A warning would also name every other degree's requirements.
-- **Should she be told when the search for fewer credits gives up?** We say nothing, since the spec
-  doesn't ask for the fewest and her date doesn't change. It's common in large catalogs, and she may
-  then take a few more credits than she has to.
+None.
 
 ## Rules that must always hold
 1. If I pass what the plan lists, I graduate: every requirement is met.
@@ -31,8 +12,24 @@
    breaking one.
 6. I'm never told that a term is the earliest, or that I can't graduate, when a better plan exists.
 7. If a course isn't flagged, I can fail it and still graduate on time.
+8. If my catalog has one of these two slips, I'm told what to correct, and get no plan: Fall is the
+   first of several terms or comes before Spring, or a course's tag or `also_counts_toward` name
+   differs from the degree's only in upper and lower case.
+9. If a search for fewer credits gave up on my plan, I'm told. If I'm not, no plan as short, with the
+   same requirements satisfied by completed courses, has fewer new credits.
+10. A higher `--effort` reaches every search that a message says it will.
 
 ## Other rules
+- Moving a completed course "breaks" a requirement if completed courses met it and no longer would,
+  or if it could then no longer be met by the graduation term. So an old credit stays where it is if
+  moving it would postpone graduation. It does move if the only price is more credits in the same
+  terms.
+- If a search can't tell in time whether a move would postpone graduation, the date is kept, the
+  course stays where it is, and she's told that the search gave up, so that she can raise `--effort`.
+- "One failure" means that she fails that one course, passes all else up to the end of its term, and
+  then plans afresh. She may retake the course or take another in its place.
+- A course counts twice by naming the requirements that it may count toward on top of one other. A
+  degree's credit total isn't a requirement in this sense.
 - A completed course that alone would finish a requirement, but has to stay in another that isn't
   finished yet, gets a line that says so. If the search for a way to move it gave up, a second line
   says that. Any other requirement gets a line if the search for a way to satisfy it with completed
