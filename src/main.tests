@@ -98,6 +98,65 @@ test "exits with 2 for bad input, and names the file" with scenarios {
   })
 }
 
+fn run_files(catalog: Str, degree: Str, student: Str) -> CommandResult {
+  write_file("c", catalog)
+  write_file("d", degree)
+  write_file("s", student)
+  run_command("c d s")
+}
+
+// Runs the command on two courses in a row, which are offered in the `first` term and the `second`.
+fn run_sequence(terms: [Str], first: Str, second: Str) -> CommandResult {
+  courses = `{"code": "CS 101", "title": "Programming I", "credits": 4, "offered": ["ONE"]},`
+    + `{"code": "CS 102", "title": "Programming II", "credits": 4, "offered": ["TWO"],`
+    + ` "prerequisites": ["CS 101"]}`
+  catalog = `{"terms": ["` + terms.join(`", "`) + `"], "courses": [` + courses + "]}"
+  student = `{"first_term": "ONE 2027", "max_credits": {"ONE": 15, "TWO": 15}}`
+  run_files(
+    catalog.replace("ONE", first).replace("TWO", second),
+    `{"name": "BS", "requirements": [{"name": "Core", "from": ["CS 101", "CS 102"]}]}`,
+    student.replace("ONE", first).replace("TWO", second),
+  )
+}
+
+test "refuses terms that are listed as the school year runs" with scenarios {
+  advice = "gradpath: c: \"terms\" are listed from January on, so "
+  with_tool(() => {
+    expect run_sequence(["Fall", "Spring", "Summer"], "Fall", "Spring")
+      == CommandResult { exit_code: 2, stderr: advice + "\"Fall\" can't come before \"Spring\"\n" }
+    expect run_sequence(["Fall", "Winter"], "Fall", "Winter")
+      == CommandResult { exit_code: 2, stderr: advice + "\"Fall\" can't come before \"Winter\"\n" }
+    expect run_sequence(["SUMMER", "FALL", "SPRING"], "FALL", "SPRING")
+      == CommandResult { exit_code: 2, stderr: advice + "\"FALL\" can't come before \"SPRING\"\n" }
+  })
+}
+
+test "takes terms with other names in the order that they're listed" with scenarios {
+  expected = """
+    BS: the soonest you can finish is Spring 2027.
+
+    Autumn 2027: 4 credits
+      ! CS 101  Programming I   4  Core
+
+    Spring 2027: 4 credits
+      ! CS 102  Programming II  4  Core
+
+    Failing one of these
+      ! CS 101  Autumn 2027  postpones graduation to Spring 2028
+      ! CS 102  Spring 2027  postpones graduation to Spring 2028
+
+    What counts toward what
+      Core  planned  CS 101, CS 102
+
+    Credits: 0 earned + 8 planned = 8
+
+    """
+  with_tool(() => {
+    expect run_sequence(["Autumn", "Spring"], "Autumn", "Spring")
+      == CommandResult { stdout: expected }
+  })
+}
+
 test "exits with 4 if it gives up, and settles the case with more effort" with scenarios {
   // Every course has an even number of credits, so they can't be split into two odd halves.
   courses = List.filled_by(21, id => {
