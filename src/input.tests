@@ -37,6 +37,38 @@ test "a mistake in a catalog is refused, and named" {
   expect read_catalog(`{"terms": ["Fall", "Fall"], "courses": []}`) fails InvalidInput { .. }
 }
 
+// Reads a catalog with these terms, and returns her first ones from 2027 on, as a plan names them.
+fn two_years_of(terms: [Text]) -> List<Text> {
+  catalog = read_catalog(`{"terms": ` + json.encode(terms.list()) + `, "courses": []}`)
+  student = read_student(`{"first_term": "` + terms[0] + ` 2027", "max_credits": {}}`, catalog)
+  degree = Degree { name: "BA", total_credits: 0, requirements: [] }
+  List.filled_by(2 * terms.size, term => Problem { catalog, degree, student }.term_name(term))
+}
+
+// Whether Fall 2027 is followed by Spring 2027, or begins a year that has other terms too.
+fn is_misdated(dates: [Text]) -> Bool {
+  this_year = dates.map(date => date.lower_ascii()).filter(date => date.ends_with(" 2027"))
+  fall = this_year.find_where(name => name == "fall 2027") else return false
+  this_year[fall + 1..].any(name => fall == 0 or name == "spring 2027")
+}
+
+test "a list of terms is refused exactly if it would misdate the term after a Fall" {
+  names: List<Text> = ["Fall", "FALL", "fall", "Spring", "sPRING", "Winter", "Autumn", "Fall II"]
+  var lists: List<List<Text>> = [[]]
+  for _ in 0..4 {
+    lists =
+      lists.flat_map(terms => names.filter(name => not terms.has(name)).map(name => terms + [name]))
+    for terms in lists {
+      dates = [2027, 2028].flat_map(year => terms.map(name => "{name} {year}"))
+      if is_misdated(dates) {
+        expect two_years_of(terms) fails InvalidInput { .. }
+      } else {
+        expect two_years_of(terms) == dates
+      }
+    }
+  }
+}
+
 test "a name with any kind of space around it is refused, since it would match nothing" {
   name = each(`"Writing "`, `"Writing\u00a0"`, `"\u3000Writing"`, `"\u00a0"`)
   field = each("also_counts_toward", "tags")
