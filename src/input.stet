@@ -125,6 +125,21 @@ fn read_course(entry: CourseEntry, seasons: [Text], codes: Codes) -> Course {
   }
 }
 
+// The year goes up after the last term, so terms in a school year's order would get wrong dates.
+// Names can't settle every calendar, and this knows only two.
+fn refuse_school_year(terms: [Text]) {
+  names = terms.map(term => unicode.fold_full(term))
+  fall = names.find_where(name => name == "fall") else return
+  for later in fall + 1..terms.size {
+    if fall == 0 or names[later] == "spring" {
+      fail InvalidInput {
+        message: "\"terms\" are listed from January on,"
+          + " so \"{terms[fall]}\" can't come before \"{terms[later]}\"",
+      }
+    }
+  }
+}
+
 pub fn read_catalog(text: Str) -> Catalog {
   file = decode<CatalogFile>(text)
   if file.terms.is_empty() {
@@ -132,6 +147,7 @@ pub fn read_catalog(text: Str) -> Catalog {
   }
 
   refuse_repeats(file.terms, "term")
+  refuse_school_year(file.terms)
 
   names = file.courses.map(entry => Text(entry.code))
   refuse_repeats(names, "course")
