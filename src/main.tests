@@ -157,6 +157,71 @@ test "takes terms with other names in the order that they're listed" with scenar
   })
 }
 
+const fall_starter = `{"first_term": "Fall 2027", "max_credits": {"Fall": 15, "Spring": 15}}`
+
+// Runs the command with these names in the also_counts_toward of a course that fits two
+// requirements.
+fn run_novel(names: Str) -> CommandResult {
+  catalog = `{"terms": ["Spring", "Fall"], "courses": [`
+    + `{"code": "LIT 200", "title": "The Novel", "credits": 3, "offered": ["Fall"],`
+    + ` "tags": ["literature"], "also_counts_toward": [NAMES]},`
+    + `{"code": "ENG 101", "title": "Composition", "credits": 3, "offered": ["Spring"]}]}`
+  degree = `{"name": "BA", "requirements": [{"name": "Literature", "from": ["LIT 200"]},`
+    + `{"name": "Writing", "from": ["LIT 200", "ENG 101"], "courses": 1}]}`
+  run_files(catalog.replace("NAMES", names), degree, fall_starter)
+}
+
+test "refuses an also_counts_toward name that's a requirement's but for a capital" with scenarios {
+  with_tool(() => {
+    expect run_novel(`"writing"`) == CommandResult {
+      exit_code: 2,
+      stderr: `gradpath: d: this degree spells it "Writing",`
+        + ` but the catalog's LIT 200 has "writing" in "also_counts_toward"`
+        + "\n",
+    }
+  })
+}
+
+test "refuses a course's tag that's the degree's but for a capital" with scenarios {
+  // In the second catalog, no course has the tag as the degree spells it.
+  other_tag = each("advanced", "lab")
+  catalog = `{"terms": ["Spring", "Fall"], "courses": [`
+    + `{"code": "CS 410", "credits": 3, "offered": ["Fall"], "tags": ["Advanced"]},`
+    + `{"code": "CS 420", "credits": 3, "offered": ["Spring"], "tags": ["OTHER"]}]}`
+  degree = `{"name": "BS", "requirements": [{"name": "Electives", "from": ["CS 410", "CS 420"],`
+    + ` "courses": 1, "including": [{"tag": "advanced", "courses": 1}]}]}`
+  with_tool(() => {
+    expect run_files(catalog.replace("OTHER", other_tag), degree, fall_starter) == CommandResult {
+      exit_code: 2,
+      stderr: `gradpath: d: this degree spells it "advanced",`
+        + ` but the catalog's CS 410 has "Advanced" in "tags"`
+        + "\n",
+    }
+  })
+}
+
+test "ignores the names and tags of other degrees" with scenarios {
+  expected = """
+    BA: the soonest you can finish is Fall 2027.
+
+    Fall 2027: 3 credits
+      ! LIT 200  The Novel  3  Literature and Writing
+
+    Failing one of these
+      ! LIT 200  Fall 2027  postpones graduation to Fall 2028
+
+    What counts toward what
+      Literature  planned  LIT 200
+      Writing     planned  LIT 200
+
+    Credits: 0 earned + 3 planned = 3
+
+    """
+  with_tool(() => {
+    expect run_novel(`"Writing", "Gender studies"`) == CommandResult { stdout: expected }
+  })
+}
+
 test "exits with 4 if it gives up, and settles the case with more effort" with scenarios {
   // Every course has an even number of credits, so they can't be split into two odd halves.
   courses = List.filled_by(21, id => {
