@@ -1,4 +1,4 @@
-import ./problem { Problem }
+import ./problem { Problem, may_share }
 
 fn catalog_of(courses: Str) -> Catalog {
   read_catalog(`{"terms": ["Spring", "Fall"], "courses": [` + courses + "]}")
@@ -143,4 +143,93 @@ test "a mistake in a student's record is refused" {
     `"first_term": "Fall 2027", "max_credits": {}, "completed": ["Z"]`,
   )
   expect read_student("\{{fields}}", catalog_of(three_courses)) fails InvalidInput { .. }
+}
+
+// All that the files say, apart from how the names are spelled. It's none if they're refused.
+fn meaning_of(files: [Text]) -> Text? {
+  catalog = read_catalog(files[0]) catch _ { return none }
+  degree = read_degree(files[1], catalog) catch _ { return none }
+  student = read_student(files[2], catalog) catch _ { return none }
+  courses = catalog.courses.map(course => {
+    sharing = degree.requirements.map(requirement => may_share(course, requirement))
+    (course.offered, course.prerequisites, sharing)
+  })
+
+  quotas = degree.requirements.map(requirement => requirement.quotas)
+  attends = student.max_credits.map(limit => limit is not none)
+  "{courses} {quotas} {student.completed} {student.first_season} {attends}"
+}
+
+test "changing the case of any one letter in the files is refused, or changes nothing" {
+  files: List<Text> = [
+    `{"terms": ["Spring", "Fall"], "courses": [`
+      + `{"code": "A", "credits": 3, "offered": ["Fall"], "tags": ["lab", "Upper", "art"]},`
+      + `{"code": "B", "credits": 3, "offered": ["Spring"], "tags": ["lab", "Upper"]},`
+      + `{"code": "C", "credits": 3, "offered": [], "prerequisites": ["A or B"],`
+      + ` "also_counts_toward": ["Minor", "Science", "Writing"]}]}`,
+    `{"name": "BA", "requirements": [{"name": "Science", "tag": "lab", "courses": 1},`
+      + `{"name": "Writing", "from": ["A", "B", "C"], "including": [{"tag": "Upper"}]}]}`,
+    `{"completed": ["C"], "first_term": "Fall 2027", "max_credits": {"Spring": 9}}`,
+  ]
+
+  meant = meaning_of(files) else panic("the files are valid")
+  for which, file in files {
+    for at, byte in file.bytes {
+      if not byte.is_letter() { continue }
+      var slipped = copy files
+      slipped[which] = "{file[..at]}{Char(byte ^ 0x20)}{file[at + 1..]}"
+      if meaning_of(slipped) is some(understood) { expect understood == meant }
+    }
+  }
+}
+
+// The names in each row differ only in upper and lower case.
+const spellings: List<List<Text>> = [
+  ["Writing", "writing", "WRITING"],
+  ["Writings"],
+  ["Études", "études"],
+  ["Etudes"],
+  ["Maß", "MASS"],
+]
+
+// Reads a degree of two requirements, one with the first tag and one that includes the second,
+// against a catalog in which A has both tags and B has `written` in `field`.
+fn spelling_error(names: [Text], tags: [Text], field: Str, written: Str) -> Text {
+  courses = `{"code": "A", "credits": 3, "offered": [], "tags": ["TAG0", "TAG1"]},`
+    + `{"code": "B", "credits": 3, "offered": [], "FIELD": ["other", "WRITTEN"]}`
+  var catalog = courses.replace("FIELD", field).replace("WRITTEN", written)
+  var degree = `{"name": "BA", "requirements": [{"name": "NAME0", "tag": "TAG0"},`
+    + `{"name": "NAME1", "courses": 1, "including": [{"courses": 1}, {"tag": "TAG1"}]}]}`
+  for at in 0..2 {
+    catalog = catalog.replace("TAG{at}", tags[at])
+    degree = degree.replace("TAG{at}", tags[at]).replace("NAME{at}", names[at])
+  }
+
+  _ = read_degree(degree, catalog_of(catalog)) catch e { return e.message }
+  "accepted"
+}
+
+test "a course's name or tag is refused exactly if the degree has it only in another case" {
+  all = spellings.flatten()
+  for pair in all.flat_map(a => all.filter(b => b != a).map(b => [a, b].list())) {
+    for row in spellings {
+      for written in row {
+        alike = pair.filter(name => row.has(name))
+        as_name = spelling_error(pair, ["x", "y"], "also_counts_toward", written)
+        as_tag = spelling_error(["x", "y"], pair, "tags", written)
+        for message in [as_name, as_tag] {
+          if alike.is_empty() or alike.has(written) {
+            expect message == "accepted"
+          } else {
+            expect message.contains("B has \"{written}\"")
+            expect alike.any(name => message.contains("spells it \"{name}\""))
+          }
+        }
+
+        // A requirement's name and a tag have nothing to do with each other.
+        expect spelling_error(pair, ["x", "y"], "tags", written) == "accepted"
+        expect spelling_error(["x", "y"], pair, "also_counts_toward", written) == "accepted"
+      }
+    }
+  }
 }
