@@ -41,6 +41,9 @@ None.
 - An unknown course, term or field is refused, and so is a requirement or a condition that matches
   no course. The first year is 1 to 9999.
 - Names are compared exactly, and one with any kind of space before or after it is refused.
+- In looking for the two slips, upper and lower case are Unicode's, so "É" matches "é" and "SS"
+  matches "ß". A slip in a tag is refused even if the course has the right spelling too, or couldn't
+  count toward that requirement anyway.
 - Credit amounts are minimums, so a plan may go over one, and a term has no minimum load.
 - No course waits for a later term if an earlier one could have it too. Free electives mostly come
   last, but one may go before a required course, as when the credits fit better that way.

@@ -206,9 +206,45 @@ fn read_requirement(entry: RequirementEntry, catalog: Catalog, codes: Codes) -> 
   Requirement { name: entry.name, eligible: main_quota.among, quotas: [main_quota] + parts }
 }
 
+// The names of one kind that a degree uses.
+type Spellings { exact: Set<Text>, by_folded_case: Map<Text, Text> }
+
+fn Spellings.new(names: [Text]) -> Spellings {
+  Spellings {
+    exact: Set.of(names),
+    by_folded_case: Map.of(names, name => (unicode.fold_full(name), name)),
+  }
+}
+
+// One catalog serves many degrees, so a course may have names that this one doesn't use. But one
+// that differs from the degree's only in case is a slip, which could cost her a term.
+fn Spellings.refuse_slips(self, names: [Text], code: Str, field: Str) {
+  for name in names {
+    if @exact.has(name) { continue }
+    meant = @by_folded_case.get(unicode.fold_full(name)) else continue
+    fail InvalidInput {
+      message: "this degree spells it \"{meant}\","
+        + " but the catalog's {code} has \"{name}\" in \"{field}\"",
+    }
+  }
+}
+
+fn RequirementEntry.tags(self) -> List<Text> {
+  ([@tag] + @including.map(part => part.tag)).filter_map(tag => tag.map(name => Text(name)))
+}
+
 pub fn read_degree(text: Str, catalog: Catalog) -> Degree {
   file = decode<DegreeFile>(text)
-  refuse_repeats(file.requirements.map(entry => Text(entry.name)), "requirement")
+  names = file.requirements.map(entry => Text(entry.name))
+  refuse_repeats(names, "requirement")
+
+  // This comes first, since a slip in a tag may be why a requirement matches no course.
+  requirement_names = Spellings(names)
+  tags = Spellings(file.requirements.flat_map(entry => entry.tags()))
+  for course in catalog.courses {
+    requirement_names.refuse_slips(course.also_counts_toward, course.code, "also_counts_toward")
+    tags.refuse_slips(course.tags, course.code, "tags")
+  }
 
   codes = Codes(catalog.courses.map(course => course.code))
   Degree {
