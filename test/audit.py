@@ -69,6 +69,15 @@ def check_reassignment(printout, depth):
         assert not better, f"completed courses could satisfy {to} too: {better}"
 
 
+def check_credits(printout):
+    """Rule 9. Where it has no doubt, searching ten times as long saves no credits."""
+    if printout.doubts():
+        return
+    other = Printout(printout.college, run(printout.college, "--effort", "10"))
+    if set(check_stays(other)) >= set(check_stays(printout)):
+        assert other.new_credits >= printout.new_credits, f"fewer credits are enough: {other.plan}"
+
+
 def replanned(college, history):
     """The program's own plan for her once those terms are over, joined to them and checked."""
     catalog, degree, student = college.files
@@ -106,6 +115,7 @@ def audit(seed, files, depth):
         seconds = time.monotonic() - start
         check_date(printout, depth)
         check_reassignment(printout, depth)
+        check_credits(printout)
 
         planned = [code for codes in printout.plan.terms for code in codes]
         random.Random(seed).shuffle(planned)

@@ -63,6 +63,20 @@ class Exhaustive:
             for load in self.full_loads(passed, term)
         )
 
+    def can_finish_with_fewer(self, credits, term_count, by_old_credits):
+        """Whether a plan has fewer new credits. Here more courses do hurt, so it tries every load."""
+        college, completed = self.college, frozenset(self.college.completed)
+        reached = {completed: 0}  # The new credits in each set of courses that she could have passed.
+        for term in range(term_count):
+            for passed, so_far in list(reached.items()):
+                most = min(so_far + college.limits.get(college.season(term), 0), credits - 1)
+                loads = {passed: so_far}
+                for code in self.open_courses(passed, term):
+                    more = college.credits[code]
+                    loads |= {load | {code}: total + more for load, total in loads.items() if total + more <= most}
+                reached |= loads
+        return any(new < credits and self.graduates(passed, by_old_credits) for passed, new in reached.items())
+
     def soonest(self, passed, term):
         """How many terms will have gone by when she can first graduate, or None if she never can."""
         some_day = passed = frozenset(passed)

@@ -8,6 +8,8 @@ from dataclasses import dataclass
 
 from college import Plan, hundredths
 
+CREDITS_DOUBT = "Fewer new credits may be enough, but that search gave up. A higher --effort searches longer.\n"
+
 
 def run(college, *options):
     with tempfile.TemporaryDirectory(dir=".") as folder:
@@ -37,11 +39,14 @@ class Printout:
         self.min_terms = self.read_headline()
         self.flags = self.read_flags()
         self.stays = self.read_stays()
+        self.may_be_lighter = self.text.endswith(CREDITS_DOUBT)
 
         total = college.check(self.plan)
         earned = college.credits_of(college.completed) + college.other_credits
-        figures = re.search(r"^Credits: (\S+) earned \+ (\S+) planned = ([\d.]+)", self.text, re.M)
-        assert list(map(hundredths, figures.groups())) == [earned, total - earned, total]
+        self.new_credits = total - earned
+        last_line = self.text.removesuffix(CREDITS_DOUBT).splitlines()[-1]
+        figures = re.match(r"Credits: (\S+) earned \+ (\S+) planned = ([\d.]+)", last_line)
+        assert list(map(hundredths, figures.groups())) == [earned, self.new_credits, total]
         self.check_purposes()
         self.check_nothing_waits()
 
@@ -79,7 +84,8 @@ class Printout:
 
     def doubts(self):
         hedges = ["possible sooner", "may postpone", "at the latest", "search gave up"]
-        return [words for words in hedges if words in self.text]
+        rest = self.text.removesuffix(CREDITS_DOUBT)
+        return [words for words in hedges if words in rest] + ["fewer credits"] * self.may_be_lighter
 
     def read_terms(self):
         terms = []

@@ -81,6 +81,13 @@ def make_college(seed):
     return {"terms": seasons, "courses": courses}, degree, student
 
 
+def check_credits(printout, exact):
+    """Rule 9, whatever other doubts there are."""
+    conditions = len(printout.plan.terms), frozenset(check_stays(printout))
+    assert exact.can_finish_with_fewer(printout.new_credits + 1, *conditions), "it misses the printed plan"
+    assert printout.may_be_lighter or not exact.can_finish_with_fewer(printout.new_credits, *conditions)
+
+
 def check(college, seen):
     exact, result = Exhaustive(college), run(college)
     term_count = exact.soonest(college.completed, 0)
@@ -90,9 +97,11 @@ def check(college, seen):
         return
 
     printout = Printout(college, result)
+    check_credits(printout, exact)
     if printout.doubts():
         assert printout.min_terms <= term_count
         printout = Printout(college, run(college, "--effort", "100"))
+        check_credits(printout, exact)
         seen["needed more effort"] += 1
     assert printout.min_terms == len(printout.plan.terms) == term_count and not printout.doubts()
 
