@@ -67,10 +67,10 @@ fn run(options: Options) {
     }
   }
 
-  refine.Refined { plan, unsettled } = refine.refined(problem, found.plan, effort)
+  refine.Refined { plan, unsettled, may_be_lighter } = refine.refined(problem, found.plan, effort)
   risks = risk.find_risks(problem, plan, effort)
   io.with_stdout(
-    add => add(report.report(problem, plan, found.min_terms, unsettled, risks))
+    add => add(report.report(problem, plan, found.min_terms, unsettled, may_be_lighter, risks))
   ) catch e {
     fail Failure { trouble: :lost_output, message: "the output is incomplete: {e}" }
   }

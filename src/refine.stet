@@ -13,6 +13,7 @@ pub data Refined {
   // The requirements that completed courses might satisfy too, where the search for a plan that
   // allows it gave up.
   unsettled: List<Int>,
+  may_be_lighter: Bool,  // The search for a plan with fewer credits than this one gave up.
 }
 
 // A plan as short, in which completed courses satisfy one more requirement.
@@ -49,12 +50,12 @@ pub fn refined(problem: Problem, plan: Plan, effort: Effort) -> Refined {
 
   // Each plan that's found here satisfies one more requirement, so this ends.
   loop {
-    match review(problem, best, effort) {
+    match review(problem, best.plan, effort) {
       :better(found) =>
         best = lightest(problem, found, old_credits.satisfied(problem, found.counted), effort)
       :final(unsettled) => {
-        if not best.is_valid(problem) { panic("tidying a plan broke a rule") }
-        return Refined { plan: best, unsettled }
+        if not best.plan.is_valid(problem) { panic("tidying a plan broke a rule") }
+        return Refined { plan: best.plan, unsettled, may_be_lighter: best.may_be_lighter }
       }
     }
   }
@@ -86,15 +87,17 @@ fn review(problem: Problem, plan: Plan, effort: Effort) -> Review {
   :final(unsettled)
 }
 
+data Lightest { plan: Plan, may_be_lighter: Bool }
+
 // Asks for a plan with fewer credits until there's none. This matters less than the date, and the
 // last search often has to give up, so it gets a share of the effort.
-fn lightest(problem: Problem, plan: Plan, by_old_credits: [Int], effort: Effort) -> Plan {
-  claim result.terms.size <= plan.terms.size
-  claim every move in old_credits.moves(problem, result.counted) {
-    not move.is_harmless(problem, result.counted)
+fn lightest(problem: Problem, plan: Plan, by_old_credits: [Int], effort: Effort) -> Lightest {
+  claim result.plan.terms.size <= plan.terms.size
+  claim every move in old_credits.moves(problem, result.plan.counted) {
+    not move.is_harmless(problem, result.plan.counted)
   }
 
-  claim rules.leaves_nothing_to_reassign(problem, result.counted)
+  claim rules.leaves_nothing_to_reassign(problem, result.plan.counted)
 
   var best = tidied(problem, plan)
   loop {
@@ -104,8 +107,11 @@ fn lightest(problem: Problem, plan: Plan, by_old_credits: [Int], effort: Effort)
       max_credits: problem.catalog.credits_of(best.courses()) - 0.01,
     }
 
-    :found(lighter) = find_plan(problem, goal, Effort { left: effort.left / 4 }) else return best
-    best = tidied(problem, lighter)
+    match find_plan(problem, goal, Effort { left: effort.left / 4 }) {
+      :found(lighter) => best = tidied(problem, lighter)
+      :impossible => return Lightest { plan: best, may_be_lighter: false }
+      :gave_up => return Lightest { plan: best, may_be_lighter: true }
+    }
   }
 }
 

@@ -71,7 +71,7 @@ test "when its searches give up, it owns up to each requirement that the model c
   var missed = 0
   for problem in model.random_problems(6000) {
     first = find_soonest(problem, 0, effort).plan catch _ { continue }
-    Refined { plan, unsettled } = refined(problem, first, effort)
+    Refined { plan, unsettled, .. } = refined(problem, first, effort)
     expect plan.terms.size <= first.terms.size
 
     var reached = Set.of([model.mask_of(problem.student.completed)])
@@ -83,6 +83,28 @@ test "when its searches give up, it owns up to each requirement that the model c
         expect unsettled.has(to)
         missed += 1
       }
+    }
+  }
+
+  expect missed > 0
+}
+
+test "when its searches give up, it owns up if the model has a plan with fewer credits" {
+  effort = Effort { left: each(0, 200, 1000) }
+  var missed = 0
+  for problem in model.random_problems(6000) {
+    first = find_soonest(problem, 0, effort).plan catch _ { continue }
+    Refined { plan, may_be_lighter, .. } = refined(problem, first, effort)
+    completed = model.mask_of(problem.student.completed)
+    var reached = Set.of([completed])
+    for term in 0..plan.terms.size { reached = model.after_term(problem, reached, term) }
+
+    satisfied = model.satisfied(problem, plan.counted)
+    credits = model.hundredths(problem, completed | model.mask_of(plan.courses()))
+    lighter = reached.keys().filter(passed => model.hundredths(problem, passed) < credits)
+    if lighter.any(passed => model.graduates(problem, passed, satisfied)) {
+      expect may_be_lighter
+      missed += 1
     }
   }
 

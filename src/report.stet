@@ -8,12 +8,14 @@ import ./purpose { dependents, free_electives }
 import ./risk { Risk, misses_no_risk }
 import ./rules
 
-// No plan has fewer than `min_terms` terms. Old credits might satisfy the `unsettled` requirements.
+// No plan has fewer than `min_terms` terms. Old credits might satisfy the `unsettled` requirements,
+// and with `may_be_lighter`, fewer new credits might do.
 pub fn report(
   problem: Problem,
   plan: Plan,
   min_terms: Size,
   unsettled: [Int],
+  may_be_lighter: Bool,
   risks: [Risk],
 ) -> Text {
   proved require plan.is_valid(problem)
@@ -26,7 +28,7 @@ pub fn report(
     failures(problem, risks),
     requirements(problem, plan),
     declined_moves(problem, plan, unsettled),
-    totals(problem, plan),
+    totals(problem, plan) + if may_be_lighter { credits_doubt } else { "" },
   ]
   sections.filter(section => not section.is_empty()).join("\n")
 }
@@ -191,6 +193,9 @@ fn declined_moves(problem: Problem, plan: Plan, unsettled: [Int]) -> Text {
 
   (lines + others).join("")
 }
+
+const credits_doubt =
+  "Fewer new credits may be enough, but that search gave up. A higher --effort searches longer.\n"
 
 fn totals(problem: Problem, plan: Plan) -> Text {
   planned = problem.catalog.credits_of(plan.courses())

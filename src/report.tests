@@ -9,7 +9,7 @@ test "owns up to each search that gave up" {
     Risk { course: 2, term: 2, is_certain: true, finish: :unknown },
   ]
 
-  lines = report(problem, plan, 2, [], risks).lines().map(line => Text(line))
+  lines = report(problem, plan, 2, [], true, risks).lines().map(line => Text(line))
   expect lines[..2] == [
     "BA: you can finish in Fall 2028.",
     "It may be possible sooner, though not before Spring 2028. A higher --effort searches longer.",
@@ -21,6 +21,10 @@ test "owns up to each search that gave up" {
     "  ! C1  Spring 2028  postpones graduation, to Fall 2029 at the latest",
     "  ! C2  Fall 2028    postpones graduation",
     "A higher --effort may settle those marked ?.",
+  ]
+  expect lines.last_items(2) == [
+    "Credits: 0 earned + 9 planned = 9",
+    "Fewer new credits may be enough, but that search gave up. A higher --effort searches longer.",
   ]
 }
 

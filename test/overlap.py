@@ -12,4 +12,4 @@ if __name__ == "__main__":
     # These include moves that can't be made (18), and one whose search gives up (61).
     contested = audit_all(make_contested, [*range(10, 16), 18, 61], QUICK)
     seen = {words for each in [*doubts.values(), *contested.values()] for words in each}
-    assert len(seen) == 4, f"only {seen} came up: it takes harder degrees to test each kind of doubt"
+    assert len(seen) == 5, f"only {seen} came up: it takes harder degrees to test each kind of doubt"

@@ -98,11 +98,11 @@ def check(college, seen):
 
     printout = Printout(college, result)
     check_credits(printout, exact)
-    if printout.doubts():
+    if doubts := printout.doubts():
         assert printout.min_terms <= term_count
         printout = Printout(college, run(college, "--effort", "100"))
         check_credits(printout, exact)
-        seen["needed more effort"] += 1
+        seen["unsure of credits only" if doubts == ["fewer credits"] else "needed more effort"] += 1
     assert printout.min_terms == len(printout.plan.terms) == term_count and not printout.doubts()
 
     flags, passed = {}, set(college.completed)
@@ -133,3 +133,4 @@ if __name__ == "__main__":
     print(dict(seen))
     assert all(seen[kind] >= count / 50 for kind in ["no plan", "flagged", "safe", "stays"]), seen
     assert 0 < seen["needed more effort"] <= len(HARD_SEEDS) + count / 1000, seen
+    assert seen["unsure of credits only"] <= count / 500, seen
