@@ -8,6 +8,7 @@ import ./problem { Problem }
 import ./refine
 import ./report
 import ./risk
+import ./search
 import ./soonest
 
 // Plans your remaining courses term by term, so that you graduate as soon as you can.
@@ -44,6 +45,12 @@ fn load<T: Owned>(file: cli.File, parse: fn(Str) -> T fails input.InvalidInput) 
 }
 
 fn run(options: Options) {
+  // Every search gets the effort that she asked for, or a quarter of it if it's for fewer credits.
+  spec asked = base_effort * options.effort
+  claim before search.find_plan(_, goal, given) {
+    given.left == if goal.max_credits is none { asked } else { asked / 4 }
+  }
+
   catalog = load(options.catalog, text => input.read_catalog(text))
   degree = load(options.degree, text => input.read_degree(text, catalog))
   student = load(options.student, text => input.read_student(text, catalog))

@@ -290,6 +290,31 @@ test "ends by saying that the search for fewer credits gave up, whatever else di
   })
 }
 
+test "a higher --effort settles each doubt that says it may" with scenarios {
+  expected = """
+    BA: the soonest you can finish is Fall 2027.
+
+    Fall 2027: 1 credit
+      ! X    1  B
+
+    Failing one of these
+      ! X  Fall 2027  postpones graduation to Fall 2028
+
+    What counts toward what
+      A  completed  C5, C16, C17, C18, C19, C20, C21
+      B  completed  C1, C2, C3, C4, C6, C7, C8
+         completed  C9, C10, C11, C12, C13, C14, C15
+         planned    X
+
+    Credits: 462 earned + 1 planned = 463
+
+    """
+  with_tool(() => {
+    write_odd_halves()
+    expect run_command("--effort 100 c d s") == CommandResult { stdout: expected }
+  })
+}
+
 const example_catalog: [u8] = embed "../example/catalog.json"
 const example_degree: [u8] = embed "../example/degree.json"
 const example_student: [u8] = embed "../example/student.json"
