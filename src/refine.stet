@@ -6,7 +6,7 @@ import ./old_credits
 import ./plan { Plan }
 import ./problem { Problem }
 import ./rules
-import ./search { Goal, find_plan }
+import ./search { Goal, Outcome, find_plan }
 
 pub data Refined {
   plan: Plan,
@@ -27,6 +27,18 @@ fn goal_to_satisfy(problem: Problem, plan: Plan, requirement: Int) -> Goal {
   Goal { term_count: plan.terms.size, by_old_credits: satisfied + [requirement] }
 }
 
+// Asks for a plan as short with fewer credits. This matters less than the date, and often has to
+// give up, so it gets a share of the effort.
+fn find_lighter(problem: Problem, plan: Plan, by_old_credits: [Int], effort: Effort) -> Outcome {
+  goal = Goal {
+    term_count: plan.terms.size,
+    by_old_credits: by_old_credits.list(),
+    max_credits: problem.catalog.credits_of(plan.courses()) - 0.01,
+  }
+
+  find_plan(problem, goal, Effort { left: effort.left / 4 })
+}
+
 // A move that would leave its old requirement short may still work with other courses, so this
 // plans afresh for each requirement that old credits might satisfy.
 pub fn refined(problem: Problem, plan: Plan, effort: Effort) -> Refined {
@@ -44,6 +56,13 @@ pub fn refined(problem: Problem, plan: Plan, effort: Effort) -> Refined {
     if not rules.is_satisfied(problem, to, ids) and not result.unsettled.has(to) {
       find_plan(problem, goal_to_satisfy(problem, result.plan, to), effort) is :impossible
     }
+  }
+
+  // She's told that fewer credits may do, unless a whole search found no such plan. That search
+  // asked no more of her completed courses than this plan does.
+  claim result.may_be_lighter or any kept: List<Int> {
+    satisfies_all(problem, result.plan, kept)
+      and find_lighter(problem, result.plan, kept, effort) is :impossible
   }
 
   var best = lightest(problem, plan, [], effort)
@@ -89,8 +108,13 @@ fn review(problem: Problem, plan: Plan, effort: Effort) -> Review {
 
 data Lightest { plan: Plan, may_be_lighter: Bool }
 
-// Asks for a plan with fewer credits until there's none. This matters less than the date, and the
-// last search often has to give up, so it gets a share of the effort.
+spec fn satisfies_all(problem: Problem, plan: Plan, requirements: [Int]) -> Bool {
+  every index in requirements {
+    plan.counted.get(index) is some(ids) and rules.is_satisfied(problem, index, ids)
+  }
+}
+
+// Asks for a plan with fewer credits until there's none, or the search gives up.
 fn lightest(problem: Problem, plan: Plan, by_old_credits: [Int], effort: Effort) -> Lightest {
   claim result.plan.terms.size <= plan.terms.size
   claim every move in old_credits.moves(problem, result.plan.counted) {
@@ -98,16 +122,19 @@ fn lightest(problem: Problem, plan: Plan, by_old_credits: [Int], effort: Effort)
   }
 
   claim rules.leaves_nothing_to_reassign(problem, result.plan.counted)
+  claim satisfies_all(problem, result.plan, by_old_credits)
+  claim result.may_be_lighter
+    or find_lighter(problem, result.plan, by_old_credits, effort) is :impossible
 
   var best = tidied(problem, plan)
   loop {
-    goal = Goal {
-      term_count: best.terms.size,
-      by_old_credits: by_old_credits.list(),
-      max_credits: problem.catalog.credits_of(best.courses()) - 0.01,
+    if not by_old_credits.all(
+      index => old_credits.is_satisfied(problem, index, best.counted[index])
+    ) {
+      panic("saving credits lost a requirement that completed courses satisfied")
     }
 
-    match find_plan(problem, goal, Effort { left: effort.left / 4 }) {
+    match find_lighter(problem, best, by_old_credits, effort) {
       :found(lighter) => best = tidied(problem, lighter)
       :impossible => return Lightest { plan: best, may_be_lighter: false }
       :gave_up => return Lightest { plan: best, may_be_lighter: true }
