@@ -47,6 +47,7 @@ None.
 - Credit amounts are minimums, so a plan may go over one, and a term has no minimum load.
 - No course waits for a later term if an earlier one could have it too. Free electives mostly come
   last, but one may go before a required course, as when the credits fit better that way.
+- The search for fewer credits gets a quarter of the effort that the others do.
 - Any course in the catalog may be picked as a free elective.
 - A course is called a prerequisite only of those that she couldn't take without it. She can swap
   all of the free electives for others, and still have every prerequisite.
