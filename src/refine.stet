@@ -30,6 +30,14 @@ fn goal_to_satisfy(problem: Problem, plan: Plan, requirement: Int) -> Goal {
 // Asks for a plan as short with fewer credits. This matters less than the date, and often has to
 // give up, so it gets a share of the effort.
 fn find_lighter(problem: Problem, plan: Plan, by_old_credits: [Int], effort: Effort) -> Outcome {
+  // It lets in every such plan, even one that saves just a hundredth of a credit.
+  claim before find_plan(_, asked, _) {
+    asked.term_count == plan.terms.size
+      and asked.by_old_credits == by_old_credits
+      and asked.max_credits is some(limit)
+      and limit.units == rules.hundredths(problem.catalog, plan.terms.flatten()) - 1
+  }
+
   goal = Goal {
     term_count: plan.terms.size,
     by_old_credits: by_old_credits.list(),
