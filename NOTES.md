@@ -10,24 +10,29 @@ None.
 4. I'm only sent to a course in a term when it's offered, after its prerequisites.
 5. A completed course is reassigned whenever that alone would satisfy another requirement without
    breaking one.
-6. I'm never told that a term is the earliest, or that I can't graduate, when a better plan exists.
-7. If a course isn't flagged, I can fail it and still graduate on time.
+6. I'm never told that a term is the earliest, or that I can't graduate, when a better plan keeps my
+   choices.
+7. If a course isn't flagged, I can fail it and still graduate on time, within my choices as they
+   stand after a failure.
 8. If my catalog has one of these two slips, I'm told what to correct, and get no plan: Fall is the
    first of several terms or comes before Spring, or a course's tag or `also_counts_toward` name
    differs from the degree's only in upper and lower case.
-9. If a search for fewer credits gave up on my plan, I'm told. If I'm not, no plan as short, with the
-   same requirements satisfied by completed courses, has fewer new credits.
+9. If a search for fewer credits gave up on my plan, I'm told. If I'm not, no plan as short that keeps
+   my choices, with the same requirements satisfied by completed courses, has fewer new credits.
 10. A higher `--effort` reaches every search that a message says it will.
+11. Every plan that I'm given keeps all of my choices and dated limits.
+12. If I'm told that I could finish in some term without a choice, I can. Unless I'm told that there
+    may be more, no choice that alone delays me goes unmentioned.
 
 ## Other rules
 - Moving a completed course "breaks" a requirement if completed courses met it and no longer would,
-  or if it could then no longer be met by the graduation term. So an old credit stays where it is if
-  moving it would postpone graduation. It does move if the only price is more credits in the same
-  terms.
+  or if it could then no longer be met by the graduation term, within her choices. So an old credit
+  stays where it is if moving it would postpone graduation. It does move if the only price is more
+  credits in the same terms.
 - If a search can't tell in time whether a move would postpone graduation, the date is kept, the
   course stays where it is, and she's told that the search gave up, so that she can raise `--effort`.
 - "One failure" means that she fails that one course, passes all else up to the end of its term, and
-  then plans afresh. She may retake the course or take another in its place.
+  then plans afresh. She may retake the course, or take another in its place unless she chose it.
 - A course counts twice by naming the requirements that it may count toward on top of one other. A
   degree's credit total isn't a requirement in this sense.
 - A completed course that alone would finish a requirement, but has to stay in another that isn't
@@ -45,10 +50,21 @@ None.
   matches "ß". A slip in a tag is refused even if the course has the right spelling too, or couldn't
   count toward that requirement anyway.
 - Credit amounts are minimums, so a plan may go over one, and a term has no minimum load.
-- No course waits for a later term if an earlier one could have it too. Free electives mostly come
-  last, but one may go before a required course, as when the credits fit better that way.
+- No course but a pinned one waits for a later term if an earlier one could have it too. Free
+  electives mostly come last, but one may go before a required course, as when the credits fit
+  better that way.
 - The search for fewer credits gets a quarter of the effort that the others do.
-- Any course in the catalog may be picked as a free elective.
+- Any course in the catalog that she doesn't avoid may be picked as a free elective.
 - A course is called a prerequisite only of those that she couldn't take without it. She can swap
   all of the free electives for others, and still have every prerequisite.
+- A course that she chose counts toward a requirement ahead of one that she didn't, but after a
+  completed one. If it counts toward none, it's `your choice` even if it's also a prerequisite.
+- A pin doesn't open a term or raise its limit. So a pin in a term that she sits out, or is away in,
+  leaves no plan, and isn't refused as bad input.
+- A term that's listed twice in `away` is one choice. Being away in a term that she'd sit out anyway
+  is a choice that costs nothing.
+- A term with a limit of 0, dated or not, is still one that she attends, and is printed.
+- A dated term is written as a plan prints it. The last one allowed is her first term, 20 years on.
+  In `max_credits`, a name that's exactly one of the catalog's terms is never read as dated.
+- She gets the section on what her choices cost even if she has nothing left to take.
 - The same files and `--effort` always give the same plan.
