@@ -41,7 +41,7 @@ pub fn top_up(
     var open = preferred.filter(id => {
       course = outlook.courses[id]
       not is_passed[id]
-        and course.seasons.has(slot.season)
+        and slot.is_in(course.seasons)
         and course.needs.all(choices => choices.any(other => is_passed[other]))
     })
 

@@ -23,15 +23,37 @@ fn random_quota(edit rng: random.Rng, among: [CourseId], most: Int) -> Quota {
 }
 
 // An overlapping problem is larger, and has a requirement that each of its courses may count toward
-// on top of another, like "36 upper-division credits".
-pub type Family = plain | overlapping
+// on top of another, like "36 upper-division credits". A dated one has limits for particular terms.
+pub type Family = plain | overlapping | dated
 
 pub fn random_problem(seed: Int, family: Family = :plain) -> Problem {
   var rng = random.new(seed)
-  count = if family is :plain { 3 + rng.below(5) } else { 6 + rng.below(4) }
+  count = if family is :overlapping { 6 + rng.below(4) } else { 3 + rng.below(5) }
   var problem = plain_problem(edit rng, count)
-  if family is :plain { return problem }
+  match family {
+    :plain => {}
+    :overlapping => add_overlap(edit rng, edit problem)
+    :dated => add_dated_limits(edit rng, edit problem)
+  }
 
+  problem
+}
+
+fn add_dated_limits(edit rng: random.Rng, edit problem: Problem) {
+  // Some courses then fit only in a term with a dated limit.
+  for edit limit in problem.student.max_credits {
+    if rng.chance(0.3) {
+      limit = if rng.chance(0.6) { none } else { 3 }
+    }
+  }
+
+  problem.student.dated_limits = List.filled_by(1 + rng.below(6), _ => {
+    if rng.chance(0.5) { none } else { one_of(edit rng, [0, 2, 3, 4, 6, 9]) }
+  })
+}
+
+fn add_overlap(edit rng: random.Rng, edit problem: Problem) {
+  count = problem.catalog.courses.size
   upper = some_of(edit rng, count, 0.7)
   for id in upper { problem.catalog.courses[id].also_counts_toward.push("Upper") }
   quota = Quota {
@@ -45,8 +67,6 @@ pub fn random_problem(seed: Int, family: Family = :plain) -> Problem {
     eligible: upper,
     quotas: [quota],
   })
-
-  problem
 }
 
 // Some problems of each family. There are fewer of the larger ones, since the model is slow on
@@ -54,6 +74,7 @@ pub fn random_problem(seed: Int, family: Family = :plain) -> Problem {
 pub fn random_problems(plain_count: Int) -> List<Problem> {
   List.filled_by(plain_count, seed => random_problem(seed))
     + List.filled_by(plain_count / 3, seed => random_problem(seed, :overlapping))
+    + List.filled_by(plain_count / 2, seed => random_problem(seed, :dated))
 }
 
 fn plain_problem(edit rng: random.Rng, count: Int) -> Problem {
@@ -176,7 +197,12 @@ pub fn graduates(problem: Problem, passed: Int, by_old_credits: [Int] = []) -> B
 // Every set of courses that she could have passed after a term, given those from before it.
 pub fn after_term(problem: Problem, before: Set<Int>, term: Int) -> Set<Int> {
   season = (problem.student.first_season + term) % problem.catalog.seasons.size
-  limit = problem.student.max_credits[season] else return before
+  var allowed = problem.student.max_credits[season]
+  for dated_term, dated in problem.student.dated_limits {
+    if dated_term == term and dated is not none { allowed = dated }
+  }
+
+  limit = allowed else return before
   var after = Set<Int>()
   for passed in before {
     open = ids_in(problem, ~passed).filter(id => {
@@ -197,8 +223,8 @@ pub fn after_term(problem: Problem, before: Set<Int>, term: Int) -> Set<Int> {
 pub fn soonest(problem: Problem, passed: Int, start: Int = 0) -> Int? {
   var reached = Set.of([passed]), tried = Set<Int>()
 
-  // Any plan can be followed at one course a year.
-  for term in start..=start + problem.catalog.courses.size * problem.catalog.seasons.size {
+  // No random problem names a term past its eighth, and from there one course a year will do.
+  for term in start..=start + 8 + problem.catalog.courses.size * problem.catalog.seasons.size {
     if reached.any(mask => not tried.has(mask) and graduates(problem, mask)) { return term }
     tried.add_all(reached)
     reached = after_term(problem, reached, term)

@@ -9,7 +9,7 @@ import ./timetable { Slot }
 pub data Prospect {
   credits: Int,
   is_completed: Bool,
-  // The seasons in which it's offered, she attends, and it's within her limit.
+  // The seasons in which it's offered, and some term that she attends has room for it.
   seasons: List<Season>,
   // The first term that its prerequisites allow. It's none if she can't take it, or already has.
   earliest: Term? = none,
@@ -35,22 +35,51 @@ pub fn Outlook.new(problem: Problem, term_count: Size) -> Outlook {
 // The courses that she could take some day.
 pub fn within_reach(problem: Problem) -> List<CourseId> {
   count = problem.catalog.courses.size
-  outlook = with_earliest_terms(problem, count * problem.catalog.seasons.size)
+  term_count = problem.first_usual_term() + count * problem.catalog.seasons.size
+  outlook = with_earliest_terms(problem, term_count)
   List.filled_by(count, id => id).filter(id => outlook.can_take(id))
+}
+
+// The courses that she could take some day, by whether it matters when.
+pub data Reach {
+  // She can put these off until every year is alike, and still take them all, whatever she does
+  // first.
+  patient: List<CourseId>,
+  // The others depend on a particular term, or are prerequisites of one that does.
+  pressing: List<CourseId>,
+}
+
+pub fn Reach.new(problem: Problem) -> Reach {
+  reachable = within_reach(problem)
+  if problem.first_usual_term() == 0 { return Reach { patient: reachable, pressing: [] } }
+
+  var usual = copy problem
+  usual.student.dated_limits = []
+  assured = Set.of(within_reach(usual))
+
+  is_reachable = Set.of(reachable)
+  var pressing = is_reachable.difference(assured), traced = 0
+  while traced < pressing.size {
+    prerequisites = problem.catalog.courses[pressing.key_at(traced)].prerequisites.flatten()
+    pressing.extend(prerequisites.filter(id => is_reachable.has(id)))
+    traced += 1
+  }
+
+  Reach { patient: reachable.filter(id => not pressing.has(id)), pressing: pressing.keys() }
 }
 
 fn with_earliest_terms(problem: Problem, term_count: Size) -> Outlook {
   slots = List.filled_by(term_count, term => {
-    season = problem.season_of(term)
-    Slot { season, room: problem.student.max_credits[season]?.units else 0 }
+    limit = problem.limit_in(term) else return Slot { season: none, room: 0 }
+    Slot { season: problem.season_of(term), room: limit.units }
   })
 
+  limits = problem.highest_limits()
   completed = Set.of(problem.student.completed)
   courses = List.filled_by(problem.catalog.courses.size, id => {
     course = problem.catalog.courses[id]
-    seasons = Set.of(course.offered).filter(season => {
-      problem.student.max_credits[season] is some(limit) and course.credits <= limit
-    })
+    seasons = Set.of(course.offered)
+      .filter(season => { limits[season] is some(limit) and course.credits <= limit })
 
     Prospect {
       credits: course.credits.units,
@@ -61,21 +90,31 @@ fn with_earliest_terms(problem: Problem, term_count: Size) -> Outlook {
   })
 
   var outlook = Outlook { slots, courses }
-  outlook.find_earliest_terms(problem.catalog.seasons.size)
+  outlook.find_earliest_terms(problem.first_usual_term(), problem.catalog.seasons.size)
   outlook
 }
 
 pub fn Outlook.can_take(self, id: CourseId) -> Bool { @courses[id].earliest is not none }
 
+// Whether the term could have the course, leaving aside prerequisites and the other courses.
+fn Outlook.suits(self, term: Term, id: CourseId) -> Bool {
+  course = @courses[id]
+  @slots[term].is_in(course.seasons) and course.credits <= @slots[term].room
+}
+
+pub fn Outlook.last_chance(self, id: CourseId) -> Term? {
+  for term in reverse 0..@slots.size {
+    if @suits(term, id) { return term }
+  }
+
+  none
+}
+
 // The credits of those of the courses that could go in a term.
 pub fn Outlook.credits_open_in(self, term: Term, ids: [CourseId]) -> List<Int> {
   ids.filter_map(id => {
     course = @courses[id]
-    if try course.earliest <= term and course.seasons.has(@slots[term].season) {
-      course.credits
-    } else {
-      none
-    }
+    if try course.earliest <= term and @suits(term, id) { course.credits } else { none }
   })
 }
 
@@ -88,14 +127,13 @@ fn Outlook.drop_unusable_room(edit self) {
 }
 
 // Supposes that she takes every course as soon as it opens up, whatever the load.
-fn Outlook.find_earliest_terms(edit self, terms_per_year: Int) {
+fn Outlook.find_earliest_terms(edit self, first_usual_term: Term, terms_per_year: Int) {
   var waiting = List.filled_by(@courses.size, id => id).filter(id => not @courses[id].is_completed)
   var last_opening = -1
-  for term, slot in copy @slots {
-    if term > last_opening + terms_per_year { break }
+  for term in 0..@slots.size {
+    if term > max(last_opening, first_usual_term - 1) + terms_per_year { break }
     opened = waiting.filter(id => {
-      @courses[id].seasons.has(slot.season)
-        and @courses[id].needs.all(choices => choices.any(other => @can_take(other)))
+      @suits(term, id) and @courses[id].needs.all(choices => choices.any(other => @can_take(other)))
     })
 
     for id in opened { @courses[id].cost = @cost_with_prerequisites(id) }

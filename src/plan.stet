@@ -38,7 +38,7 @@ pub fn fits_term(problem: Problem, term: Term, courses: [CourseId]) -> Bool {
   claim result == rules.suits_term(problem, term, courses)
 
   season = problem.season_of(term)
-  limit = problem.student.max_credits[season] else return courses.is_empty()
+  limit = problem.limit_in(term) else return courses.is_empty()
   problem.catalog.credits_of(courses) <= limit
     and courses.all(id => problem.catalog.courses[id].offered.has(season))
 }

@@ -17,6 +17,16 @@ test "a term can't be overloaded, or used at all if she doesn't attend" {
   expect not Plan { terms: [[], [2]], counted: [] }.is_valid(problem)
 }
 
+test "a dated limit replaces the usual one for its term alone, or opens a term" {
+  var problem = problem_of([course(), course()], [], max_credits: 6)
+  problem.student.max_credits[0] = none
+  problem.student.dated_limits = [3, 6]
+  expect not Plan { terms: [[0, 1]], counted: [] }.is_valid(problem)
+  expect Plan { terms: [[], [0, 1]], counted: [] }.is_valid(problem)
+  expect Plan { terms: [[], [], [0, 1]], counted: [] }.is_valid(problem)
+  expect not Plan { terms: [[], [], [], [0]], counted: [] }.is_valid(problem)
+}
+
 test "credit is earned once, and has to reach the total" {
   problem = problem_of([course(), course(), course(2.99)], [], completed: [0], total_credits: 6)
   expect Plan { terms: [[1]], counted: [] }.is_valid(problem)

@@ -36,6 +36,8 @@ pub data Student {
   first_year: Int,
   first_season: Season,
   max_credits: List<Credits?>,  // For each season. It's none if she doesn't attend then.
+  // For each of her first terms, a limit that replaces its season's, if it has one.
+  dated_limits: List<Credits?> = [],
 }
 
 pub data Problem { catalog: Catalog, degree: Degree, student: Student }
@@ -47,8 +49,26 @@ pub fn Problem.season_of(self, term: Term) -> Season {
   (@student.first_season + term) % @catalog.seasons.size
 }
 
-pub fn Problem.attends(self, term: Term) -> Bool {
-  @student.max_credits[@season_of(term)] is not none
+pub fn Problem.limit_in(self, term: Term) -> Credits? {
+  if @student.dated_limits.get(term) is some(some(limit)) { return limit }
+  @student.max_credits[@season_of(term)]
+}
+
+pub fn Problem.attends(self, term: Term) -> Bool { @limit_in(term) is not none }
+
+// From this term on, every year is like the last.
+pub fn Problem.first_usual_term(self) -> Size { @student.dated_limits.size }
+
+// The most that she may take in any one term of each season. It's none if she never attends then.
+pub fn Problem.highest_limits(self) -> List<Credits?> {
+  var highest = copy @student.max_credits
+  for term, dated in @student.dated_limits {
+    limit = dated else continue
+    season = @season_of(term)
+    highest[season] = max(limit, highest[season] else limit)
+  }
+
+  highest
 }
 
 pub fn Problem.year_of(self, term: Term) -> Int {

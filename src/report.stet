@@ -119,6 +119,7 @@ fn consequence(problem: Problem, risk: Risk) -> Text {
     :exactly(term) => "{verb} graduation to {problem.term_name(term)}"
     :at_latest(term) => "{verb} graduation, to {problem.term_name(term)} at the latest"
     :unknown => "{verb} graduation"
+    :no_way => "leaves no way to graduate"
   }
 }
 

@@ -5,7 +5,7 @@ import ./plan { Plan }
 import ./problem { Problem, Student, Term }
 import ./rules
 import ./search { Goal, find_plan }
-import ./soonest { find_soonest }
+import ./soonest { find_soonest, with_unlimited_time }
 
 pub data Risk {
   course: CourseId,
@@ -15,7 +15,7 @@ pub data Risk {
 }
 
 // The term in which she'd graduate after the failure.
-pub type Finish = exactly(Term) | at_latest(Term) | unknown
+pub type Finish = exactly(Term) | at_latest(Term) | unknown | no_way
 
 // A course is safe only if a plan was found that makes up for it in time.
 type Verdict = safe(recovery: Plan) | risky(Risk)
@@ -31,6 +31,7 @@ fn after_failing(problem: Problem, plan: Plan, term: Size, failed: CourseId) -> 
   // Her new first term is the one after the failure, and nothing else has changed.
   claim every later: Size {
     result.season_of(later) == problem.season_of(term + 1 + later)
+      and result.limit_in(later) == problem.limit_in(term + 1 + later)
   }
 
   claim result.catalog == problem.catalog and result.degree == problem.degree
@@ -38,11 +39,13 @@ fn after_failing(problem: Problem, plan: Plan, term: Size, failed: CourseId) -> 
     and result.student.other_credits == problem.student.other_credits
 
   passed = plan.terms[..term + 1].flatten().filter(id => id != failed)
+  dated_limits = problem.student.dated_limits
   student = Student {
     ..problem.student,
     completed: problem.student.completed + passed,
     first_year: problem.year_of(term + 1),
     first_season: problem.season_of(term + 1),
+    dated_limits: dated_limits[min(term + 1, dated_limits.size)..].list(),
   }
 
   Problem { ..problem, student }
@@ -62,21 +65,23 @@ pub spec fn has_feasible_date(problem: Problem, plan: Plan, risk: Risk) -> Bool 
   match risk.finish {
     :exactly(last) | :at_latest(last) =>
       last >= plan.terms.size and rules.can_recover(problem, plan, risk.term, risk.course, last + 1)
-    :unknown => true
+    :unknown | :no_way => true
   }
 }
 
-// A search that gave up is never taken to show that she can't stay on time.
+// A search that gave up is never taken to show that she can't stay on time, or can't graduate.
 pub spec fn is_certain_with_reason(
   problem: Problem,
   plan: Plan,
   risk: Risk,
   effort: Effort,
 ) -> Bool {
-  if not risk.is_certain { return true }
+  if not risk.is_certain { return risk.finish is not :no_way }
   if not 0 <= risk.term < plan.terms.size { return false }
+  setback = after_failing(problem, plan, risk.term, risk.course)
+  if risk.finish is :no_way { return with_unlimited_time(setback, effort) is :impossible }
   on_time = Goal { term_count: plan.terms.size - risk.term - 1 }
-  find_plan(after_failing(problem, plan, risk.term, risk.course), on_time, effort) is :impossible
+  find_plan(setback, on_time, effort) is :impossible
 }
 
 fn judge(problem: Problem, plan: Plan, term: Size, course: CourseId, effort: Effort) -> Verdict {
@@ -105,11 +110,10 @@ fn judge(problem: Problem, plan: Plan, term: Size, course: CourseId, effort: Eff
   }
 
   later = find_soonest(setback, terms_left + 1, effort) catch reason {
-    if reason is :impossible {
-      panic("she can always follow the rest of the plan a year late")
-    }
-
-    return :risky(Risk { course, term, is_certain, finish: :unknown })
+    return :risky(match reason {
+      :impossible => Risk { course, term, is_certain: true, finish: :no_way }
+      :gave_up => Risk { course, term, is_certain, finish: :unknown }
+    })
   }
 
   check_recovery(problem, plan, term, course, later.plan)

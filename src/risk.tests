@@ -20,14 +20,15 @@ test "a course that nothing depends on is a risk if there's no room to retake it
 }
 
 // The model's last term after each failure that would postpone graduation.
-fn model_delays(problem: Problem, plan: Plan) -> Map<CourseId, Term> {
-  var delays = Map<CourseId, Term>(), passed = model.mask_of(problem.student.completed)
+fn model_delays(problem: Problem, plan: Plan) -> Map<CourseId, Finish> {
+  var delays = Map<CourseId, Finish>(), passed = model.mask_of(problem.student.completed)
   for term, courses in plan.terms {
     passed |= model.mask_of(courses)
     for id in courses {
-      needed = model.soonest(problem, passed - model.mask_of([id]), term + 1)
-        else panic("she can retake it")
-      if needed > plan.terms.size { delays[id] = needed - 1 }
+      match model.soonest(problem, passed - model.mask_of([id]), term + 1) {
+        some(needed) => if needed > plan.terms.size { delays[id] = :exactly(needed - 1) }
+        none => delays[id] = :no_way
+      }
     }
   }
 
@@ -35,15 +36,19 @@ fn model_delays(problem: Problem, plan: Plan) -> Map<CourseId, Term> {
 }
 
 test "flags the same courses as the model, with the same dates" {
+  var dead_ends = 0
   for problem in model.random_problems(3000) {
     plan = find_soonest(problem, 0, ample).plan catch :impossible { continue }
     delays = model_delays(problem, plan)
     risks = find_risks(problem, plan, ample)
     expect risks.size == delays.size
     for risk in risks {
-      expect risk.is_certain and risk.finish is :exactly(last) and last == delays.get(risk.course)
+      expect risk.is_certain and risk.finish == delays.get(risk.course)
+      if risk.finish is :no_way { dead_ends += 1 }
     }
   }
+
+  expect dead_ends > 50
 }
 
 test "misses no risk, and is sure of no false one, when its searches give up" {
@@ -55,9 +60,12 @@ test "misses no risk, and is sure of no false one, when its searches give up" {
     expect delays.all((id, _) => risks.any(risk => risk.course == id))
     for risk in risks {
       if risk.is_certain { expect delays.has(risk.course) } else { doubtful += 1 }
-      last = delays.get(risk.course) else continue
-      if risk.finish is :exactly(term) { expect term == last }
-      if risk.finish is :at_latest(term) { expect term >= last }
+      truth = delays.get(risk.course) else continue
+      match risk.finish {
+        :exactly(_) | :no_way => expect risk.finish == truth
+        :at_latest(term) => expect truth is :exactly(last) and term >= last
+        :unknown => {}
+      }
     }
   }
 

@@ -26,12 +26,13 @@ pub spec fn follows_prerequisites(problem: Problem, terms: [List<CourseId>], ter
   }
 }
 
-// Each course is offered, she attends, and the load is within her limit.
+// Each course is offered, she attends, and the load is within her limit for that very term.
 pub spec fn suits_term(problem: Problem, term: Term, ids: [CourseId]) -> Bool {
   if problem.catalog.seasons.size == 0 { return false }
   season = (problem.student.first_season + term) % problem.catalog.seasons.size
-  attendance = problem.student.max_credits.get(season) else return false
-  limit = attendance else return ids.size == 0
+  usual = problem.student.max_credits.get(season) else return false
+  dated = if problem.student.dated_limits.get(term) is some(entry) { entry } else { none }
+  limit = (dated else usual) else return ids.size == 0
   hundredths(problem.catalog, ids) <= limit.units and every id in ids {
     problem.catalog.courses.get(id) is some(course) and course.offered.has(season)
   }

@@ -143,6 +143,7 @@ fn jobs_of(outlook: Outlook, selection: Selection) -> List<Job> {
       seasons: course.seasons,
       earliest: course.earliest else panic("only a course that she can take is chosen"),
       after: prerequisites.map(other => positions[other]),
+      latest: outlook.last_chance(id),
     }
   })
 }

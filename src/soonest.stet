@@ -1,6 +1,6 @@
 // Finds the fewest terms in which she can finish.
 import ./effort { Effort }
-import ./outlook
+import ./outlook { Reach }
 import ./plan { Plan }
 import ./problem { Problem, Term }
 import ./search { Goal, Outcome, find_plan }
@@ -10,12 +10,26 @@ pub data Soonest { plan: Plan, min_terms: Size }
 
 pub type NoPlan = impossible | gave_up
 
-// Given time, she can take every course that's within her reach. So a plan exists exactly if those
-// would earn the degree.
+// This is long enough to follow any plan of so many courses, at one a year once the years are
+// alike.
+fn time_enough(problem: Problem, course_count: Size) -> Size {
+  problem.first_usual_term() + course_count * problem.catalog.seasons.size
+}
+
+// Given time, she can take every patient course. So a plan exists exactly if there'd be one with
+// those completed, and only the pressing ones need terms.
 pub fn with_unlimited_time(problem: Problem, effort: Effort) -> Outcome {
+  Reach { patient, pressing } = Reach(problem)
   var finished = copy problem
-  finished.student.completed.append(outlook.within_reach(problem))
-  find_plan(finished, Goal { term_count: 0 }, effort)
+  finished.student.completed.append(patient)
+
+  // A course that's out of reach has to stay so, though its prerequisites now seem to be in time.
+  is_pressing = Set.of(pressing)
+  for id in 0..problem.catalog.courses.size {
+    if not is_pressing.has(id) { finished.catalog.courses[id].offered.clear() }
+  }
+
+  find_plan(finished, Goal { term_count: time_enough(problem, pressing.size) }, effort)
 }
 
 spec fn sits_out(problem: Problem, from: Term, to: Term) -> Bool {
@@ -81,8 +95,7 @@ fn first_plan(problem: Problem, floor: Size, effort: Effort) -> Plan {
     :gave_up => fail NoPlan.gave_up
   }
 
-  // This is long enough to follow any plan at one course a year.
-  enough = problem.catalog.courses.size * problem.catalog.seasons.size
+  enough = time_enough(problem, problem.catalog.courses.size)
   var extra = 0
   loop {
     match find_plan(problem, Goal { term_count: floor + extra }, effort) {

@@ -12,12 +12,17 @@ pub data Job {
   seasons: List<Season>,
   earliest: Term,
   after: List<Int>,  // The positions of the jobs that have to come in earlier terms.
+  latest: Term? = none,
 }
 
 pub data Slot {
-  season: Season,
+  season: Season?,  // This is none if she sits the term out.
   room: Int,
   extras: List<Int> = [],  // The credits of other courses that could use what the jobs leave.
+}
+
+pub fn Slot.is_in(self, seasons: [Season]) -> Bool {
+  @season is some(season) and seasons.has(season)
 }
 
 type Timetable {
@@ -49,12 +54,11 @@ fn Timetable.new(jobs: [Job], slots: [Slot]) -> Timetable? {
   order = Graph.of_lists(jobs.map(job => job.after)).reverse_toposort() catch _ { return none }
   prerequisites_first = order.map(index => Int(index))
 
-  var deadlines = List.filled(jobs.size, slots.size - 1)
+  var deadlines = jobs.map(job => job.latest else (slots.size - 1))
   var is_prerequisite = List.filled(jobs.size, false)
   for _, index in reverse prerequisites_first {
     job = jobs[index]
-    deadline =
-      try slots[..deadlines[index] + 1].find_last_where(slot => job.seasons.has(slot.season))
+    deadline = try slots[..deadlines[index] + 1].find_last_where(slot => slot.is_in(job.seasons))
     deadlines[index] = deadline
     for earlier in job.after {
       deadlines[earlier] = min(deadlines[earlier], deadline - 1)
@@ -70,7 +74,7 @@ fn Timetable.new(jobs: [Job], slots: [Slot]) -> Timetable? {
   usable = List.filled_by(slots.size, term => {
     slot = slots[term]
     possible = urgent_first.filter(index => {
-      jobs[index].earliest <= term <= deadlines[index] and jobs[index].seasons.has(slot.season)
+      jobs[index].earliest <= term <= deadlines[index] and slot.is_in(jobs[index].seasons)
     })
 
     sums = Sums(possible.map(index => jobs[index].credits) + slot.extras, slot.room)
@@ -140,7 +144,8 @@ fn Timetable.pack(edit self, packing: Packing, from: Int, room: Int, edit effort
   @complete_from(term + 1, spare - waste, edit effort)
 }
 
-// Whether `skipped` was left out of this term, though `index` could always swap terms with it.
+// Whether `skipped` was left out of this term, though `index` could always swap terms with it. Its
+// deadline is no later, since it comes first among the urgent.
 fn Timetable.is_better_now(self, skipped: Int, index: Int) -> Bool {
   @terms[skipped] is none
     and not @is_prerequisite[index]
@@ -160,7 +165,7 @@ fn Timetable.earliest_terms(self, now: Term) -> List<Term>? {
     }
 
     if term > @deadlines[index] { return none }
-    while not job.seasons.has(@slots[term].season) { term += 1 }
+    while not @slots[term].is_in(job.seasons) { term += 1 }
     earliest[index] = term
   }
 
