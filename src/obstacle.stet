@@ -4,7 +4,7 @@ import ./effort { Effort }
 import ./outlook
 import ./problem { Degree, Problem, Requirement }
 import ./report
-import ./soonest
+import ./search { Goal, Outcome, find_plan }
 
 // Returns the reason, and then a line for each course that's in the way. There has to be no plan.
 pub fn explain(problem: Problem, effort: Effort) -> List<Text> {
@@ -26,11 +26,22 @@ pub fn explain(problem: Problem, effort: Effort) -> List<Text> {
       + barriers(problem, List.filled_by(problem.catalog.courses.size, id => id), Set.of(reachable))
   }
 
+  if problem.first_usual_term() > 0 and with_all_passed(problem, effort) is not :impossible {
+    return ["too few of the courses that depend on a dated limit fit in the terms that have one"]
+  }
+
   rivals = competing_requirements(problem, effort)
   reason = "these requirements need the same courses, which can't count twice: "
     + rivals.map(requirement => requirement.name).join(", ")
   [reason]
     + barriers(problem, rivals.flat_map(requirement => requirement.eligible), Set.of(reachable))
+}
+
+// Supposes that she had passed every course within her reach.
+fn with_all_passed(problem: Problem, effort: Effort) -> Outcome {
+  var finished = copy problem
+  finished.student.completed.append(outlook.within_reach(problem))
+  find_plan(finished, Goal { term_count: 0 }, effort)
 }
 
 // Leaves out each requirement without which the rest still can't be met.
@@ -39,7 +50,7 @@ fn competing_requirements(problem: Problem, effort: Effort) -> List<Requirement>
   for requirement in problem.degree.requirements {
     others = rivals.filter(other => other.name != requirement.name)
     easier = Problem { ..problem, degree: Degree { ..problem.degree, requirements: others } }
-    if soonest.with_unlimited_time(easier, effort) is :impossible { rivals = others }
+    if with_all_passed(easier, effort) is :impossible { rivals = others }
   }
 
   rivals
@@ -48,20 +59,24 @@ fn competing_requirements(problem: Problem, effort: Effort) -> List<Requirement>
 // Why each of the courses that's out of reach is so, and then each prerequisite that's to blame.
 fn barriers(problem: Problem, ids: [CourseId], reachable: Set<CourseId>) -> List<Text> {
   var blocked = Set.of(ids).keys().filter(id => not reachable.has(id)), lines = List<Text>()
+  highest_limits = problem.highest_limits()
   while blocked.get(lines.size) is some(id) {
     course = problem.catalog.courses[id]
-    limits = course.offered.filter_map(season => problem.student.max_credits[season])
+    limits = course.offered.filter_map(season => highest_limits[season])
     if limits.is_empty() {
       lines.push("{course.code} isn't offered in a term that you attend")
     } else if limits.all(limit => limit < course.credits) {
       lines.push("{course.code} has more credits than you can take in a term when it's offered")
-    } else {
-      choices = course.prerequisites.first_where(
-        choices => not choices.any(other => reachable.has(other))
-      ) else panic("nothing else keeps a course out of reach")
+    } else if course.prerequisites.first_where(
+      choices => not choices.any(other => reachable.has(other))
+    ) is some(choices) {
       names = choices.map(other => problem.catalog.courses[other].code).join(" or ")
       lines.push("{course.code} needs {names} first")
       for other in choices { blocked.push_unique(other) }
+    } else {
+      lines.push(
+        "{course.code} fits only in terms with a dated limit, which come too soon for its prerequisites"
+      )
     }
   }
 

@@ -1,5 +1,5 @@
 import ./model
-import ./samples { course, pick, problem_of }
+import ./samples { course, fall_only, pick, problem_of, spring_only }
 
 const ample = Effort { left: 1_000_000 }
 
@@ -31,9 +31,30 @@ test "names only the requirements that compete" {
     == ["these requirements need the same courses, which can't count twice: A, C"]
 }
 
+test "says when a term that's open only once comes too soon, or is too small" {
+  courses = [
+    course(3, spring_only),
+    course(3, fall_only, [[0]]),
+    course(3, fall_only),
+    course(3, fall_only),
+  ]
+  var problem = problem_of(courses, [pick("R", 1, [1])])
+  problem.student.max_credits[1] = none
+  problem.student.dated_limits = [5]
+  expect explain(problem, ample) == [
+    "too few of the courses for R can be taken",
+    "C1 fits only in terms with a dated limit, which come too soon for its prerequisites",
+  ]
+
+  problem.degree.requirements = [pick("A", 1, [2]), pick("B", 1, [3])]
+  expect explain(problem, ample)
+    == ["too few of the courses that depend on a dated limit fit in the terms that have one"]
+}
+
 test "has a reason whenever the model has no plan" {
+  family = each(model.Family.plain, model.Family.dated)
   for seed in 0..1000 {
-    problem = model.random_problem(seed)
+    problem = model.random_problem(seed, family)
     if model.soonest(problem, model.mask_of(problem.student.completed)) is not none { continue }
     reason = explain(problem, ample)[0]
     expect not reason.starts_with("these requirements") or reason.contains(", R")
