@@ -3,7 +3,7 @@ import json { Json }
 import scan
 import unicode
 import ./catalog { Catalog, Course, CourseId, Credits, Season }
-import ./problem { Degree, Quota, Requirement, Student }
+import ./problem { Degree, Quota, Requirement, Student, Term }
 
 pub data InvalidInput { message: Text }
 
@@ -259,6 +259,57 @@ fn read_year(digits: Str?) -> Int? {
   if 1 <= year <= 9999 { year } else { none }
 }
 
+// Returns the year and the season. A date has one spelling, so that two entries can't give a term
+// different limits.
+fn read_date(seasons: [Text], text: Str) -> (Int, Season)? {
+  (name, digits) = text.cut_last(' ')
+  year = try (try digits).to_int()
+  season = try seasons.find_where(season => season == name)
+  if text == "{name} {year}" { (year, season) } else { none }
+}
+
+// How long after her first term a dated one may be.
+const max_years_ahead = 20
+
+// Finds her terms by their dates.
+data Calendar { seasons: [Text], first_year: Int, first_season: Season }
+
+fn Calendar.find(self, date: Str, place: Str) -> Term {
+  (year, season) = read_date(@seasons, date) else fail InvalidInput {
+    message: "{place}: \"{date}\" isn't one of the catalog's terms and a year,"
+      + " such as \"{@seasons[@first_season]} {@first_year}\"",
+  }
+
+  if (year, season) < (@first_year, @first_season) {
+    fail InvalidInput { message: "{place}: {date} is before first_term" }
+  }
+
+  if (year, season) > (@first_year + max_years_ahead, @first_season) {
+    fail InvalidInput {
+      message: "{place}: {date} is more than {max_years_ahead} years after first_term",
+    }
+  }
+
+  (year - @first_year) * @seasons.size + season - @first_season
+}
+
+// The name of one of the catalog's terms may itself look like a date, as "Summer 2" does.
+fn is_dated(seasons: [Text], name: Str) -> Bool {
+  not seasons.any(season => season == name) and read_date(seasons, name) is not none
+}
+
+fn read_dated_limits(limits: Map<Text, Credits>, calendar: Calendar) -> List<Credits?> {
+  var by_term = List<Credits?>()
+  for name, limit in limits {
+    if not is_dated(calendar.seasons, name) { continue }
+    term = calendar.find(name, "max_credits")
+    by_term.grow_to(term + 1, none)
+    by_term[term] = limit
+  }
+
+  by_term
+}
+
 pub fn read_student(text: Str, catalog: Catalog) -> Student {
   file = decode<StudentFile>(text)
   (season_name, digits) = file.first_term.cut_last(' ')
@@ -268,15 +319,20 @@ pub fn read_student(text: Str, catalog: Catalog) -> Student {
 
   var max_credits = List<Credits?>.filled(catalog.seasons.size, none)
   for name, limit in file.max_credits {
+    if is_dated(catalog.seasons, name) { continue }
     max_credits[find_season(catalog.seasons, name, "max_credits")] = limit
   }
 
   codes = Codes(catalog.courses.map(course => course.code))
+  completed = codes.find_all(file.completed, "completed")
+  first_season = find_season(catalog.seasons, season_name, "first_term")
+  calendar = Calendar { seasons: catalog.seasons, first_year, first_season }
   Student {
-    completed: codes.find_all(file.completed, "completed"),
+    completed,
     other_credits: file.other_credits,
     first_year,
-    first_season: find_season(catalog.seasons, season_name, "first_term"),
+    first_season,
     max_credits,
+    dated_limits: read_dated_limits(file.max_credits, calendar),
   }
 }

@@ -145,6 +145,47 @@ test "a mistake in a student's record is refused" {
   expect read_student("\{{fields}}", catalog_of(three_courses)) fails InvalidInput { .. }
 }
 
+fn student_of(fields: Str) -> Student {
+  read_student(`{"first_term": "Fall 2027", ` + fields + "}", catalog_of(three_courses))
+}
+
+fn student_error(fields: Str) -> Text {
+  _ = student_of(fields) catch e { return e.message }
+  "accepted"
+}
+
+test "a dated limit is for one term, counted from her first" {
+  student = student_of(`"max_credits": {"Fall 2028": 0, "Fall": 9, "Spring 2028": 4.5}`)
+  expect student.max_credits == [none, 9] and student.dated_limits == [none, 4.5, 0]
+  expect student_of(`"max_credits": {"Fall 2027": 3}`).dated_limits == [3]
+  expect student_of(`"max_credits": {"Fall 2047": 3}`).dated_limits.size == 41
+}
+
+test "a term whose name ends in a number isn't taken for a date" {
+  catalog = read_catalog(`{"terms": ["Term", "Term 2"], "courses": []}`)
+  student =
+    read_student(`{"first_term": "Term 1", "max_credits": {"Term 2": 9, "Term 2 1": 3}}`, catalog)
+  expect student.max_credits == [none, 9] and student.dated_limits == [none, 3]
+}
+
+test "a dated term is refused, and named, if it's unknown or out of range" {
+  (date, reason) = each(
+    ("Spring 2027", "is before first_term"),
+    ("Fall -9223372036854775808", "is before first_term"),
+    ("Spring 2048", "is more than 20 years after first_term"),
+    ("Fall 9223372036854775807", "is more than 20 years after first_term"),
+    ("Winter 2028", "the catalog has no term"),
+    ("fall 2028", "the catalog has no term"),
+    ("Fall 02028", "the catalog has no term"),
+    ("Fall 2028 ", "the catalog has no term"),
+    ("Fall next", "the catalog has no term"),
+  )
+  message = student_error(`"max_credits": {"` + date + `": 3}`)
+  expect message.starts_with("max_credits: ")
+    and message.contains(date)
+    and message.contains(reason)
+}
+
 // All that the files say, apart from how the names are spelled. It's none if they're refused.
 fn meaning_of(files: [Text]) -> Text? {
   catalog = read_catalog(files[0]) catch _ { return none }

@@ -315,6 +315,66 @@ test "a higher --effort settles each doubt that says it may" with scenarios {
   })
 }
 
+const steering_catalog = `{"terms": ["Spring", "Summer", "Fall"], "courses": [`
+  + `{"code": "CS 101", "title": "Programming", "credits": 4, "offered": ["Spring", "Fall"]},`
+  + `{"code": "CS 201", "title": "Data Structures", "credits": 4,`
+  + ` "offered": ["Spring", "Summer", "Fall"], "prerequisites": ["CS 101"]},`
+  + `{"code": "CS 310", "title": "Databases", "credits": 3, "offered": ["Spring", "Fall"],`
+  + ` "prerequisites": ["CS 201"]},`
+  + `{"code": "CS 420", "title": "Machine Learning", "credits": 4, "offered": ["Spring"],`
+  + ` "prerequisites": ["CS 201", "STAT 200"]},`
+  + `{"code": "STAT 200", "title": "Statistics", "credits": 3, "offered": ["Spring", "Fall"]},`
+  + `{"code": "ART 100", "title": "Drawing", "credits": 2, "offered": ["Fall"]},`
+  + `{"code": "PE 110", "title": "Swimming", "credits": 1, "offered": ["Spring", "Fall"]},`
+  + `{"code": "GEO 300", "title": "Field School", "credits": 6, "offered": ["Summer"]}]}`
+
+const elective = `{"name": "Elective", "from": ["CS 310", "CS 420"], "courses": 1}`
+const field_work = `{"name": "Field work", "from": ["GEO 300"]}`
+
+// Runs the command for a student who starts in Fall 2027, and needs the core and one requirement
+// more.
+fn run_steered(fields: Str, requirement: Str = elective, total_credits: Int = 0) -> CommandResult {
+  degree = `{"name": "BS", "total_credits": `
+    + "{total_credits}"
+    + `, "requirements": [{"name": "Core", "from": ["CS 101", "CS 201"]}, `
+    + requirement
+    + "]}"
+  run_files(steering_catalog, degree, `{"first_term": "Fall 2027", ` + fields + "}")
+}
+
+test "dated limits lower one term and open another, whose course she can't retake" with scenarios {
+  expected = """
+    BS: the soonest you can finish is Fall 2028.
+
+    Fall 2027: nothing to take
+
+    Spring 2028: 4 credits
+      ! CS 101   Programming      4  Core
+
+    Summer 2028: 6 credits
+      ! GEO 300  Field School     6  Field work
+
+    Fall 2028: 4 credits
+      ! CS 201   Data Structures  4  Core
+
+    Failing one of these
+      ! CS 101   Spring 2028  postpones graduation to Spring 2029
+      ! GEO 300  Summer 2028  leaves no way to graduate
+      ! CS 201   Fall 2028    postpones graduation to Spring 2029
+
+    What counts toward what
+      Core        planned  CS 101, CS 201
+      Field work  planned  GEO 300
+
+    Credits: 0 earned + 14 planned = 14
+
+    """
+  fields = `"max_credits": {"Fall": 7, "Spring": 7, "Fall 2027": 3, "Summer 2028": 6}`
+  with_tool(() => {
+    expect run_steered(fields, field_work) == CommandResult { stdout: expected }
+  })
+}
+
 const example_catalog: [u8] = embed "../example/catalog.json"
 const example_degree: [u8] = embed "../example/degree.json"
 const example_student: [u8] = embed "../example/student.json"
