@@ -2,7 +2,7 @@
 import ./catalog { CourseId }
 import ./effort { Effort }
 import ./outlook
-import ./problem { Degree, Problem, Requirement }
+import ./problem { Problem, Requirement }
 import ./report
 import ./search { Goal, Outcome, find_plan }
 
@@ -46,10 +46,10 @@ fn with_all_passed(problem: Problem, effort: Effort) -> Outcome {
 
 // Leaves out each requirement without which the rest still can't be met.
 fn competing_requirements(problem: Problem, effort: Effort) -> List<Requirement> {
-  var rivals = copy problem.degree.requirements
+  var rivals = copy problem.degree.requirements, easier = copy problem
   for requirement in problem.degree.requirements {
     others = rivals.filter(other => other.name != requirement.name)
-    easier = Problem { ..problem, degree: Degree { ..problem.degree, requirements: others } }
+    easier.degree.requirements = others
     if with_all_passed(easier, effort) is :impossible { rivals = others }
   }
 

@@ -1,6 +1,6 @@
 // A plan, and the check that every plan has to pass. The check shares no code with the search.
 import ./catalog { Course, CourseId, CreditTotal }
-import ./problem { Problem, Term, may_share }
+import ./problem { Choice, Problem, Term, may_share }
 import ./rules
 
 pub data Plan {
@@ -113,7 +113,8 @@ fn meets_requirements(problem: Problem, counted: [List<CourseId>], taken: [Cours
   true
 }
 
-pub fn Plan.is_valid(self, problem: Problem) -> Bool {
+// Whether she could follow the plan and graduate, if she had made no choices.
+pub fn Plan.earns_degree(self, problem: Problem) -> Bool {
   spec all_courses = problem.student.completed + @terms.flatten()
   claim if result { rules.are_distinct(all_courses) }
   claim if result {
@@ -142,4 +143,23 @@ pub fn Plan.is_valid(self, problem: Problem) -> Bool {
     and meets_requirements(problem, @counted, taken)
     and counts_nothing_twice(problem, @counted)
     and @total_credits(problem) >= problem.degree.total_credits
+}
+
+pub fn Plan.keeps(self, problem: Problem, choice: Choice) -> Bool {
+  claim result == rules.keeps(problem, self, choice)
+
+  match choice {
+    :taking(id) => problem.student.completed.has(id) or @terms.any(ids => ids.has(id))
+    :pinning(id, term) => @terms.get(term) is some(ids) and ids.has(id)
+    :avoiding(id) => not @terms.any(ids => ids.has(id))
+    :away(term) => @terms.get(term)?.is_empty() else true
+  }
+}
+
+pub fn Plan.is_valid(self, problem: Problem) -> Bool {
+  claim if result {
+    rules.earns_degree(problem, self) and rules.keeps_choices(problem, self)
+  }
+
+  @earns_degree(problem) and problem.student.choices.all(choice => @keeps(problem, choice))
 }

@@ -53,3 +53,23 @@ test "a course counts twice only toward a requirement that the catalog names" {
   expect not Plan { terms: [], counted: [[0], [1], [1]] }.is_valid(problem)
   expect not Plan { terms: [], counted: [[0], [0], [1]] }.is_valid(problem)
 }
+
+test "a plan has to keep each of her choices" {
+  plan = Plan { terms: [[0], [], [1]], counted: [] }
+  courses = List.filled(3, course())
+  kept: List<Choice> = [:taking(1), :pinning(0, 0), :avoiding(2), :away(1), :away(3)]
+  expect plan.is_valid(problem_of(courses, [], choices: kept))
+
+  broken: List<Choice> = [
+    :taking(2),
+    :pinning(1, 0),
+    :pinning(1, 1),
+    :pinning(1, 3),
+    :avoiding(1),
+    :away(2),
+  ]
+  for choice in broken {
+    problem = problem_of(courses, [], choices: kept + [choice])
+    expect plan.earns_degree(problem) and not plan.is_valid(problem)
+  }
+}

@@ -30,6 +30,13 @@ pub fn may_share(course: Course, requirement: Requirement) -> Bool {
 
 pub data Degree { name: Text, total_credits: Credits, requirements: List<Requirement> }
 
+// One thing that she asks of her plan, beyond earning the degree.
+pub type Choice =
+  | taking(course: CourseId)
+  | pinning(course: CourseId, term: Term)
+  | avoiding(course: CourseId)
+  | away(term: Term)
+
 pub data Student {
   completed: List<CourseId>,
   other_credits: Credits,  // These count only toward the degree's total.
@@ -38,6 +45,7 @@ pub data Student {
   max_credits: List<Credits?>,  // For each season. It's none if she doesn't attend then.
   // For each of her first terms, a limit that replaces its season's, if it has one.
   dated_limits: List<Credits?> = [],
+  choices: Set<Choice> = Set(),  // In the order that she's told about them.
 }
 
 pub data Problem { catalog: Catalog, degree: Degree, student: Student }

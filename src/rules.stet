@@ -1,8 +1,9 @@
 // The rules that a plan has to keep, in the spec's own terms. These never run, and call none of
-// the program's code. `Plan.is_valid` is proved to accept only plans that keep `earns_degree`.
+// the program's code. `Plan.is_valid` is proved to accept only plans that keep `earns_degree` and
+// `keeps_choices`.
 import ./catalog { Catalog, CourseId }
 import ./plan { Plan }
-import ./problem { Problem, Quota, Term }
+import ./problem { Choice, Problem, Quota, Term }
 
 // The exact credits of some courses. An id that isn't in the catalog earns none.
 pub spec fn hundredths(catalog: Catalog, ids: [CourseId]) -> Int {
@@ -94,6 +95,24 @@ pub spec fn earns_degree(problem: Problem, plan: Plan) -> Bool {
     and counts_twice_only_if_allowed(problem, plan.counted)
     and hundredths(problem.catalog, taken) + problem.student.other_credits.units
       >= problem.degree.total_credits.units
+}
+
+// She passes the course at some time.
+pub spec fn passes(problem: Problem, plan: Plan, id: CourseId) -> Bool {
+  is_passed_before(problem, plan.terms, plan.terms.size, id)
+}
+
+pub spec fn keeps(problem: Problem, plan: Plan, choice: Choice) -> Bool {
+  match choice {
+    :taking(id) => passes(problem, plan, id)
+    :pinning(id, term) => plan.terms.get(term) is some(ids) and ids.has(id)
+    :avoiding(id) => every ids in plan.terms { not ids.has(id) }
+    :away(term) => if plan.terms.get(term) is some(ids) { ids.size == 0 }
+  }
+}
+
+pub spec fn keeps_choices(problem: Problem, plan: Plan) -> Bool {
+  every choice in problem.student.choices { keeps(problem, plan, choice) }
 }
 
 // Up to the end of the term, she has passed just what the plan lists, apart from the failed course.

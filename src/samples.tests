@@ -1,7 +1,7 @@
 // Short ways to write a problem in a test. The calendar has a Spring (0) and a Fall (1), the
 // student starts in the Fall, and course 0 has the code C0.
 import ./catalog { Catalog, Course, CourseId, Credits, Season }
-import ./problem { Degree, Problem, Quota, Requirement, Student }
+import ./problem { Choice, Degree, Problem, Quota, Requirement, Student }
 
 pub const spring_only: List<Season> = [0]
 pub const fall_only: List<Season> = [1]
@@ -39,6 +39,7 @@ pub fn problem_of(
   completed: [CourseId] = [],
   max_credits: Credits = 15,
   total_credits: Credits = 0,
+  choices: [Choice] = [],
 ) -> Problem {
   named = List.filled_by(courses.size, id => Course { ..courses[id], code: "C{id}" })
   Problem {
@@ -50,6 +51,7 @@ pub fn problem_of(
       first_year: 2027,
       first_season: 1,
       max_credits: [max_credits, max_credits],
+      choices: Set.of(choices),
     },
   }
 }
