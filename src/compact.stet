@@ -38,10 +38,13 @@ fn bring_forward(problem: Problem, edit plan: Plan) {
   claim plan.terms.size == old plan.terms.size
 
   free = free_electives(problem, plan)
+  pins = problem.student.pins()
   var passed = Set.of(problem.student.completed)
   for term in 0..plan.terms.size {
+    if not problem.attends(term) { continue }
     for id in plan.terms[term + 1..].flatten().sorted_by(id => free.has(id)) {
-      if has_prerequisites(problem.catalog.courses[id], passed)
+      if not pins.has(id)
+          and has_prerequisites(problem.catalog.courses[id], passed)
           and fits_term(problem, term, plan.terms[term] + [id]) {
         plan.terms = without(plan.terms, id)
         plan.terms[term].push(id)

@@ -2,7 +2,7 @@
 // courses in every term, and every way of counting them. It calls none of the program's code.
 import random
 import ./catalog { Catalog, Course, CourseId, Credits }
-import ./problem { Degree, Problem, Quota, Requirement, Student }
+import ./problem { Choice, Degree, Problem, Quota, Requirement, Student }
 
 fn some_of(edit rng: random.Rng, count: Int, chance: F64) -> List<Int> {
   List.filled_by(count, index => index).filter(_ => rng.chance(chance))
@@ -24,7 +24,8 @@ fn random_quota(edit rng: random.Rng, among: [CourseId], most: Int) -> Quota {
 
 // An overlapping problem is larger, and has a requirement that each of its courses may count toward
 // on top of another, like "36 upper-division credits". A dated one has limits for particular terms.
-pub type Family = plain | overlapping | dated
+// In a steered one she has choices, and it may be of those kinds too.
+pub type Family = plain | overlapping | dated | steered
 
 pub fn random_problem(seed: Int, family: Family = :plain) -> Problem {
   var rng = random.new(seed)
@@ -34,9 +35,30 @@ pub fn random_problem(seed: Int, family: Family = :plain) -> Problem {
     :plain => {}
     :overlapping => add_overlap(edit rng, edit problem)
     :dated => add_dated_limits(edit rng, edit problem)
+    :steered => {
+      if rng.chance(0.1) { add_overlap(edit rng, edit problem) }
+      if rng.chance(0.3) { add_dated_limits(edit rng, edit problem) }
+      add_choices(edit rng, edit problem)
+    }
   }
 
   problem
+}
+
+fn add_choices(edit rng: random.Rng, edit problem: Problem) {
+  // Most random degrees are out of reach, which leaves nothing to steer.
+  if rng.chance(0.6) {
+    problem.degree.requirements.truncate(1)
+    problem.degree.total_credits = one_of(edit rng, [0, 0, 7, 9])
+  }
+
+  for id in some_of(edit rng, problem.catalog.courses.size, 0.4) {
+    if problem.student.completed.has(id) { continue }
+    kinds: List<Choice> = [:taking(id), :pinning(id, rng.below(6)), :avoiding(id)]
+    problem.student.choices.add(kinds[rng.below(kinds.size)])
+  }
+
+  for term in some_of(edit rng, 6, 0.15) { problem.student.choices.add(:away(term)) }
 }
 
 fn add_dated_limits(edit rng: random.Rng, edit problem: Problem) {
@@ -75,6 +97,7 @@ pub fn random_problems(plain_count: Int) -> List<Problem> {
   List.filled_by(plain_count, seed => random_problem(seed))
     + List.filled_by(plain_count / 3, seed => random_problem(seed, :overlapping))
     + List.filled_by(plain_count / 2, seed => random_problem(seed, :dated))
+    + List.filled_by(plain_count, seed => random_problem(seed, :steered))
 }
 
 fn plain_problem(edit rng: random.Rng, count: Int) -> Problem {
@@ -184,8 +207,13 @@ fn can_count(problem: Problem, allowed: [Int], index: Int, used_up: Int) -> Bool
   })
 }
 
-// Whether these courses earn the degree, with the listed requirements met by old credits alone.
+// Whether these courses include her own picks and earn the degree, with the listed requirements met
+// by old credits alone.
 pub fn graduates(problem: Problem, passed: Int, by_old_credits: [Int] = []) -> Bool {
+  for choice in problem.student.choices {
+    if choice is :taking(id) | :pinning(id, _) and not is_in(id, passed) { return false }
+  }
+
   allowed = List.filled_by(problem.degree.requirements.size, index => {
     if by_old_credits.has(index) { mask_of(problem.student.completed) } else { passed }
   })
@@ -202,10 +230,21 @@ pub fn after_term(problem: Problem, before: Set<Int>, term: Int) -> Set<Int> {
     if dated_term == term and dated is not none { allowed = dated }
   }
 
+  // A pinned course that misses its term is never passed, so she doesn't graduate.
+  var barred = 0
+  for choice in problem.student.choices {
+    match choice {
+      :taking(_) => {}
+      :pinning(id, pinned_term) => if pinned_term != term { barred |= 1 << id }
+      :avoiding(id) => barred |= 1 << id
+      :away(away_term) => if away_term == term { return before }
+    }
+  }
+
   limit = allowed else return before
   var after = Set<Int>()
   for passed in before {
-    open = ids_in(problem, ~passed).filter(id => {
+    open = ids_in(problem, ~passed & ~barred).filter(id => {
       course = problem.catalog.courses[id]
       course.offered.has(season)
         and course.prerequisites.all(choices => (mask_of(choices) & passed) != 0)
@@ -231,6 +270,18 @@ pub fn soonest(problem: Problem, passed: Int, start: Int = 0) -> Int? {
   }
 
   none
+}
+
+// Her choices as they stand after a failure.
+pub fn with_loose_pins(problem: Problem) -> Problem {
+  var loose = copy problem
+  for choice in problem.student.choices {
+    :pinning(id, _) = choice else continue
+    loose.student.choices.swap_remove(choice)
+    loose.student.choices.add(:taking(id))
+  }
+
+  loose
 }
 
 // The requirements that the completed ones among their courses meet.

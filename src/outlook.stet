@@ -9,8 +9,10 @@ import ./timetable { Slot }
 pub data Prospect {
   credits: Int,
   is_completed: Bool,
-  // The seasons in which it's offered, and some term that she attends has room for it.
+  // The seasons in which it's offered, and some term that she attends has room for it. There are
+  // none if she avoids it.
   seasons: List<Season>,
+  pinned_to: Term?,
   // The first term that its prerequisites allow. It's none if she can't take it, or already has.
   earliest: Term? = none,
   // The prerequisites that she still lacks, each with the courses that could meet it in time.
@@ -55,6 +57,10 @@ pub fn Reach.new(problem: Problem) -> Reach {
 
   var usual = copy problem
   usual.student.dated_limits = []
+  usual.student.choices.retain(choice => choice is :avoiding(_))
+
+  // Every plan has her pinned courses, so the others can count on those.
+  usual.student.completed.append(problem.student.pins().keys())
   assured = Set.of(within_reach(usual))
 
   is_reachable = Set.of(reachable)
@@ -70,21 +76,28 @@ pub fn Reach.new(problem: Problem) -> Reach {
 
 fn with_earliest_terms(problem: Problem, term_count: Size) -> Outlook {
   slots = List.filled_by(term_count, term => {
-    limit = problem.limit_in(term) else return Slot { season: none, room: 0 }
-    Slot { season: problem.season_of(term), room: limit.units }
+    if problem.attends(term) and problem.limit_in(term) is some(limit) {
+      Slot { season: problem.season_of(term), room: limit.units }
+    } else {
+      Slot { season: none, room: 0 }
+    }
   })
 
   limits = problem.highest_limits()
+  pins = problem.student.pins()
   completed = Set.of(problem.student.completed)
   courses = List.filled_by(problem.catalog.courses.size, id => {
     course = problem.catalog.courses[id]
-    seasons = Set.of(course.offered)
-      .filter(season => { limits[season] is some(limit) and course.credits <= limit })
+    is_avoided = problem.student.choices.has(:avoiding(id))
+    seasons = Set.of(course.offered).filter(season => {
+      not is_avoided and limits[season] is some(limit) and course.credits <= limit
+    })
 
     Prospect {
       credits: course.credits.units,
       is_completed: completed.has(id),
       seasons: seasons.keys().sorted(),
+      pinned_to: pins.get(id),
       needs: course.prerequisites.filter(choices => not choices.any(other => completed.has(other))),
     }
   })
@@ -99,7 +112,9 @@ pub fn Outlook.can_take(self, id: CourseId) -> Bool { @courses[id].earliest is n
 // Whether the term could have the course, leaving aside prerequisites and the other courses.
 fn Outlook.suits(self, term: Term, id: CourseId) -> Bool {
   course = @courses[id]
-  @slots[term].is_in(course.seasons) and course.credits <= @slots[term].room
+  @slots[term].is_in(course.seasons)
+    and course.credits <= @slots[term].room
+    and (course.pinned_to else term) == term
 }
 
 pub fn Outlook.last_chance(self, id: CourseId) -> Term? {

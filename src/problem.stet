@@ -37,6 +37,14 @@ pub type Choice =
   | avoiding(course: CourseId)
   | away(term: Term)
 
+// The course that she has to pass because of this choice, if any.
+pub fn Choice.wish(self) -> CourseId? {
+  match self {
+    :taking(id) | :pinning(id, _) => id
+    :avoiding(_) | :away(_) => none
+  }
+}
+
 pub data Student {
   completed: List<CourseId>,
   other_credits: Credits,  // These count only toward the degree's total.
@@ -46,6 +54,18 @@ pub data Student {
   // For each of her first terms, a limit that replaces its season's, if it has one.
   dated_limits: List<Credits?> = [],
   choices: Set<Choice> = Set(),  // In the order that she's told about them.
+}
+
+// The courses that she has chosen to take, in any term or a pinned one.
+pub fn Student.wishes(self) -> List<CourseId> { @choices.filter_map(choice => choice.wish()) }
+
+pub fn Student.pins(self) -> Map<CourseId, Term> {
+  var pins = Map<CourseId, Term>()
+  for choice in @choices {
+    if choice is :pinning(id, term) { pins[id] = term }
+  }
+
+  pins
 }
 
 pub data Problem { catalog: Catalog, degree: Degree, student: Student }
@@ -62,10 +82,19 @@ pub fn Problem.limit_in(self, term: Term) -> Credits? {
   @student.max_credits[@season_of(term)]
 }
 
-pub fn Problem.attends(self, term: Term) -> Bool { @limit_in(term) is not none }
+pub fn Problem.attends(self, term: Term) -> Bool {
+  @limit_in(term) is not none and not @student.choices.has(:away(term))
+}
 
 // From this term on, every year is like the last.
-pub fn Problem.first_usual_term(self) -> Size { @student.dated_limits.size }
+pub fn Problem.first_usual_term(self) -> Size {
+  var first: Size = @student.dated_limits.size
+  for choice in @student.choices {
+    if choice is :pinning(_, term) | :away(term) { first = max(first, term + 1) }
+  }
+
+  first
+}
 
 // The most that she may take in any one term of each season. It's none if she never attends then.
 pub fn Problem.highest_limits(self) -> List<Credits?> {

@@ -2,7 +2,7 @@
 import ./catalog { CourseId }
 import ./effort { Effort }
 import ./plan { Plan }
-import ./problem { Problem, Student, Term }
+import ./problem { Choice, Problem, Student, Term }
 import ./rules
 import ./search { Goal, find_plan }
 import ./soonest { find_soonest, with_unlimited_time }
@@ -19,6 +19,17 @@ pub type Finish = exactly(Term) | at_latest(Term) | unknown | no_way
 
 // A course is safe only if a plan was found that makes up for it in time.
 type Verdict = safe(recovery: Plan) | risky(Risk)
+
+// After a failure, no pin keeps its term.
+fn unpinned(choice: Choice) -> Choice {
+  if choice is :pinning(id, _) { :taking(id) } else { choice }
+}
+
+// What's left of a choice after a failure, with terms counted from `next`.
+fn carried_over(choice: Choice, next: Term) -> Choice? {
+  :away(term) = choice else return unpinned(choice)
+  if term >= next { :away(term - next) } else { none }
+}
 
 // Where she stands when a term ends in which she failed one course, having passed all the others.
 fn after_failing(problem: Problem, plan: Plan, term: Size, failed: CourseId) -> Problem {
@@ -46,6 +57,7 @@ fn after_failing(problem: Problem, plan: Plan, term: Size, failed: CourseId) -> 
     first_year: problem.year_of(term + 1),
     first_season: problem.season_of(term + 1),
     dated_limits: dated_limits[min(term + 1, dated_limits.size)..].list(),
+    choices: Set.of(problem.student.choices.filter_map(choice => carried_over(choice, term + 1))),
   }
 
   Problem { ..problem, student }
@@ -57,7 +69,10 @@ fn check_recovery(problem: Problem, plan: Plan, term: Size, failed: CourseId, re
 
   history = plan.terms[..term + 1].map(ids => ids.filter(id => id != failed))
   whole = Plan { terms: history + recovery.terms, counted: recovery.counted }
-  if not whole.is_valid(problem) { panic("a recovery doesn't follow on from the failure") }
+  if not whole.earns_degree(problem) { panic("a recovery doesn't follow on from the failure") }
+  if not problem.student.choices.all(choice => whole.keeps(problem, unpinned(choice))) {
+    panic("a recovery breaks one of her choices")
+  }
 }
 
 // The date after the failure, if it gives one, is later than the plan's and can be met.

@@ -19,13 +19,22 @@ test "a course that nothing depends on is a risk if there's no room to retake it
   expect find_risks(problem, plan, ample).map(risk => risk.course) == [0, 1, 2, 3]
 }
 
+test "after a failure she still passes what she chose, and stays away, but no pin keeps its term" {
+  courses = [course(), course(after: [[0]]), course()]
+  choices: List<Choice> = [:pinning(0, 0), :pinning(1, 1), :pinning(2, 2), :away(3)]
+  plan = Plan { terms: [[0], [1], [2]], counted: [] }
+  expect find_risks(problem_of(courses, [], choices: choices), plan, ample)
+    == [Risk { course: 2, term: 2, is_certain: true, finish: :exactly(4) }]
+}
+
 // The model's last term after each failure that would postpone graduation.
 fn model_delays(problem: Problem, plan: Plan) -> Map<CourseId, Finish> {
+  loose = model.with_loose_pins(problem)
   var delays = Map<CourseId, Finish>(), passed = model.mask_of(problem.student.completed)
   for term, courses in plan.terms {
     passed |= model.mask_of(courses)
     for id in courses {
-      match model.soonest(problem, passed - model.mask_of([id]), term + 1) {
+      match model.soonest(loose, passed - model.mask_of([id]), term + 1) {
         some(needed) => if needed > plan.terms.size { delays[id] = :exactly(needed - 1) }
         none => delays[id] = :no_way
       }

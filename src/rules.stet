@@ -122,6 +122,11 @@ pub spec fn starts_with_failure(other: Plan, plan: Plan, term: Term, failed: Cou
   }
 }
 
+// She still has to pass a pinned course, but in any term.
+pub spec fn keeps_after_failure(problem: Problem, plan: Plan, choice: Choice) -> Bool {
+  if choice is :pinning(id, _) { passes(problem, plan, id) } else { keeps(problem, plan, choice) }
+}
+
 // She can fail the course in that term, and still graduate within `term_count` terms in all.
 pub spec fn can_recover(
   problem: Problem,
@@ -132,6 +137,7 @@ pub spec fn can_recover(
 ) -> Bool {
   any other: Plan {
     earns_degree(problem, other)
+      and (every choice in problem.student.choices { keeps_after_failure(problem, other, choice) })
       and starts_with_failure(other, plan, term, failed)
       and other.terms.size <= term_count
   }

@@ -44,6 +44,7 @@ pub fn find_plan(problem: Problem, goal: Goal, effort: Effort) -> Outcome {
 
   outlook = Outlook(problem, goal.term_count)
   var start = Selection(problem, outlook)
+  if not start.chosen.all((id, _) => outlook.can_take(id)) { return :impossible }
   for requirement in goal.by_old_credits {
     start.requirements[requirement].drop_candidates(id => not outlook.courses[id].is_completed)
   }

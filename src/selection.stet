@@ -32,13 +32,16 @@ pub data Selection {
   declined_kinds: Set<Int> = Set(),  // She takes no more of these as free electives.
 }
 
+// Begins with the courses that she has chosen herself.
 pub fn Selection.new(problem: Problem, outlook: Outlook) -> Selection {
   is_held = outlook.courses.map(course => course.is_completed)
   requirements = problem.degree.requirements.map(requirement => {
     Progress(problem, requirement, id => is_held[id] or outlook.can_take(id))
   })
 
-  Selection { is_held, requirements }
+  var selection = Selection { is_held, requirements }
+  for id in problem.student.wishes() { selection.choose(outlook, id) }
+  selection
 }
 
 fn Progress.new(
