@@ -120,14 +120,19 @@ pub fn Move.is_harmless(self, problem: Problem, counted: Counted) -> Bool {
   meets(problem, from, without(counted[from], @course))
 }
 
-// Offers a requirement the spare completed courses, and then keeps only what it needs. Planned
-// courses are let go first.
+// Offers a requirement the spare courses that she has completed or chosen, and then keeps only what
+// it needs. Planned courses are let go first, and of those, the ones that she didn't choose.
 fn trimmed(problem: Problem, counted: Counted, requirement: Int) -> List<CourseId> {
-  spare = completed_among(problem, problem.degree.requirements[requirement].eligible).filter(id => {
-    not counted[requirement].has(id) and donor(problem, counted, id, requirement) is none
+  completed = problem.student.completed
+  wishes = problem.student.wishes()
+  spare = problem.degree.requirements[requirement].eligible.filter(id => {
+    (completed.has(id) or wishes.has(id))
+      and not counted[requirement].has(id)
+      and donor(problem, counted, id, requirement) is none
   })
 
-  offered = (counted[requirement] + spare).sorted_by(id => not problem.student.completed.has(id))
+  offered =
+    (counted[requirement] + spare).sorted_by(id => (not completed.has(id), not wishes.has(id)))
   var kept = copy offered
   for _, id in reverse offered {
     if meets(problem, requirement, without(kept, id)) { kept = without(kept, id) }

@@ -9,6 +9,13 @@ test "a spare completed course takes the place of a planned one" {
   expect reassigned(problem, [[0, 1]]) == [[2, 0]]
 }
 
+test "a course that she chose takes the place of a planned one, but not of a completed one" {
+  requirements = [pick("A", 2, [0, 1, 2, 3])]
+  problem = problem_of(four, requirements, completed: [3], choices: [:taking(1), :pinning(2, 0)])
+  expect reassigned(problem, [[0, 3]]) == [[3, 1]]
+  expect reassigned(problem, [[0, 2]]) == [[3, 2]]
+}
+
 test "a completed course moves when its requirement can do without it" {
   problem = problem_of(four, [pick("A", 1, [1, 2]), pick("B", 1, [0, 1])], completed: [0, 1])
   expect reassigned(problem, [[2], [0, 1]]) == [[1], [0]]

@@ -6,9 +6,11 @@ import ./problem { Problem }
 // The planned courses that she could swap for others, all at once, and still take the rest. Of two
 // that meet the same prerequisite, the later one is free.
 pub fn free_electives(problem: Problem, plan: Plan) -> Set<CourseId> {
+  wishes = problem.student.wishes()
   var free = Set<CourseId>()
   for _, id in reverse plan.courses() {
-    if not plan.counts(id) and dependents(problem, plan, id, free).is_empty() { free.add(id) }
+    if plan.counts(id) or wishes.has(id) { continue }
+    if dependents(problem, plan, id, free).is_empty() { free.add(id) }
   }
 
   free

@@ -72,6 +72,7 @@ fn purpose(problem: Problem, plan: Plan, id: CourseId, free: Set<CourseId>) -> T
   }
 
   if not names.is_empty() { return names.join(" and ") }
+  if problem.student.wishes().has(id) { return "your choice" }
   if free.has(id) { return "free elective" }
   "prerequisite of {codes(problem, dependents(problem, plan, id, free))}"
 }

@@ -55,3 +55,11 @@ test "a course is a free elective if a required one meets the prerequisite that 
   plan = Plan { terms: [[0, 1], [2]], counted: [[0, 2]] }
   expect schedule(problem, plan, []).lines()[2] == "    C1    3  free elective"
 }
+
+test "a course that she chose and that counts toward nothing is her choice, and its prerequisite isn't free" {
+  courses = [course(), course(after: [[0]]), course(after: [[1]])]
+  problem = problem_of(courses, [pick("R", 1, [2])], choices: [:taking(1), :pinning(2, 2)])
+  rows = schedule(problem, Plan { terms: [[0], [1], [2]], counted: [[2]] }, [])
+  expect rows.lines().filter(line => line.starts_with(" ")).map(line => Text(line))
+    == ["    C0    3  prerequisite of C1", "    C1    3  your choice", "    C2    3  R"]
+}
