@@ -3,7 +3,7 @@ import json { Json }
 import scan
 import unicode
 import ./catalog { Catalog, Course, CourseId, Credits, Season }
-import ./problem { Degree, Quota, Requirement, Student, Term }
+import ./problem { Choice, Degree, Quota, Requirement, Student, Term }
 
 pub data InvalidInput { message: Text }
 
@@ -46,11 +46,15 @@ data StudentFile {
   other_credits: Credits = 0,
   first_term: Name,
   max_credits: Map<Text, Credits>,
+  wanted: List<Name> = [],
+  pinned: Map<Text, List<Name>> = Map(),
+  avoid: List<Name> = [],
+  away: List<Name> = [],
 }
 
 CatalogFile is Json
 DegreeFile is Json
-StudentFile is Json
+StudentFile is Json { wanted as "take" }
 
 // Separates the choices in a prerequisite, as in "MATH 140 or MATH 150".
 const choice_separator = " or "
@@ -310,6 +314,36 @@ fn read_dated_limits(limits: Map<Text, Credits>, calendar: Calendar) -> List<Cre
   by_term
 }
 
+// Returns her choices by kind, and then in the catalog's order or by date.
+fn read_choices(file: StudentFile, codes: Codes, calendar: Calendar) -> Set<Choice> {
+  var pins = List<(CourseId, Term)>()
+  for date, names in file.pinned {
+    term = calendar.find(date, "pinned")
+    pins.append(codes.find_all(names, "pinned").map(id => (id, term)))
+  }
+
+  var choices = Set<Choice>()
+  for id in codes.find_all(file.wanted, "take").sorted() { choices.add(:taking(id)) }
+  for (id, term) in pins.sorted() { choices.add(:pinning(id, term)) }
+  for id in codes.find_all(file.avoid, "avoid").sorted() { choices.add(:avoiding(id)) }
+  for term in file.away.map(date => calendar.find(date, "away")).sorted() {
+    choices.add(:away(term))
+  }
+
+  var seen = Set<Text>()
+  for code in file.wanted + file.pinned.values().flatten() + file.avoid {
+    if not seen.add(code) {
+      fail InvalidInput { message: "{code} is in your choices twice" }
+    }
+
+    if file.completed.has(code) {
+      fail InvalidInput { message: "{code} is in your choices, and is also completed" }
+    }
+  }
+
+  choices
+}
+
 pub fn read_student(text: Str, catalog: Catalog) -> Student {
   file = decode<StudentFile>(text)
   (season_name, digits) = file.first_term.cut_last(' ')
@@ -334,5 +368,6 @@ pub fn read_student(text: Str, catalog: Catalog) -> Student {
     first_season,
     max_credits,
     dated_limits: read_dated_limits(file.max_credits, calendar),
+    choices: read_choices(file, codes, calendar),
   }
 }

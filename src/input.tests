@@ -186,6 +186,48 @@ test "a dated term is refused, and named, if it's unknown or out of range" {
     and message.contains(reason)
 }
 
+test "her choices are in order of their kind, and then by catalog or date" {
+  fields = `"max_credits": {}, "away": ["Fall 2047", "Fall 2027", "Fall 2047"], "avoid": ["A"], `
+  expect student_of(fields + `"take": ["C", "B"]`).choices.keys()
+    == [:taking(1), :taking(2), :avoiding(0), :away(0), :away(40)]
+
+  pins = `"pinned": {"Fall 2027": ["C"], "Spring 2029": [], "Spring 2028": ["B"]}`
+  expect student_of(fields + pins).choices.keys()
+    == [:pinning(1, 1), :pinning(2, 0), :avoiding(0), :away(0), :away(40)]
+}
+
+test "a mistake in her choices is refused, and named" {
+  no_date = `isn't one of the catalog's terms and a year, such as "Fall 2027"`
+  cases: List<(Text, Text)> = [
+    (`"take": ["Z"]`, `take: the catalog has no course "Z"`),
+    (`"avoid": ["Z"]`, `avoid: the catalog has no course "Z"`),
+    (`"pinned": {"Fall 2027": ["Z"]}`, `pinned: the catalog has no course "Z"`),
+    (`"pinned": {"Winter 2028": []}`, `pinned: "Winter 2028" ` + no_date),
+    (`"away": ["Spring"]`, `away: "Spring" ` + no_date),
+    (`"away": ["Spring 2027"]`, "away: Spring 2027 is before first_term"),
+    (
+      `"pinned": {"Spring 2048": ["A"]}`,
+      "pinned: Spring 2048 is more than 20 years after first_term",
+    ),
+    (`"take": ["A", "A"]`, "A is in your choices twice"),
+    (`"take": ["A"], "avoid": ["B", "A"]`, "A is in your choices twice"),
+    (`"take": ["A"], "pinned": {"Fall 2027": ["A"]}`, "A is in your choices twice"),
+    (`"pinned": {"Fall 2027": ["A"], "Fall 2028": ["A"]}`, "A is in your choices twice"),
+    (`"take": ["C"]`, "C is in your choices, and is also completed"),
+    (`"avoid": ["C"]`, "C is in your choices, and is also completed"),
+    (`"pinned": {"Fall 2027": ["C"]}`, "C is in your choices, and is also completed"),
+    (`"wanted": ["A"]`, `line 1: "wanted": no such field`),
+  ]
+
+  for (fields, message) in cases {
+    expect student_error(`"max_credits": {}, "completed": ["C"], ` + fields) == message
+  }
+
+  // The second entry mustn't silently replace the first.
+  expect student_error(`"max_credits": {}, "pinned": {"Fall 2027": ["A"], "Fall 2027": ["B"]}`)
+    == `line 1: "pinned.*": appears twice`
+}
+
 // All that the files say, apart from how the names are spelled. It's none if they're refused.
 fn meaning_of(files: [Text]) -> Text? {
   catalog = read_catalog(files[0]) catch _ { return none }
@@ -198,7 +240,7 @@ fn meaning_of(files: [Text]) -> Text? {
 
   quotas = degree.requirements.map(requirement => requirement.quotas)
   attends = student.max_credits.map(limit => limit is not none)
-  "{courses} {quotas} {student.completed} {student.first_season} {attends}"
+  "{courses} {quotas} {student.completed} {student.first_season} {attends} {student.choices.keys()} {student.dated_limits.size}"
 }
 
 test "changing the case of any one letter in the files is refused, or changes nothing" {
@@ -210,7 +252,8 @@ test "changing the case of any one letter in the files is refused, or changes no
       + ` "also_counts_toward": ["Minor", "Science", "Writing"]}]}`,
     `{"name": "BA", "requirements": [{"name": "Science", "tag": "lab", "courses": 1},`
       + `{"name": "Writing", "from": ["A", "B", "C"], "including": [{"tag": "Upper"}]}]}`,
-    `{"completed": ["C"], "first_term": "Fall 2027", "max_credits": {"Spring": 9}}`,
+    `{"completed": ["C"], "first_term": "Fall 2027", "max_credits": {"Spring": 9, "Fall 2028": 3},`
+      + ` "take": ["A"], "pinned": {"Spring 2029": ["B"]}, "away": ["Spring 2028"]}`,
   ]
 
   meant = meaning_of(files) else panic("the files are valid")

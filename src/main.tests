@@ -375,6 +375,17 @@ test "dated limits lower one term and open another, whose course she can't retak
   })
 }
 
+const seven_credits = `"max_credits": {"Fall": 7, "Spring": 7}, `
+
+test "refuses a term away that's before her first" with scenarios {
+  with_tool(() => {
+    expect run_steered(seven_credits + `"away": ["Spring 2027"]`) == CommandResult {
+      exit_code: 2,
+      stderr: "gradpath: s: away: Spring 2027 is before first_term\n",
+    }
+  })
+}
+
 const example_catalog: [u8] = embed "../example/catalog.json"
 const example_degree: [u8] = embed "../example/degree.json"
 const example_student: [u8] = embed "../example/student.json"
