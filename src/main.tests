@@ -377,6 +377,18 @@ test "dated limits lower one term and open another, whose course she can't retak
 
 const seven_credits = `"max_credits": {"Fall": 7, "Spring": 7}, `
 
+test "exits with 1 if no plan keeps her choices, and names the one that's to blame" with scenarios {
+  fields = seven_credits + `"pinned": {"Fall 2027": ["CS 201"]}, "avoid": ["PE 110"]`
+  with_tool(() => {
+    expect run_steered(fields) == CommandResult {
+      exit_code: 1,
+      stderr: "gradpath: no plan earns this degree:"
+        + " your choices are the cause, and you could graduate without them\n"
+        + "  Without pinning CS 201, you could graduate.\n",
+    }
+  })
+}
+
 test "refuses a term away that's before her first" with scenarios {
   with_tool(() => {
     expect run_steered(seven_credits + `"away": ["Spring 2027"]`) == CommandResult {

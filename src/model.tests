@@ -272,6 +272,12 @@ pub fn soonest(problem: Problem, passed: Int, start: Int = 0) -> Int? {
   none
 }
 
+pub fn without(problem: Problem, dropped: [Choice]) -> Problem {
+  var relaxed = copy problem
+  relaxed.student.choices.retain(choice => not dropped.has(choice))
+  relaxed
+}
+
 // Her choices as they stand after a failure.
 pub fn with_loose_pins(problem: Problem) -> Problem {
   var loose = copy problem

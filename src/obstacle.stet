@@ -1,13 +1,46 @@
 // Says why no plan earns the degree, however long she takes.
 import ./catalog { CourseId }
+import ./culprits
 import ./effort { Effort }
 import ./outlook
 import ./problem { Problem, Requirement }
 import ./report
 import ./search { Goal, Outcome, find_plan }
 
-// Returns the reason, and then a line for each course that's in the way. There has to be no plan.
+// Returns the reason, and then a line for each choice or course that's in the way. There has to be
+// no plan.
 pub fn explain(problem: Problem, effort: Effort) -> List<Text> {
+  choices = problem.student.choices.keys()
+  if choices.is_empty() { return explain_degree(problem, effort) }
+
+  findings = culprits.sift(problem, choices, none, effort)
+  match findings.without_all {
+    :found(_) => blame_choices(problem, findings)
+    :impossible => explain_degree(problem.without(choices), effort)
+    :gave_up => [
+      "none keeps your choices, and the search for one without them gave up."
+        + " A higher --effort searches longer.",
+    ]
+  }
+}
+
+fn blame_choices(problem: Problem, findings: culprits.Findings) -> List<Text> {
+  var lines = findings.culprits.map(culprit => {
+    "Without {report.phrase(problem, culprit.choice)}, you could graduate."
+  })
+
+  if findings.may_be_more {
+    lines.push(report.choices_doubt)
+  } else if lines.is_empty() {
+    lines.push("You'd have to drop more than one of them.")
+  }
+
+  lines.insert(0, "your choices are the cause, and you could graduate without them")
+  lines
+}
+
+// Explains it for a student who has made no choices.
+fn explain_degree(problem: Problem, effort: Effort) -> List<Text> {
   reachable = problem.student.completed + outlook.within_reach(problem)
   for requirement in problem.degree.requirements {
     usable = reachable.filter(id => requirement.eligible.has(id))

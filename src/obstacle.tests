@@ -1,4 +1,5 @@
 import ./model
+import ./problem { Choice }
 import ./samples { course, fall_only, pick, problem_of, spring_only }
 
 const ample = Effort { left: 1_000_000 }
@@ -59,4 +60,48 @@ test "has a reason whenever the model has no plan" {
     reason = explain(problem, ample)[0]
     expect not reason.starts_with("these requirements") or reason.contains(", R")
   }
+}
+
+const blame = "your choices are the cause, and you could graduate without them"
+
+test "names each choice that alone leaves no plan, or says that none does" {
+  courses = List.filled(4, course())
+  choices: List<Choice> = [:taking(3), :pinning(0, 1), :pinning(1, 1), :avoiding(2)]
+  expect explain(problem_of(courses, [], max_credits: 3, choices: choices), ample)
+    == [blame, "Without pinning C0, you could graduate.", "Without pinning C1, you could graduate."]
+  expect explain(problem_of(courses, [], choices: choices + [:away(1)]), ample)
+    == [blame, "Without being away in Spring 2028, you could graduate."]
+  expect explain(problem_of(courses, [pick("R", 1, [2])], max_credits: 3, choices: choices), ample)
+    == [blame, "You'd have to drop more than one of them."]
+}
+
+fn can_graduate_without(problem: Problem, dropped: [Choice]) -> Bool {
+  model.soonest(model.without(problem, dropped), model.mask_of(problem.student.completed))
+    is not none
+}
+
+test "blames the same choices as the model, or else owns up" {
+  effort = each(ample, Effort { left: 0 })
+  var blamed = 0
+  for seed in 0..3000 {
+    problem = model.random_problem(seed, :steered)
+    if can_graduate_without(problem, []) { continue }
+    choices = problem.student.choices.keys()
+    lines = explain(problem, effort)
+    expected = choices
+      .filter(choice => can_graduate_without(problem, [choice]))
+      .map(choice => "Without {report.phrase(problem, choice)}, you could graduate.")
+    named = lines.filter(line => line.starts_with("Without"))
+    blamed += named.size
+
+    if effort != ample and lines.any(line => line.ends_with("--effort searches longer.")) {
+      expect named.all(line => expected.has(line))
+    } else if can_graduate_without(problem, choices) {
+      expect lines[0] == blame and named == expected
+    } else {
+      expect lines == explain(model.without(problem, choices), effort)
+    }
+  }
+
+  expect blamed > 500
 }

@@ -70,6 +70,11 @@ pub fn Student.pins(self) -> Map<CourseId, Term> {
 
 pub data Problem { catalog: Catalog, degree: Degree, student: Student }
 
+pub fn Problem.without(self, dropped: [Choice]) -> Problem {
+  choices = @student.choices.difference(Set.of(dropped))
+  Problem { ..self, student: Student { ..@student, choices } }
+}
+
 // Terms are numbered from 0, her first term, and include those that she doesn't attend.
 pub type Term = Int
 

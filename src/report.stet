@@ -3,7 +3,7 @@ import unicode
 import ./catalog { CourseId, CreditTotal }
 import ./old_credits
 import ./plan { Plan }
-import ./problem { Problem }
+import ./problem { Choice, Problem }
 import ./purpose { dependents, free_electives }
 import ./risk { Risk, misses_no_risk }
 import ./rules
@@ -42,6 +42,17 @@ fn credit_count(credits: CreditTotal) -> Text {
 fn codes(problem: Problem, ids: [CourseId]) -> Text {
   ids.sorted().map(id => problem.catalog.courses[id].code).join(", ")
 }
+
+pub fn phrase(problem: Problem, choice: Choice) -> Text {
+  match choice {
+    :taking(id) => "taking {problem.catalog.courses[id].code}"
+    :pinning(id, _) => "pinning {problem.catalog.courses[id].code}"
+    :avoiding(id) => "avoiding {problem.catalog.courses[id].code}"
+    :away(term) => "being away in {problem.term_name(term)}"
+  }
+}
+
+pub const choices_doubt = "There may be more. A higher --effort searches longer."
 
 fn indented(rows: [List<Text>], alignments: [unicode.Align] = []) -> List<Text> {
   unicode.format_table(rows, alignments).lines().map(line => "  {line.trim_end()}\n")
