@@ -57,7 +57,20 @@ pub fn find_soonest(problem: Problem, floor: Size, effort: Effort) -> Soonest {
     }
   }
 
-  var best = first_plan(problem, floor, effort)
+  shortened(problem, first_plan(problem, floor, effort), floor, effort)
+}
+
+// Asks for a plan with fewer terms until there's none.
+pub fn shortened(problem: Problem, first: Plan, floor: Size, effort: Effort) -> Soonest {
+  claim if first.is_valid(problem) { result.plan.is_valid(problem) }
+  claim result.min_terms <= result.plan.terms.size <= first.terms.size
+  claim every term_count in floor..result.min_terms {
+    if is_next_sooner(problem, term_count, result.min_terms) {
+      find_plan(problem, Goal { term_count }, effort) is :impossible
+    }
+  }
+
+  var best = copy first
   var min_terms = best.terms.size, term_count = best.terms.size
   while term_count > floor {
     invariant term_count <= min_terms <= best.terms.size
