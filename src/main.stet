@@ -1,6 +1,7 @@
 // gradpath CATALOG DEGREE STUDENT
 import cli
 import io
+import ./delays { find_delays }
 import ./effort { Effort }
 import ./input
 import ./obstacle
@@ -15,7 +16,7 @@ import ./soonest
 data Options {
   catalog: cli.File,        // the courses, their prerequisites and when they're offered
   degree: cli.File,         // the degree's requirements
-  student: cli.File,        // your completed courses, first term and credit limits
+  student: cli.File,        // your completed courses, first term, credit limits and choices
   effort: EffortLevel = 1,  // search N times as long before giving up on a hard case
 }
 
@@ -76,8 +77,11 @@ fn run(options: Options) {
 
   refine.Refined { plan, unsettled, may_be_lighter } = refine.refined(problem, found.plan, effort)
   risks = risk.find_risks(problem, plan, effort)
+  delays = find_delays(problem, plan.terms.size, effort)
   io.with_stdout(
-    add => add(report.report(problem, plan, found.min_terms, unsettled, may_be_lighter, risks))
+    add => add(
+      report.report(problem, plan, found.min_terms, unsettled, may_be_lighter, risks, delays)
+    )
   ) catch e {
     fail Failure { trouble: :lost_output, message: "the output is incomplete: {e}" }
   }

@@ -245,7 +245,7 @@ test "exits with 4 if it gives up, and settles the case with more effort" with s
 
 // Her old courses come to just what A and B need together. But each has an even number of credits,
 // so they can't be split into two odd halves, and it takes a long search to see that.
-fn write_odd_halves() {
+fn write_odd_halves(choices: Str = "") {
   old_courses = List.filled_by(21, id => {
     `{"offered": [], "code": "C` + "{id + 1}" + `", "credits": ` + "{2 * (id + 1)}" + "}"
   })
@@ -256,7 +256,10 @@ fn write_odd_halves() {
   write_file("d", `{"name": "BA", "requirements": [` + halves + "]}")
   write_file(
     "s",
-    `{"first_term": "Fall 2027", "max_credits": {"Fall": 15}, "completed": [` + completed + "]}",
+    "\{{choices}"
+      + `"first_term": "Fall 2027", "max_credits": {"Fall": 15}, "completed": [`
+      + completed
+      + "]}",
   )
 }
 
@@ -376,6 +379,188 @@ test "dated limits lower one term and open another, whose course she can't retak
 }
 
 const seven_credits = `"max_credits": {"Fall": 7, "Spring": 7}, `
+
+const five_credits = `"max_credits": {"Fall": 5, "Spring": 5}, `
+
+test "a course that she wants meets a requirement, and costs her a term" with scenarios {
+  expected = """
+    BS: the soonest you can finish is Spring 2029.
+
+    What your choices cost
+      Without taking CS 420, you could finish in Fall 2028.
+
+    Fall 2027: 7 credits
+        CS 101    Programming       4  Core
+        STAT 200  Statistics        3  prerequisite of CS 420
+
+    Spring 2028: 4 credits
+        CS 201    Data Structures   4  Core
+
+    Fall 2028: nothing to take
+
+    Spring 2029: 4 credits
+      ! CS 420    Machine Learning  4  Elective
+
+    Failing one of these
+      ! CS 420  Spring 2029  postpones graduation to Spring 2030
+
+    What counts toward what
+      Core      planned  CS 101, CS 201
+      Elective  planned  CS 420
+
+    Credits: 0 earned + 15 planned = 15
+
+    """
+  fields = seven_credits + `"take": ["CS 420"]`
+  with_tool(() => {
+    expect run_steered(fields) == CommandResult { stdout: expected }
+  })
+}
+
+test "two pins cost her a term only together" with scenarios {
+  expected = """
+    BS: the soonest you can finish is Fall 2028.
+
+    What your choices cost
+      Without any of them, you could finish in Spring 2028.
+
+    Fall 2027: 2 credits
+        ART 100  Drawing          2  your choice
+
+    Spring 2028: 4 credits
+      ! CS 201   Data Structures  4  Core
+
+    Fall 2028: 3 credits
+      ! CS 310   Databases        3  Elective
+
+    Failing one of these
+      ! CS 201  Spring 2028  postpones graduation to Spring 2029
+      ! CS 310  Fall 2028    postpones graduation to Spring 2029
+
+    What counts toward what
+      Core      completed  CS 101
+                planned    CS 201
+      Elective  planned    CS 310
+
+    Credits: 4 earned + 9 planned = 13
+
+    """
+  fields = five_credits
+    + `"completed": ["CS 101"],`
+    + ` "pinned": {"Fall 2027": ["ART 100"], "Fall 2028": ["CS 310"]}`
+  with_tool(() => {
+    expect run_steered(fields) == CommandResult { stdout: expected }
+  })
+}
+
+test "another free elective replaces one that she avoids, at no cost" with scenarios {
+  expected = """
+    BS: the soonest you can finish is Fall 2027.
+
+    What your choices cost
+      Nothing: you couldn't finish sooner without them.
+
+    Fall 2027: 5 credits
+      ! CS 310   Databases  3  Elective
+      ! ART 100  Drawing    2  free elective
+
+    Failing one of these
+      ! CS 310   Fall 2027  postpones graduation to Spring 2028
+      ! ART 100  Fall 2027  postpones graduation to Spring 2028
+
+    What counts toward what
+      Core      completed  CS 101, CS 201
+      Elective  planned    CS 310
+
+    Credits: 8 earned + 5 planned = 13, of 12 needed
+
+    """
+  fields = five_credits + `"completed": ["CS 101", "CS 201"], "avoid": ["PE 110"]`
+  with_tool(() => {
+    expect run_steered(fields, total_credits: 12) == CommandResult { stdout: expected }
+  })
+}
+
+test "a term away isn't printed, and each choice gets its own date" with scenarios {
+  expected = """
+    BS: the soonest you can finish is Spring 2029.
+
+    What your choices cost
+      Without avoiding CS 310, you could finish in Fall 2028.
+      Without being away in Spring 2028, you could finish in Spring 2028.
+
+    Fall 2027: 4 credits
+        CS 201  Data Structures   4  Core
+
+    Fall 2028: nothing to take
+
+    Spring 2029: 4 credits
+      ! CS 420  Machine Learning  4  Elective
+
+    Failing one of these
+      ! CS 420  Spring 2029  postpones graduation to Spring 2030
+
+    What counts toward what
+      Core              completed  CS 101
+                        planned    CS 201
+      Elective          planned    CS 420
+      (no requirement)  completed  STAT 200
+
+    Credits: 7 earned + 8 planned = 15
+
+    """
+  fields = seven_credits
+    + `"completed": ["CS 101", "STAT 200"],`
+    + ` "away": ["Spring 2028"], "avoid": ["CS 310"]`
+  with_tool(() => {
+    expect run_steered(fields) == CommandResult { stdout: expected }
+  })
+}
+
+test "without her choices she could finish now" with scenarios {
+  expected = """
+    BS: the soonest you can finish is Fall 2028.
+
+    What your choices cost
+      Without pinning ART 100, you could finish in Fall 2027.
+      Without any of them, you could finish now.
+
+    Fall 2027: 1 credit
+        PE 110   Swimming  1  your choice
+
+    Spring 2028: nothing to take
+
+    Fall 2028: 2 credits
+      ! ART 100  Drawing   2  your choice
+
+    Failing one of these
+      ! ART 100  Fall 2028  postpones graduation to Fall 2029
+
+    What counts toward what
+      Core      completed  CS 101, CS 201
+      Elective  completed  CS 310
+
+    Credits: 11 earned + 3 planned = 14
+
+    """
+  fields = seven_credits
+    + `"completed": ["CS 101", "CS 201", "CS 310"],`
+    + ` "take": ["PE 110"], "pinned": {"Fall 2028": ["ART 100"]}`
+  with_tool(() => {
+    expect run_steered(fields) == CommandResult { stdout: expected }
+  })
+}
+
+test "a higher --effort settles what her choices cost" with scenarios {
+  heading = "\nWhat your choices cost\n"
+  with_tool(() => {
+    write_odd_halves(`"take": ["X"], `)
+    expect run_command("c d s").stdout
+      .contains(heading + "  There may be more. A higher --effort searches longer.\n\n")
+    expect run_command("--effort 100 c d s").stdout
+      .contains(heading + "  Nothing: you couldn't finish sooner without them.\n\n")
+  })
+}
 
 test "exits with 1 if no plan keeps her choices, and names the one that's to blame" with scenarios {
   fields = seven_credits + `"pinned": {"Fall 2027": ["CS 201"]}, "avoid": ["PE 110"]`

@@ -1,6 +1,7 @@
 // Words the plan for the student.
 import unicode
 import ./catalog { CourseId, CreditTotal }
+import ./delays { Delays }
 import ./old_credits
 import ./plan { Plan }
 import ./problem { Choice, Problem }
@@ -17,6 +18,7 @@ pub fn report(
   unsettled: [Int],
   may_be_lighter: Bool,
   risks: [Risk],
+  delays: Delays,
 ) -> Text {
   proved require plan.is_valid(problem)
   proved require rules.leaves_nothing_to_reassign(problem, plan.counted)
@@ -24,6 +26,7 @@ pub fn report(
 
   sections = [
     headline(problem, plan, min_terms),
+    choice_costs(problem, delays),
     schedule(problem, plan, risks),
     failures(problem, risks),
     requirements(problem, plan),
@@ -73,6 +76,29 @@ fn headline(problem: Problem, plan: Plan, min_terms: Size) -> Text {
 
   "{name}: you can finish in {last}.\n"
     + "It may be possible sooner{limit}. A higher --effort searches longer.\n"
+}
+
+fn sooner_without(problem: Problem, dropped: Str, term_count: Size) -> Text {
+  date = if term_count == 0 { "now" } else { "in {problem.term_name(term_count - 1)}" }
+  "Without {dropped}, you could finish {date}."
+}
+
+fn choice_costs(problem: Problem, delays: Delays) -> Text {
+  if problem.student.choices.is_empty() { return "" }
+
+  var lines = delays.alone.map(
+    delay => sooner_without(problem, phrase(problem, delay.choice), delay.term_count)
+  )
+  if delays.together is some(term_count) {
+    lines.push(sooner_without(problem, "any of them", term_count))
+  }
+
+  if delays.may_be_more { lines.push(choices_doubt) }
+  if lines.is_empty() {
+    lines.push("Nothing: you couldn't finish sooner without them.")
+  }
+
+  "What your choices cost\n" + lines.map(line => "  {line}\n").join("")
 }
 
 // Why the course is in the plan.

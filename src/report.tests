@@ -1,3 +1,4 @@
+import ./delays { Delay }
 import ./samples { course, pick, problem_of }
 
 test "owns up to each search that gave up" {
@@ -9,7 +10,7 @@ test "owns up to each search that gave up" {
     Risk { course: 2, term: 2, is_certain: true, finish: :unknown },
   ]
 
-  lines = report(problem, plan, 2, [], true, risks).lines().map(line => Text(line))
+  lines = report(problem, plan, 2, [], true, risks, Delays {}).lines().map(line => Text(line))
   expect lines[..2] == [
     "BA: you can finish in Fall 2028.",
     "It may be possible sooner, though not before Spring 2028. A higher --effort searches longer.",
@@ -62,4 +63,17 @@ test "a course that she chose and that counts toward nothing is her choice, and 
   rows = schedule(problem, Plan { terms: [[0], [1], [2]], counted: [[2]] }, [])
   expect rows.lines().filter(line => line.starts_with(" ")).map(line => Text(line))
     == ["    C0    3  prerequisite of C1", "    C1    3  your choice", "    C2    3  R"]
+}
+
+test "never says that her choices cost nothing if a search gave up" {
+  problem = problem_of([course()], [], choices: [:taking(0), :away(0)])
+  doubt = "  There may be more. A higher --effort searches longer.\n"
+  expect choice_costs(problem, Delays { may_be_more: true }) == "What your choices cost\n" + doubt
+
+  alone: List<Delay> = [Delay { choice: :away(0), term_count: 1 }]
+  expect choice_costs(problem, Delays { alone, together: 0, may_be_more: true })
+    == "What your choices cost\n"
+      + "  Without being away in Fall 2027, you could finish in Fall 2027.\n"
+      + "  Without any of them, you could finish now.\n"
+      + doubt
 }
