@@ -43,9 +43,43 @@ class College:
         self.total = hundredths(degree.get("total_credits", 0))
         self.completed = set(student.get("completed", []))
         self.other_credits = hundredths(student.get("other_credits", 0))
-        self.limits = {season: hundredths(limit) for season, limit in student["max_credits"].items()}
+        self.limits = {name: hundredths(limit) for name, limit in student["max_credits"].items()}
         self.seasons = catalog["terms"]
         self.first_term = self.since_year_zero(student["first_term"])
+
+        self.pins = {
+            code: self.term_number(name) for name, codes in student.get("pinned", {}).items() for code in codes
+        }
+        self.wishes = {*student.get("take", []), *self.pins}
+        self.avoided = set(student.get("avoid", []))
+        self.away = {self.term_number(name) for name in student.get("away", [])}
+        dated = [self.term_number(name) for name in self.limits if name not in self.seasons]
+        self.first_usual_term = 1 + max([-1, *dated, *self.away, *self.pins.values()])
+
+    def choices(self):
+        """The phrase for each of her choices, in the order that she's told about them."""
+        kinds = {"taking": self.wishes - self.pins.keys(), "pinning": self.pins, "avoiding": self.avoided}
+        phrases = [f"{verb} {code}" for verb, codes in kinds.items() for code in self.courses if code in codes]
+        return phrases + [f"being away in {self.term_name(term)}" for term in sorted(self.away)]
+
+    def with_student(self, **fields):
+        catalog, degree, student = self.files
+        return College(catalog, degree, student | fields)
+
+    def without(self, phrases):
+        def kept(verb, names):
+            return [name for name in names if f"{verb} {name}" not in phrases]
+
+        student = self.files[2]
+        return self.with_student(
+            take=kept("taking", student.get("take", [])),
+            pinned={name: kept("pinning", codes) for name, codes in student.get("pinned", {}).items()},
+            avoid=kept("avoiding", student.get("avoid", [])),
+            away=kept("being away in", student.get("away", [])),
+        )
+
+    def after_failure(self):
+        return self.with_student(take=sorted(self.wishes), pinned={}) if self.pins else self
 
     def read_quota(self, entry, within):
         among = {
@@ -68,8 +102,21 @@ class College:
     def season(self, term):
         return self.seasons[(self.first_term + term) % len(self.seasons)]
 
+    def limit(self, term):
+        """It's -1 if she sits the term out, so that not even a course with no credits fits."""
+        if term in self.away:
+            return -1
+        return self.limits.get(self.term_name(term), self.limits.get(self.season(term), -1))
+
     def attends(self, term):
-        return self.season(term) in self.limits
+        return self.limit(term) >= 0
+
+    def suits(self, code, term):
+        """Whether she may take the course then, leaving aside its prerequisites and her load."""
+        return (
+            self.season(term) in self.courses[code]["offered"]
+            and code not in self.avoided and self.pins.get(code, term) == term
+        )
 
     def credits_of(self, codes):
         return sum(self.credits[code] for code in codes)
@@ -85,16 +132,16 @@ class College:
         return all(self.meets_quota(quota, codes) for quota in self.requirements[name])
 
     def check(self, plan):
-        """Asserts that the plan keeps rules 1 to 4 of NOTES.md, and returns her final credits."""
+        """Asserts that the plan keeps rules 1 to 4 and 11 of NOTES.md, and returns her final credits."""
         passed = set(self.completed)
         for term, codes in enumerate(plan.terms):
-            season = self.season(term)
-            assert not codes or self.credits_of(codes) <= self.limits[season], codes
+            assert not codes or self.credits_of(codes) <= self.limit(term), codes
             assert len(set(codes)) == len(codes), codes
             for code in codes:
-                assert code not in passed and season in self.courses[code]["offered"], code
+                assert code not in passed and self.suits(code, term), code
                 assert all(passed.intersection(choices) for choices in self.needs[code]), code
             passed.update(codes)
+        assert self.wishes <= passed, self.wishes - passed
 
         used_up = []
         for name, quotas in self.requirements.items():

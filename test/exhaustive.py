@@ -16,6 +16,7 @@ class Exhaustive:
         self.ways = {name: self.least_ways(name) for name in college.requirements}
         self.graduates = functools.cache(self.graduates)
         self.can_finish = functools.cache(self.can_finish)
+        self.can_ever_finish = functools.cache(self.can_ever_finish)
 
     def least_ways(self, name):
         """Each set of courses that meets a requirement with none to spare, and those that it uses up."""
@@ -29,7 +30,7 @@ class Exhaustive:
 
     def graduates(self, passed, by_old_credits):
         college = self.college
-        if college.credits_of(passed) + college.other_credits < college.total:
+        if college.credits_of(passed) + college.other_credits < college.total or not college.wishes <= passed:
             return False
 
         used_up = {frozenset()}
@@ -40,17 +41,16 @@ class Exhaustive:
         return bool(used_up)
 
     def open_courses(self, passed, term):
-        college, season = self.college, self.college.season(term)
+        college, limit = self.college, self.college.limit(term)
         return [
-            code for code, course in college.courses.items()
-            if code not in passed and season in course["offered"]
-            and college.credits[code] <= college.limits.get(season, -1)
+            code for code in college.courses
+            if code not in passed and college.suits(code, term) and college.credits[code] <= limit
             and all(passed.intersection(choices) for choices in college.needs[code])
         ]
 
     def full_loads(self, passed, term):
         credits, codes = self.college.credits, self.open_courses(passed, term)
-        loads = [(frozenset(), self.college.limits.get(self.college.season(term), 0))]
+        loads = [(frozenset(), self.college.limit(term))]
         for code in codes:
             loads += [(load | {code}, room - credits[code]) for load, room in loads if credits[code] <= room]
         return [load for load, room in loads if all(code in load or credits[code] > room for code in codes)]
@@ -69,7 +69,7 @@ class Exhaustive:
         reached = {completed: 0}  # The new credits in each set of courses that she could have passed.
         for term in range(term_count):
             for passed, so_far in list(reached.items()):
-                most = min(so_far + college.limits.get(college.season(term), 0), credits - 1)
+                most = min(so_far + college.limit(term), credits - 1)
                 loads = {passed: so_far}
                 for code in self.open_courses(passed, term):
                     more = college.credits[code]
@@ -77,11 +77,17 @@ class Exhaustive:
                 reached |= loads
         return any(new < credits and self.graduates(passed, by_old_credits) for passed, new in reached.items())
 
+    def can_ever_finish(self, passed, term):
+        if term < self.college.first_usual_term:
+            return any(self.can_ever_finish(passed | load, term + 1) for load in self.full_loads(passed, term))
+
+        for later in range(term, term + len(self.college.courses) * len(self.college.seasons)):
+            passed = passed.union(self.open_courses(passed, later))
+        return self.graduates(passed, frozenset())
+
     def soonest(self, passed, term):
         """How many terms will have gone by when she can first graduate, or None if she never can."""
-        some_day = passed = frozenset(passed)
-        for later in range(len(self.college.courses) * len(self.college.seasons)):
-            some_day = some_day.union(self.open_courses(some_day, later))
-        if not self.graduates(some_day, frozenset()):
+        passed = frozenset(passed)
+        if not self.can_ever_finish(passed, term):
             return None
         return next(count for count in itertools.count(term) if self.can_finish(passed, term, count))

@@ -9,6 +9,8 @@ from dataclasses import dataclass
 from college import Plan, hundredths
 
 CREDITS_DOUBT = "Fewer new credits may be enough, but that search gave up. A higher --effort searches longer.\n"
+CHOICES_DOUBT = "There may be more. A higher --effort searches longer."
+ALL_CHOICES = "any of them"
 
 
 def run(college, *options):
@@ -26,6 +28,7 @@ class Flag:
     is_certain: bool  # That it's more than the plan has.
     term_count: int | None  # So many are enough.
     is_exact: bool  # No fewer are, except perhaps as many as the plan has.
+    is_fatal: bool = False  # No number of terms is enough.
 
 
 class Printout:
@@ -37,6 +40,7 @@ class Printout:
         self.marks, self.purposes = {}, {}
         self.plan = Plan(self.read_terms(), self.read_counted())
         self.min_terms = self.read_headline()
+        self.delays = self.read_delays()
         self.flags = self.read_flags()
         self.stays = self.read_stays()
         self.may_be_lighter = self.text.endswith(CREDITS_DOUBT)
@@ -66,6 +70,8 @@ class Printout:
         for code, purpose in self.purposes.items():
             if names := [name for name, codes in self.plan.counted.items() if code in codes]:
                 assert purpose == " and ".join(names), code
+            elif code in self.college.wishes:
+                assert purpose == "your choice", code
             elif code not in free:
                 named = set(purpose.removeprefix("prerequisite of ").split(", "))
                 assert named == dependents[code], f"{code} is called a {purpose}, and is needed by {dependents[code]}"
@@ -74,16 +80,15 @@ class Printout:
         """No course is put off past a term in which she could take it on top of the others."""
         college, passed = self.college, set(self.college.completed)
         for term, codes in enumerate(self.plan.terms):
-            season = college.season(term)
-            room = college.limits.get(season, -1) - college.credits_of(codes)
+            room = college.limit(term) - college.credits_of(codes)
             for code in sum(self.plan.terms[term + 1:], []):
                 is_open = all(passed.intersection(choices) for choices in college.needs[code])
-                fits = season in college.courses[code]["offered"] and college.credits[code] <= room
+                fits = college.suits(code, term) and college.credits[code] <= room
                 assert not (is_open and fits), f"{code} could be taken in {college.term_name(term)}"
             passed.update(codes)
 
     def doubts(self):
-        hedges = ["possible sooner", "may postpone", "at the latest", "search gave up"]
+        hedges = ["possible sooner", "may postpone", "at the latest", "search gave up", "may be more"]
         rest = self.text.removesuffix(CREDITS_DOUBT)
         return [words for words in hedges if words in rest] + ["fewer credits"] * self.may_be_lighter
 
@@ -125,8 +130,31 @@ class Printout:
         floor = re.search(r"^It may be possible sooner(?:, though not before (.*?))?\. ", self.text, re.M)[1]
         return self.college.term_number(floor) + 1 if floor else 0
 
+    def read_delays(self):
+        """The terms that she's told she'd need without each choice that's named, or without them all."""
+        section = re.match(r"(?:.+\n)+\nWhat your choices cost\n((?:  .*\n)+)\n", self.text)
+        assert bool(section) == bool(self.college.choices()) == ("your choices cost" in self.text)
+        lines = [line[2:] for line in section[1].splitlines()] if section else []
+        if lines == ["Nothing: you couldn't finish sooner without them."]:
+            return {}
+
+        delays = {}
+        for line in lines[:-1] if lines[-1:] == [CHOICES_DOUBT] else lines:
+            phrase, last = re.fullmatch(r"Without (.*), you could finish (?:now|in (.*))\.", line).groups()
+            assert phrase not in delays, line
+            term_count = self.college.term_number(last) + 1 if last else 0
+            to_beat = [len(self.plan.terms), *(delays.values() if phrase == ALL_CHOICES else [])]
+            assert term_count < min(to_beat), line
+            delays[phrase] = term_count
+        assert list(delays) == [phrase for phrase in [*self.college.choices(), ALL_CHOICES] if phrase in delays]
+        return delays
+
     def read_flags(self):
         flags = {}
+        for code, name in re.findall(r"^  ! (\S+) +(\w+ \d+) +leaves no way to graduate$", self.text, re.M):
+            assert code in self.plan.terms[self.college.term_number(name)] and self.marks[code] == "!", code
+            flags[code] = Flag(is_certain=True, term_count=None, is_exact=False, is_fatal=True)
+
         pattern = r"^  ([!?]) (\S+) +(\w+ \d+) +(postpones|may postpone) graduation(?:,? to (\w+ \d+))?(.*)"
         for mark, code, name, verb, last, hedge in re.findall(pattern, self.text, re.M):
             assert code in self.plan.terms[self.college.term_number(name)] and code not in flags, code
