@@ -1,4 +1,5 @@
 // Finds the fewest terms in which she can finish.
+import ./catalog { Course }
 import ./effort { Effort }
 import ./outlook { Reach }
 import ./plan { Plan }
@@ -16,6 +17,12 @@ fn time_enough(problem: Problem, course_count: Size) -> Size {
   problem.first_usual_term() + course_count * problem.catalog.seasons.size
 }
 
+fn fits_usual_year(problem: Problem, course: Course) -> Bool {
+  course.offered.any(
+    season => problem.student.max_credits[season] is some(limit) and course.credits <= limit
+  )
+}
+
 // Given time, she can take every patient course. So a plan exists exactly if there'd be one with
 // those completed, and only the pressing ones need terms.
 pub fn with_unlimited_time(problem: Problem, effort: Effort) -> Outcome {
@@ -29,7 +36,8 @@ pub fn with_unlimited_time(problem: Problem, effort: Effort) -> Outcome {
     if not is_pressing.has(id) { finished.catalog.courses[id].offered.clear() }
   }
 
-  find_plan(finished, Goal { term_count: time_enough(problem, pressing.size) }, effort)
+  late_count = pressing.count(id => fits_usual_year(problem, problem.catalog.courses[id]))
+  find_plan(finished, Goal { term_count: time_enough(problem, late_count) }, effort)
 }
 
 spec fn sits_out(problem: Problem, from: Term, to: Term) -> Bool {
