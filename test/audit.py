@@ -9,7 +9,7 @@ import time
 from dataclasses import dataclass
 
 from college import College, Plan
-from printout import Printout, run
+from printout import ALL_CHOICES, Printout, run
 from rival import Rival
 
 
@@ -78,14 +78,47 @@ def check_credits(printout):
         assert other.new_credits >= printout.new_credits, f"fewer credits are enough: {other.plan}"
 
 
+def check_delays(printout, depth):
+    """Rule 12."""
+    college, delays = printout.college, printout.delays
+    choices = college.choices()
+    groups = {phrase: [phrase] for phrase in choices} | {ALL_CHOICES: choices}
+    for phrase, term_count in delays.items():
+        relaxed = college.without(groups[phrase])
+        if not Rival(relaxed, term_count).find(depth.tries):
+            assert len(Printout(relaxed, run(relaxed)).plan.terms) <= term_count, f"{phrase} costs less than it says"
+
+    if not choices or "may be more" in printout.doubts():
+        return
+
+    # She may avoid hundreds of courses, so just a few of those that go unmentioned are tried.
+    unmentioned = [phrase for phrase in choices if phrase.startswith("avoiding") and phrase not in delays]
+    hints = [code for codes in printout.plan.terms for code in codes]
+    for phrase in groups.keys() - unmentioned[depth.failures:]:
+        stated = delays.values() if phrase == ALL_CHOICES else [delays[phrase]] if phrase in delays else []
+        if term_count := min([len(printout.plan.terms), *stated]):
+            sooner = Rival(college.without(groups[phrase]), term_count - 1, hints=hints).find(depth.tries)
+            assert not sooner, f"{phrase} costs more than it says: {sooner}"
+
+
 def replanned(college, history):
     """The program's own plan for her once those terms are over, joined to them and checked."""
-    catalog, degree, student = college.files
-    passed = sorted(college.completed.union(*history))
-    later = College(catalog, degree, student | {"completed": passed, "first_term": college.term_name(len(history))})
+    student, passed = college.files[2], college.completed.union(*history)
+
+    def is_ahead(name):
+        return name in college.seasons or college.term_number(name) >= len(history)
+
+    later = college.with_student(
+        completed=sorted(passed),
+        first_term=college.term_name(len(history)),
+        max_credits={name: limit for name, limit in student["max_credits"].items() if is_ahead(name)},
+        take=sorted(college.wishes - passed),
+        pinned={},
+        away=[name for name in student.get("away", []) if is_ahead(name)],
+    )
     rest = Printout(later, run(later)).plan
     plan = Plan(history + rest.terms, rest.counted)
-    college.check(plan)
+    college.after_failure().check(plan)
     return plan
 
 
@@ -101,7 +134,7 @@ def check_failure(printout, failed, depth):
         assert len(replanned(printout.college, history).terms) <= enough, f"failing {failed} costs more than it says"
 
     if flag and flag.is_certain:
-        too_few = flag.term_count - 1 if flag.is_exact else len(terms)
+        too_few = flag.term_count - 1 if flag.is_exact else 2 * len(terms) if flag.is_fatal else len(terms)
         recovery = rival_plan(printout, too_few, depth, history=history)
         assert not recovery, f"failing {failed} costs less than it says: {recovery}"
 
@@ -116,6 +149,7 @@ def audit(seed, files, depth):
         check_date(printout, depth)
         check_reassignment(printout, depth)
         check_credits(printout)
+        check_delays(printout, depth)
 
         planned = [code for codes in printout.plan.terms for code in codes]
         random.Random(seed).shuffle(planned)

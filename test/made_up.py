@@ -82,6 +82,31 @@ def make_contested(seed):
     return catalog, degree, student
 
 
+def make_steered(seed):
+    """Gives her choices of every kind, and dated limits. One of those opens a summer for field work."""
+    catalog, degree, student = make_university(seed)
+    rng = random.Random(f"choices {seed}")
+    courses = [course for course in catalog["courses"] if course["code"] not in student["completed"]]
+    near = [course for course in courses if course["code"].startswith(("D0-", "D1-", "D2-"))]
+    far = [course["code"] for course in courses if course not in near]
+    easy = [course for course in near if not course["prerequisites"]]
+
+    student["pinned"] = {}
+    for course, year in zip(rng.sample(easy, rng.randint(0, 3)), [2029, 2030, 2031]):
+        season = rng.choice([season for season in course["offered"] if season != "Summer"])
+        student["pinned"][f"{season} {year}"] = [course["code"]]
+        near.remove(course)
+    student["take"] = [course["code"] for course in rng.sample(near, rng.randint(0, 3))]
+    student["avoid"] = rng.sample(far, rng.choice([1, 10, len(far) // 3]))
+    student["away"] = rng.sample(["Spring 2028", "Fall 2028", "Spring 2040"], rng.randint(0, 2))
+    student["max_credits"] |= {rng.choice(["Fall 2028", "Spring 2029"]): rng.choice([6, 21]), "Summer 2029": 8}
+    if rng.random() < 0.5:
+        field = [{"code": f"GEO-{number}", "credits": 4, "offered": ["Summer"]} for number in range(3)]
+        catalog["courses"] += field
+        degree["requirements"].append({"name": "Field", "from": [course["code"] for course in field], "courses": 2})
+    return catalog, degree, student
+
+
 def make_switcher(seed):
     """A student with many old courses, most of which fit several requirements that are in credits."""
     rng = random.Random(seed)

@@ -14,7 +14,7 @@ class Rival:
     """Looks for a plan of at most `term_count` terms that begins with the terms in `history`."""
 
     def __init__(self, college, term_count, history=(), by_old_credits=(), hints=()):
-        self.college, self.term_count = college, term_count
+        self.college, self.term_count = college.after_failure() if history else college, term_count
         self.history, self.by_old_credits = list(history), by_old_credits
         self.passed = college.completed.union(*history)
         self.rng = random.Random(0)
@@ -43,11 +43,7 @@ class Rival:
         return self.tastes[key]
 
     def is_offered(self, code, term):
-        season = self.college.season(term)
-        return (
-            season in self.college.courses[code]["offered"]
-            and self.college.credits[code] <= self.college.limits.get(season, -1)
-        )
+        return self.college.suits(code, term) and self.college.credits[code] <= self.college.limit(term)
 
     def last_chance(self, code, end):
         return max((term for term in range(len(self.history), end) if self.is_offered(code, term)), default=None)
@@ -90,6 +86,11 @@ class Rival:
         """Returns what counts toward what, each course's last term, and how many quotas fell short."""
         college, deadlines, used_up, short = self.college, {}, set(), 0
         counted = {name: [] for name in college.requirements}
+        for code in sorted(college.wishes):
+            if self.can_pass(code, self.term_count):
+                deadlines |= self.with_prerequisites(code, self.term_count, deadlines)
+            else:
+                short += 1
 
         def urgency(name):
             whole = college.requirements[name][0]
@@ -122,8 +123,9 @@ class Rival:
         passed, terms = set(self.passed), list(self.history)
         wanted = college.total - college.other_credits - college.credits_of(passed | deadlines.keys())
         needed = sorted(deadlines, key=lambda code: deadlines[code] + 2 * self.taste((code, "term")))
+        needed.sort(key=lambda code: code not in college.pins)
         for term in range(len(terms), self.term_count):
-            room, codes = college.limits.get(college.season(term), 0), []
+            room, codes = college.limit(term), []
             spare = sorted(self.shortlist(None, 0), key=self.taste) if wanted > 0 else []
             for code in needed + [code for code in spare if code not in deadlines]:
                 if code in passed or college.credits[code] > room or (code not in deadlines and wanted <= 0):
