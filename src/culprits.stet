@@ -31,9 +31,35 @@ pub fn search_without(
   }
 }
 
+// A whole search found no plan without the choice, even with some others dropped too.
+pub spec fn is_cleared(
+  problem: Problem,
+  choice: Choice,
+  term_count: Size?,
+  effort: Effort,
+) -> Bool {
+  any group: List<Choice> {
+    group.has(choice) and search_without(problem, group, term_count, effort) is :impossible
+  }
+}
+
 // Returns the culprits in the order of `group`.
 pub fn sift(problem: Problem, group: [Choice], term_count: Size?, effort: Effort) -> Findings {
   require not group.is_empty()
+  claim if term_count is some(count) and result.without_all is :found(plan) {
+    plan.terms.size <= count
+  }
+
+  claim if result.without_all is :gave_up { result.may_be_more }
+  claim if term_count is some(count) {
+    every culprit in result.culprits { culprit.plan.terms.size <= count }
+  }
+
+  claim before find_plan(_, goal, given) { goal.max_credits is none and given == effort }
+  claim result.may_be_more or every choice in group {
+    (any culprit in result.culprits { culprit.choice == choice })
+      or is_cleared(problem, choice, term_count, effort)
+  }
 
   without_all = search_without(problem, group, term_count, effort)
 

@@ -71,6 +71,15 @@ pub fn Student.pins(self) -> Map<CourseId, Term> {
 pub data Problem { catalog: Catalog, degree: Degree, student: Student }
 
 pub fn Problem.without(self, dropped: [Choice]) -> Problem {
+  claim every choice: Choice {
+    result.student.choices.has(choice) == (@student.choices.has(choice) and not dropped.has(choice))
+  }
+
+  claim identical(result, Problem {
+    ..self,
+    student: Student { ..@student, choices: result.student.choices },
+  })
+
   choices = @student.choices.difference(Set.of(dropped))
   Problem { ..self, student: Student { ..@student, choices } }
 }

@@ -1,7 +1,7 @@
 // Words the plan for the student.
 import unicode
 import ./catalog { CourseId, CreditTotal }
-import ./delays { Delays }
+import ./delays { Delays, has_feasible_dates }
 import ./old_credits
 import ./plan { Plan }
 import ./problem { Choice, Problem }
@@ -23,6 +23,7 @@ pub fn report(
   proved require plan.is_valid(problem)
   proved require rules.leaves_nothing_to_reassign(problem, plan.counted)
   proved require misses_no_risk(problem, plan, risks)
+  proved require has_feasible_dates(problem, plan.terms.size, delays)
 
   sections = [
     headline(problem, plan, min_terms),

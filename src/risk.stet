@@ -31,6 +31,16 @@ fn carried_over(choice: Choice, next: Term) -> Choice? {
   if term >= next { :away(term - next) } else { none }
 }
 
+spec fn still_stands(problem: Problem, failed_in: Term, choice: Choice) -> Bool {
+  any made in problem.student.choices {
+    match made {
+      :taking(id) | :pinning(id, _) => choice is :taking(same) and same == id
+      :avoiding(id) => choice is :avoiding(same) and same == id
+      :away(term) => choice is :away(later) and failed_in + 1 + later == term
+    }
+  }
+}
+
 // Where she stands when a term ends in which she failed one course, having passed all the others.
 fn after_failing(problem: Problem, plan: Plan, term: Size, failed: CourseId) -> Problem {
   claim every id: CourseId {
@@ -44,6 +54,9 @@ fn after_failing(problem: Problem, plan: Plan, term: Size, failed: CourseId) -> 
     result.season_of(later) == problem.season_of(term + 1 + later)
       and result.limit_in(later) == problem.limit_in(term + 1 + later)
   }
+
+  // The search for a recovery is held to no choice but those that still stand.
+  claim every choice in result.student.choices { still_stands(problem, term, choice) }
 
   claim result.catalog == problem.catalog and result.degree == problem.degree
   claim result.student.max_credits == problem.student.max_credits

@@ -1,7 +1,7 @@
 // The rules that a plan has to keep, in the spec's own terms. These never run, and call none of
 // the program's code. `Plan.is_valid` is proved to accept only plans that keep `earns_degree` and
 // `keeps_choices`.
-import ./catalog { Catalog, CourseId }
+import ./catalog { Catalog, CourseId, Credits }
 import ./plan { Plan }
 import ./problem { Choice, Problem, Quota, Term }
 
@@ -27,16 +27,28 @@ pub spec fn follows_prerequisites(problem: Problem, terms: [List<CourseId>], ter
   }
 }
 
+pub spec fn are_offered_within(
+  catalog: Catalog,
+  season: Int,
+  limit: Credits,
+  ids: [CourseId],
+) -> Bool {
+  hundredths(catalog, ids) <= limit.units and every id in ids {
+    catalog.courses.get(id) is some(course) and course.offered.has(season)
+  }
+}
+
 // Each course is offered, she attends, and the load is within her limit for that very term.
 pub spec fn suits_term(problem: Problem, term: Term, ids: [CourseId]) -> Bool {
   if problem.catalog.seasons.size == 0 { return false }
   season = (problem.student.first_season + term) % problem.catalog.seasons.size
-  usual = problem.student.max_credits.get(season) else return false
-  dated = if problem.student.dated_limits.get(term) is some(entry) { entry } else { none }
-  limit = (dated else usual) else return ids.size == 0
-  hundredths(problem.catalog, ids) <= limit.units and every id in ids {
-    problem.catalog.courses.get(id) is some(course) and course.offered.has(season)
+  if problem.student.dated_limits.get(term) is some(some(dated)) {
+    return are_offered_within(problem.catalog, season, dated, ids)
   }
+
+  attendance = problem.student.max_credits.get(season) else return false
+  limit = attendance else return ids.size == 0
+  are_offered_within(problem.catalog, season, limit, ids)
 }
 
 pub spec fn catalog_allows_extra(problem: Problem, id: CourseId, requirement: Int) -> Bool {
@@ -115,6 +127,12 @@ pub spec fn keeps_choices(problem: Problem, plan: Plan) -> Bool {
   every choice in problem.student.choices { keeps(problem, plan, choice) }
 }
 
+pub spec fn finishes_without(problem: Problem, plan: Plan, dropped: [Choice]) -> Bool {
+  earns_degree(problem, plan) and every choice in problem.student.choices {
+    dropped.has(choice) or keeps(problem, plan, choice)
+  }
+}
+
 // Up to the end of the term, she has passed just what the plan lists, apart from the failed course.
 pub spec fn starts_with_failure(other: Plan, plan: Plan, term: Term, failed: CourseId) -> Bool {
   0 <= term < min(plan.terms.size, other.terms.size) and every done in 0..=term {
@@ -140,6 +158,13 @@ pub spec fn can_recover(
       and (every choice in problem.student.choices { keeps_after_failure(problem, other, choice) })
       and starts_with_failure(other, plan, term, failed)
       and other.terms.size <= term_count
+  }
+}
+
+// She can graduate within so many terms, and keep each of her choices that isn't dropped.
+pub spec fn can_finish_without(problem: Problem, dropped: [Choice], term_count: Int) -> Bool {
+  any other: Plan {
+    finishes_without(problem, other, dropped) and other.terms.size <= term_count
   }
 }
 
