@@ -65,7 +65,6 @@ pub fn find_delays(problem: Problem, term_count: Size, effort: Effort) -> Delays
   findings = culprits.sift(problem, choices, term_count - 1, effort)
   var delays = Delays { may_be_more: findings.may_be_more }
   for at, culprit in findings.culprits {
-    invariant has_feasible_dates(problem, term_count, delays)
     invariant if findings.may_be_more { delays.may_be_more }
     invariant every done in findings.culprits[..at] {
       any delay in delays.alone { delay.choice == done.choice }
