@@ -612,6 +612,22 @@ test "the example in the README" with scenarios {
   })
 }
 
+test "the example in the README, with her choices" with scenarios {
+  choices = `{"take": ["CS 420"], "pinned": {"Fall 2027": ["ART 100"]},`
+    + ` "avoid": ["MUS 105", "PE 110"], "away": ["Spring 2028"],`
+  var files = example_files()
+  files[2] = concat([choices, example_student[1..]])
+  with_tool(() => {
+    output = run_example(files).stdout
+    expect output.starts_with(
+      "BS in Computer Science: the soonest you can finish is Spring 2030.\n\n"
+        + "What your choices cost\n"
+        + "  Without being away in Spring 2028, you could finish in Spring 2029.\n\n"
+    )
+    expect not output.contains("Choir") and not output.contains("Swimming")
+  })
+}
+
 test "a damaged file gets a plan or a message, and never a crash" (
   which: u8,
   position: u16,
