@@ -24,6 +24,10 @@ pub fn search_without(
   term_count: Size?,
   effort: Effort,
 ) -> Outcome {
+  claim if term_count is some(count) and result is :impossible {
+    find_plan(problem.without(dropped), Goal { term_count: count }, effort) is :impossible
+  }
+
   relaxed = problem.without(dropped)
   match term_count {
     some(count) => find_plan(relaxed, Goal { term_count: count }, effort)
