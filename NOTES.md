@@ -1,7 +1,10 @@
 # Notes
 
 ## Open questions about the spec
-None.
+- May a substitute count twice where the catalog lets the course that it replaces do so? The ticket
+  has it fill that course's place "wherever" a requirement would take it, and its own place too, but
+  doesn't name rule 2. So for now rule 2 wins: a substitute counts toward two requirements only by
+  its own `also_counts_toward`. If two requirements both can't do without it, there's no plan.
 
 ## Rules that must always hold
 1. If I pass what the plan lists, I graduate: every requirement is met.
@@ -23,6 +26,8 @@ None.
 11. Every plan that I'm given keeps all of my choices and dated limits.
 12. If I'm told that I could finish in some term without a choice, I can. Unless I'm told that there
     may be more, no choice that alone delays me goes unmentioned.
+13. I'm never sent to a course that I have a substitute for.
+14. A substitute earns me its own credits, and no others.
 
 ## Other rules
 - Moving a completed course "breaks" a requirement if completed courses met it and no longer would,
@@ -54,7 +59,8 @@ None.
   electives mostly come last, but one may go before a required course, as when the credits fit
   better that way.
 - The search for fewer credits gets a quarter of the effort that the others do.
-- Any course in the catalog that she doesn't avoid may be picked as a free elective.
+- Any course in the catalog that she doesn't avoid or have a substitute for may be picked as a free
+  elective.
 - A course is called a prerequisite only of those that she couldn't take without it. She can swap
   all of the free electives for others, and still have every prerequisite.
 - A course that she chose counts toward a requirement ahead of one that she didn't, but after a
@@ -67,4 +73,10 @@ None.
 - A dated term is written as a plan prints it. The last one allowed is her first term, 20 years on.
   In `max_credits`, a name that's exactly one of the catalog's terms is never read as dated.
 - She gets the section on what her choices cost even if she has nothing left to take.
+- A requirement or a condition that needs every one of its courses, and has both a substitute and the
+  course that it replaces, gets both from the substitute. Toward a number of `courses` or `credits`,
+  the substitute counts once.
+- A substitute keeps its own tags, so they meet the conditions of a requirement that takes it only in
+  the other course's place. That course's tags help only in a requirement that would take that course.
+- A course is the substitute for one other at most.
 - The same files and `--effort` always give the same plan.
