@@ -24,8 +24,9 @@ fn random_quota(edit rng: random.Rng, among: [CourseId], most: Int) -> Quota {
 
 // An overlapping problem is larger, and has a requirement that each of its courses may count toward
 // on top of another, like "36 upper-division credits". A dated one has limits for particular terms.
-// In a steered one she has choices, and it may be of those kinds too.
-pub type Family = plain | overlapping | dated | steered
+// In a steered one she has choices, and it may be of those kinds too. A substituted one is steered,
+// and has courses that she can't take because she has substitutes for them.
+pub type Family = plain | overlapping | dated | steered | substituted
 
 pub fn random_problem(seed: Int, family: Family = :plain) -> Problem {
   var rng = random.new(seed)
@@ -35,10 +36,11 @@ pub fn random_problem(seed: Int, family: Family = :plain) -> Problem {
     :plain => {}
     :overlapping => add_overlap(edit rng, edit problem)
     :dated => add_dated_limits(edit rng, edit problem)
-    :steered => {
+    :steered | :substituted => {
       if rng.chance(0.1) { add_overlap(edit rng, edit problem) }
       if rng.chance(0.3) { add_dated_limits(edit rng, edit problem) }
       add_choices(edit rng, edit problem)
+      if family is :substituted { add_substitutes(edit rng, edit problem) }
     }
   }
 
@@ -59,6 +61,18 @@ fn add_choices(edit rng: random.Rng, edit problem: Problem) {
   }
 
   for term in some_of(edit rng, 6, 0.15) { problem.student.choices.add(:away(term)) }
+}
+
+fn add_substitutes(edit rng: random.Rng, edit problem: Problem) {
+  var taken = Set.of(problem.student.completed)
+  for choice in problem.student.choices {
+    if choice is :taking(id) | :pinning(id, _) | :avoiding(id) { taken.add(id) }
+  }
+
+  for substitute in problem.student.completed {
+    replaced = rng.below(problem.catalog.courses.size)
+    if taken.add(replaced) { problem.student.substitute_for[replaced] = substitute }
+  }
 }
 
 fn add_dated_limits(edit rng: random.Rng, edit problem: Problem) {
@@ -98,6 +112,7 @@ pub fn random_problems(plain_count: Int) -> List<Problem> {
     + List.filled_by(plain_count / 3, seed => random_problem(seed, :overlapping))
     + List.filled_by(plain_count / 2, seed => random_problem(seed, :dated))
     + List.filled_by(plain_count, seed => random_problem(seed, :steered))
+    + List.filled_by(plain_count / 3, seed => random_problem(seed, :substituted))
 }
 
 fn plain_problem(edit rng: random.Rng, count: Int) -> Problem {
@@ -230,8 +245,9 @@ pub fn after_term(problem: Problem, before: Set<Int>, term: Int) -> Set<Int> {
     if dated_term == term and dated is not none { allowed = dated }
   }
 
+  var barred = mask_of(problem.student.substitute_for.keys())
+
   // A pinned course that misses its term is never passed, so she doesn't graduate.
-  var barred = 0
   for choice in problem.student.choices {
     match choice {
       :taking(_) => {}

@@ -96,7 +96,9 @@ fn barriers(problem: Problem, ids: [CourseId], reachable: Set<CourseId>) -> List
   while blocked.get(lines.size) is some(id) {
     course = problem.catalog.courses[id]
     limits = course.offered.filter_map(season => highest_limits[season])
-    if limits.is_empty() {
+    if problem.student.substitute_for.get(id) is some(substitute) {
+      lines.push("{course.code} is replaced by {problem.catalog.courses[substitute].code}")
+    } else if limits.is_empty() {
       lines.push("{course.code} isn't offered in a term that you attend")
     } else if limits.all(limit => limit < course.credits) {
       lines.push("{course.code} has more credits than you can take in a term when it's offered")

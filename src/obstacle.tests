@@ -26,6 +26,13 @@ test "says how far she is from the total" {
     == ["it takes 3 credits, and you can reach only 2.5"]
 }
 
+test "says that a course is replaced, if she needs its credits" {
+  problem =
+    problem_of([course(3), course(4)], [], completed: [0], total_credits: 4, substitutes: [(0, 1)])
+  expect explain(problem, ample)
+    == ["it takes 4 credits, and you can reach only 3", "C1 is replaced by C0"]
+}
+
 test "names only the requirements that compete" {
   requirements = [pick("A", 1, [0]), pick("B", 1, [0, 1, 2]), pick("C", 2, [0, 1])]
   expect explain(problem_of(List.filled(3, course()), requirements), ample)

@@ -10,7 +10,7 @@ pub data Prospect {
   credits: Int,
   is_completed: Bool,
   // The seasons in which it's offered, and some term that she attends has room for it. There are
-  // none if she avoids it.
+  // none if she avoids it, or has a substitute for it.
   seasons: List<Season>,
   pinned_to: Term?,
   // The first term that its prerequisites allow. It's none if she can't take it, or already has.
@@ -88,9 +88,9 @@ fn with_earliest_terms(problem: Problem, term_count: Size) -> Outlook {
   completed = Set.of(problem.student.completed)
   courses = List.filled_by(problem.catalog.courses.size, id => {
     course = problem.catalog.courses[id]
-    is_avoided = problem.student.choices.has(:avoiding(id))
+    is_barred = problem.student.choices.has(:avoiding(id)) or problem.student.substitute_for.has(id)
     seasons = Set.of(course.offered).filter(season => {
-      not is_avoided and limits[season] is some(limit) and course.credits <= limit
+      not is_barred and limits[season] is some(limit) and course.credits <= limit
     })
 
     Prospect {

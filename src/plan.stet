@@ -117,6 +117,7 @@ fn meets_requirements(problem: Problem, counted: [List<CourseId>], taken: [Cours
 pub fn Plan.earns_degree(self, problem: Problem) -> Bool {
   spec all_courses = problem.student.completed + @terms.flatten()
   claim if result { rules.are_distinct(all_courses) }
+  claim if result { rules.has_none_replaced(problem, all_courses) }
   claim if result {
     every term, ids in @terms {
       rules.suits_term(problem, term, ids) and rules.follows_prerequisites(problem, @terms, term)
@@ -139,6 +140,7 @@ pub fn Plan.earns_degree(self, problem: Problem) -> Bool {
 
   taken = problem.student.completed + @courses()
   has_no_repeats(taken)
+    and not taken.any(id => problem.student.substitute_for.has(id))
     and can_be_followed(problem, @terms)
     and meets_requirements(problem, @counted, taken)
     and counts_nothing_twice(problem, @counted)

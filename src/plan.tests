@@ -35,6 +35,12 @@ test "credit is earned once, and has to reach the total" {
   expect not Plan { terms: [[2], [2]], counted: [] }.is_valid(problem)
 }
 
+test "a plan can't have a course that she has a substitute for" {
+  problem = problem_of(List.filled(3, course()), [], completed: [0], substitutes: [(0, 1)])
+  expect Plan { terms: [[2]], counted: [] }.earns_degree(problem)
+  expect not Plan { terms: [[2], [1]], counted: [] }.earns_degree(problem)
+}
+
 test "a requirement needs enough of its own courses, which she has taken" {
   requirement = including(pick("R", 2, [0, 1, 2, 3], credits: 6), 1, [2, 3])
   problem = problem_of([course(), course(), course(), course(1), course()], [requirement])

@@ -54,6 +54,8 @@ pub data Student {
   // For each of her first terms, a limit that replaces its season's, if it has one.
   dated_limits: List<Credits?> = [],
   choices: Set<Choice> = Set(),  // In the order that she's told about them.
+  // For each course that's replaced, the completed one that her adviser has approved in its place.
+  substitute_for: Map<CourseId, CourseId> = Map(),
 }
 
 // The courses that she has chosen to take, in any term or a pinned one.

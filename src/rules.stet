@@ -95,10 +95,16 @@ pub spec fn fulfills(
   are_distinct(ids) and (every id in ids { taken.has(id) }) and meets(problem, requirement, ids)
 }
 
+// She can't have credit for both a substitute and the course that it replaces.
+pub spec fn has_none_replaced(problem: Problem, taken: [CourseId]) -> Bool {
+  every id in taken { not problem.student.substitute_for.has(id) }
+}
+
 // She can follow the plan, and then she graduates.
 pub spec fn earns_degree(problem: Problem, plan: Plan) -> Bool {
   taken = problem.student.completed + plan.terms.flatten()
   are_distinct(taken)
+    and has_none_replaced(problem, taken)
     and (every term, ids in plan.terms {
       suits_term(problem, term, ids) and follows_prerequisites(problem, plan.terms, term)
     })

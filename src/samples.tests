@@ -40,6 +40,7 @@ pub fn problem_of(
   max_credits: Credits = 15,
   total_credits: Credits = 0,
   choices: [Choice] = [],
+  substitutes: [(CourseId, CourseId)] = [],  // Each is followed by the course that it replaces.
 ) -> Problem {
   named = List.filled_by(courses.size, id => Course { ..courses[id], code: "C{id}" })
   Problem {
@@ -52,6 +53,7 @@ pub fn problem_of(
       first_season: 1,
       max_credits: [max_credits, max_credits],
       choices: Set.of(choices),
+      substitute_for: Map.of(substitutes, ((substitute, replaced)) => (replaced, substitute)),
     },
   }
 }
