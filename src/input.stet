@@ -189,7 +189,7 @@ fn read_quota(
       fail InvalidInput { message: "{place}: needs \"from\", \"tag\", \"courses\" or \"credits\"" }
     }
 
-    return Quota { among, min_courses: among.size, min_credits: 0 }
+    return Quota { among, min_courses: among.size, min_credits: 0, needs_all: true }
   }
 
   Quota { among, min_courses: entry.courses else 0, min_credits: entry.credits else 0 }

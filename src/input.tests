@@ -105,7 +105,7 @@ test "two courses from a list, one of them advanced" {
 
 test "a requirement with no amount asks for each course, and one with no list takes any" {
   expect degree_of(`{"name": "R", "from": ["C", "A", "C"]}`).requirements[0].quotas
-    == [Quota { among: [2, 0], min_courses: 2, min_credits: 0 }]
+    == [Quota { among: [2, 0], min_courses: 2, min_credits: 0, needs_all: true }]
   expect degree_of(`{"name": "R", "credits": 4.1}`).requirements[0].quotas
     == [Quota { among: [0, 1, 2], min_courses: 0, min_credits: 4.1 }]
 }

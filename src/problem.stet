@@ -3,7 +3,12 @@ import ./catalog { Catalog, Course, CourseId, CreditTotal, Credits, Season }
 import ./rules
 
 // At least so many courses, and at least so many credits, from among some courses.
-pub data Quota { among: List<CourseId>, min_courses: Size, min_credits: Credits }
+pub data Quota {
+  among: List<CourseId>,
+  min_courses: Size,
+  min_credits: Credits,
+  needs_all: Bool = false,  // The degree gives no amount, so it asks for each of the courses.
+}
 
 // "Three courses from this list, one of them advanced" has two quotas. A course that counts toward
 // a requirement counts toward each of its quotas that lists it.
