@@ -43,6 +43,7 @@ data QuotaEntry { from: List<Name>?, tag: Name?, courses: Size?, credits: Credit
 
 data StudentFile {
   completed: List<Name> = [],
+  substitutes: Map<Text, Text> = Map(),
   other_credits: Credits = 0,
   first_term: Name,
   max_credits: Map<Text, Credits>,
@@ -91,15 +92,14 @@ fn Codes.new(codes: [Text]) -> Codes {
   Codes { ids }
 }
 
+fn Codes.find(self, code: Str, place: Str) -> CourseId {
+  @ids.get(code) else fail InvalidInput { message: "{place}: the catalog has no course \"{code}\"" }
+}
+
 // Returns each course once, however often it's named.
 fn Codes.find_all(self, codes: [Text], place: Str) -> List<CourseId> {
   var found = Set<CourseId>()
-  for code in codes {
-    id = @ids.get(code)
-      else fail InvalidInput { message: "{place}: the catalog has no course \"{code}\"" }
-    found.add(id)
-  }
-
+  for code in codes { found.add(@find(code, place)) }
   found.keys()
 }
 
@@ -314,6 +314,8 @@ fn read_dated_limits(limits: Map<Text, Credits>, calendar: Calendar) -> List<Cre
   by_term
 }
 
+fn StudentFile.chosen_courses(self) -> List<Text> { @wanted + @pinned.values().flatten() + @avoid }
+
 // Returns her choices by kind, and then in the catalog's order or by date.
 fn read_choices(file: StudentFile, codes: Codes, calendar: Calendar) -> Set<Choice> {
   var pins = List<(CourseId, Term)>()
@@ -331,7 +333,7 @@ fn read_choices(file: StudentFile, codes: Codes, calendar: Calendar) -> Set<Choi
   }
 
   var seen = Set<Text>()
-  for code in file.wanted + file.pinned.values().flatten() + file.avoid {
+  for code in file.chosen_courses() {
     if not seen.add(code) {
       fail InvalidInput { message: "{code} is in your choices twice" }
     }
@@ -342,6 +344,37 @@ fn read_choices(file: StudentFile, codes: Codes, calendar: Calendar) -> Set<Choi
   }
 
   choices
+}
+
+// Returns the substitute for each course that's replaced.
+fn read_substitutes(file: StudentFile, codes: Codes) -> Map<CourseId, CourseId> {
+  chosen = file.chosen_courses()
+  var substitute_for = Map<CourseId, CourseId>()
+  for substitute, replaced in file.substitutes {
+    substitute_id = codes.find(substitute, "substitutes")
+    replaced_id = codes.find(replaced, "substitutes")
+    if not file.completed.has(substitute) {
+      fail InvalidInput { message: "{substitute} is a substitute, but isn't completed" }
+    }
+
+    if file.completed.has(replaced) {
+      fail InvalidInput { message: "{replaced} is replaced by {substitute}, and is also completed" }
+    }
+
+    if chosen.has(replaced) {
+      fail InvalidInput {
+        message: "{replaced} is replaced by {substitute}, and is also in your choices",
+      }
+    }
+
+    if substitute_for.has(replaced_id) {
+      fail InvalidInput { message: "{replaced} is replaced twice" }
+    }
+
+    substitute_for[replaced_id] = substitute_id
+  }
+
+  substitute_for
 }
 
 pub fn read_student(text: Str, catalog: Catalog) -> Student {
@@ -369,5 +402,6 @@ pub fn read_student(text: Str, catalog: Catalog) -> Student {
     max_credits,
     dated_limits: read_dated_limits(file.max_credits, calendar),
     choices: read_choices(file, codes, calendar),
+    substitute_for: read_substitutes(file, codes),
   }
 }

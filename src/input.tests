@@ -228,6 +228,35 @@ test "a mistake in her choices is refused, and named" {
     == `line 1: "pinned.*": appears twice`
 }
 
+test "a substitute is found by the course that it replaces" {
+  fields = `"max_credits": {}, "completed": ["C"], "substitutes": `
+  expect student_of(fields + `{"C": "A"}`).substitute_for == Map.of_pairs([(0, 2)])
+  expect student_of(fields + "\{}").substitute_for.is_empty()
+}
+
+test "a mistake in her substitutes is refused, and named" {
+  chosen = "A is replaced by C, and is also in your choices"
+  cases: List<(Text, Text)> = [
+    (`{"Z": "A"}`, `substitutes: the catalog has no course "Z"`),
+    (`{"C": "Z"}`, `substitutes: the catalog has no course "Z"`),
+    (`{"C": "A "}`, `substitutes: the catalog has no course "A "`),
+    (`{"A": "B"}`, "A is a substitute, but isn't completed"),
+    (`{"C": "A", "A": "B"}`, "A is a substitute, but isn't completed"),
+    (`{"C": "B"}`, "B is replaced by C, and is also completed"),
+    (`{"C": "C"}`, "C is replaced by C, and is also completed"),
+    (`{"C": "A"}, "take": ["A"]`, chosen),
+    (`{"C": "A"}, "avoid": ["A"]`, chosen),
+    (`{"C": "A"}, "pinned": {"Fall 2027": ["A"]}`, chosen),
+    (`{"B": "A", "C": "A"}`, "A is replaced twice"),
+    (`{"C": "A", "C": "B"}`, `line 1: "substitutes.*": appears twice`),
+  ]
+
+  for (fields, message) in cases {
+    expect student_error(`"max_credits": {}, "completed": ["B", "C"], "substitutes": ` + fields)
+      == message
+  }
+}
+
 // All that the files say, apart from how the names are spelled. It's none if they're refused.
 fn meaning_of(files: [Text]) -> Text? {
   catalog = read_catalog(files[0]) catch _ { return none }

@@ -11,6 +11,7 @@ import ./report
 import ./risk
 import ./search
 import ./soonest
+import ./substitutes { with_substitutes }
 
 // Plans your remaining courses term by term, so that you graduate as soon as you can.
 data Options {
@@ -55,7 +56,7 @@ fn run(options: Options) {
   catalog = load(options.catalog, text => input.read_catalog(text))
   degree = load(options.degree, text => input.read_degree(text, catalog))
   student = load(options.student, text => input.read_student(text, catalog))
-  problem = Problem { catalog, degree, student }
+  problem = with_substitutes(Problem { catalog, degree, student })
   effort = Effort { left: base_effort * options.effort }
 
   found = soonest.find_soonest(problem, 0, effort) catch reason {

@@ -583,6 +583,102 @@ test "refuses a term away that's before her first" with scenarios {
   })
 }
 
+const biostatistics =
+  `{"code": "BIO 250", "title": "Biostatistics", "credits": 3, "offered": ["Fall"]}`
+
+const statistics =
+  `{"code": "STAT 200", "title": "Statistics", "credits": 4, "offered": ["Spring", "Fall"]}`
+
+const programming =
+  `{"code": "CS 101", "title": "Programming", "credits": 4, "offered": ["Spring", "Fall"]}`
+
+const machine_learning = `{"code": "CS 420", "title": "Machine Learning", "credits": 3,`
+  + ` "offered": ["Spring", "Fall"], "prerequisites": ["STAT 200"]}`
+
+const data_science: List<Text> = [biostatistics, programming, machine_learning, statistics]
+const data_core = `{"name": "Core", "from": ["CS 101", "CS 420", "STAT 200"]}`
+const for_statistics = `"completed": ["BIO 250"], "substitutes": {"BIO 250": "STAT 200"}`
+
+// Runs the command for a student who starts in Fall 2027, and takes 6 credits a term.
+fn run_substituted(
+  courses: [Text],
+  requirements: Str,
+  fields: Str,
+  total_credits: Int = 0,
+) -> CommandResult {
+  degree = `{"name": "BS in Data Science", "total_credits": `
+    + "{total_credits}"
+    + `, "requirements": [`
+    + requirements
+    + "]}"
+  run_files(
+    `{"terms": ["Spring", "Fall"], "courses": [` + courses.join(",") + "]}",
+    degree,
+    `{"first_term": "Fall 2027", "max_credits": {"Fall": 6, "Spring": 6}, ` + fields + "}",
+  )
+}
+
+test "a substitute meets the other course's prerequisite, and still fills its own place"
+    with scenarios {
+  expected = """
+    BS in Data Science: the soonest you can finish is Fall 2027.
+
+    Fall 2027: 3 credits
+      ! CS 420  Machine Learning  3  Core
+
+    Failing one of these
+      ! CS 420  Fall 2027  postpones graduation to Spring 2028
+
+    What counts toward what
+      Core     planned    CS 420
+      Science  completed  BIO 250
+
+    Credits: 3 earned + 3 planned = 6
+
+    """
+  biology = `{"code": "BIO 101", "title": "Biology", "credits": 4, "offered": ["Fall"]}`
+  courses = [biostatistics, biology, machine_learning, statistics]
+  requirements = `{"name": "Core", "from": ["CS 420"]},`
+    + `{"name": "Science", "from": ["BIO 101", "BIO 250"], "courses": 1}`
+  with_tool(() => {
+    expect run_substituted(courses, requirements, for_statistics)
+      == CommandResult { stdout: expected }
+  })
+}
+
+test "has no plan if two requirements can't do without one substitute" with scenarios {
+  requirements = data_core + `, {"name": "Science", "from": ["BIO 250"]}`
+  with_tool(() => {
+    expect run_substituted(data_science, requirements, for_statistics) == CommandResult {
+      exit_code: 1,
+      stderr: "gradpath: no plan earns this degree:"
+        + " these requirements need the same courses, which can't count twice: Core, Science\n"
+        + "  STAT 200 is replaced by BIO 250\n",
+    }
+  })
+}
+
+test "exits with 2 for a mistake in her substitutes, and names the course" with scenarios {
+  (fields, message) = each(
+    (
+      `"completed": ["CS 101"], "substitutes": {"BIO 250": "STAT 200"}`,
+      "BIO 250 is a substitute, but isn't completed",
+    ),
+    (
+      `"completed": ["CS 101", "BIO 250"], "substitutes": {"BIO 250": "STAT 200"}, "take": ["STAT 200"]`,
+      "STAT 200 is replaced by BIO 250, and is also in your choices",
+    ),
+    (
+      `"completed": ["CS 101", "BIO 250"], "substitutes": {"BIO 250": "STAT 200", "CS 101": "STAT 200"}`,
+      "STAT 200 is replaced twice",
+    ),
+  )
+  with_tool(() => {
+    expect run_substituted(data_science, data_core, fields)
+      == CommandResult { exit_code: 2, stderr: "gradpath: s: {message}\n" }
+  })
+}
+
 const example_catalog: [u8] = embed "../example/catalog.json"
 const example_degree: [u8] = embed "../example/degree.json"
 const example_student: [u8] = embed "../example/student.json"
