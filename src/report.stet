@@ -180,12 +180,30 @@ fn failures(problem: Problem, risks: [Risk]) -> Text {
 
 const codes_per_line = 7
 
+// A substitute is marked as one if the course that it replaces is `eligible`.
+fn counted_code(problem: Problem, id: CourseId, eligible: [CourseId]) -> Text {
+  code = problem.catalog.courses[id].code
+  for replaced, substitute in problem.student.substitute_for {
+    if substitute == id and eligible.has(replaced) {
+      return "{code} (for {problem.catalog.courses[replaced].code})"
+    }
+  }
+
+  code
+}
+
 // Rows that list some courses after a label. The name heads the first row only.
-fn listing(problem: Problem, name: Str, groups: [(Str, List<CourseId>)]) -> List<List<Text>> {
+fn listing(
+  problem: Problem,
+  name: Str,
+  eligible: [CourseId],
+  groups: [(Str, List<CourseId>)],
+) -> List<List<Text>> {
   var rows = List<List<Text>>()
   for (label, ids) in groups {
     for line in ids.sorted().chunks(codes_per_line) {
-      rows.push([if rows.is_empty() { name } else { "" }, label, codes(problem, line)])
+      listed = line.map(id => counted_code(problem, id, eligible)).join(", ")
+      rows.push([if rows.is_empty() { name } else { "" }, label, listed])
     }
   }
 
@@ -197,7 +215,7 @@ fn requirements(problem: Problem, plan: Plan) -> Text {
   for index, requirement in problem.degree.requirements {
     completed = plan.counted[index].filter(id => problem.student.completed.has(id))
     planned = plan.counted[index].filter(id => not completed.has(id))
-    rows.append(listing(problem, requirement.name, [
+    rows.append(listing(problem, requirement.name, requirement.eligible, [
       ("completed", completed),
       ("planned", planned),
     ]))
@@ -205,7 +223,7 @@ fn requirements(problem: Problem, plan: Plan) -> Text {
   }
 
   spare = problem.student.completed.filter(id => not plan.counts(id))
-  rows.append(listing(problem, "(no requirement)", [("completed", spare)]))
+  rows.append(listing(problem, "(no requirement)", [], [("completed", spare)]))
   if rows.is_empty() { "" } else { "What counts toward what\n" + indented(rows).join("") }
 }
 

@@ -1,5 +1,6 @@
 import ./delays { Delay }
 import ./samples { course, pick, problem_of }
+import ./substitutes { with_substitutes }
 
 test "owns up to each search that gave up" {
   problem = problem_of(List.filled(3, course()), [pick("R", 3, [0, 1, 2])], max_credits: 3)
@@ -63,6 +64,20 @@ test "a course that she chose and that counts toward nothing is her choice, and 
   rows = schedule(problem, Plan { terms: [[0], [1], [2]], counted: [[2]] }, [])
   expect rows.lines().filter(line => line.starts_with(" ")).map(line => Text(line))
     == ["    C0    3  prerequisite of C1", "    C1    3  your choice", "    C2    3  R"]
+}
+
+test "a substitute is marked only under a requirement that would take the other course" {
+  courses = [course(), course(), course(also: ["B"]), course(), course()]
+  needed = [pick("A", 2, [0, 1]), pick("B", 1, [2])]
+  problem = with_substitutes(problem_of(courses, needed, completed: [3, 2, 1], substitutes: [
+    (2, 0),
+    (3, 4),
+  ]))
+  expect requirements(problem, Plan { terms: [], counted: [[2, 1], [2]] })
+    == "What counts toward what\n"
+      + "  A                 completed  C1, C2 (for C0)\n"
+      + "  B                 completed  C2\n"
+      + "  (no requirement)  completed  C3\n"
 }
 
 test "never says that her choices cost nothing if a search gave up" {
