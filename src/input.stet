@@ -192,7 +192,12 @@ fn read_quota(
     return Quota { among, min_courses: among.size, min_credits: 0, needs_all: true }
   }
 
-  Quota { among, min_courses: entry.courses else 0, min_credits: entry.credits else 0 }
+  Quota {
+    among,
+    min_courses: entry.courses else 0,
+    min_credits: entry.credits else 0,
+    tag: if entry.from is none { entry.tag } else { none },
+  }
 }
 
 fn read_requirement(entry: RequirementEntry, catalog: Catalog, codes: Codes) -> Requirement {

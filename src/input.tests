@@ -99,7 +99,7 @@ test "two courses from a list, one of them advanced" {
   expect degree.requirements[0].eligible == [0, 1]
   expect degree.requirements[0].quotas == [
     Quota { among: [0, 1], min_courses: 2, min_credits: 0 },
-    Quota { among: [0], min_courses: 1, min_credits: 0 },
+    Quota { among: [0], min_courses: 1, min_credits: 0, tag: "advanced" },
   ]
 }
 

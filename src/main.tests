@@ -769,6 +769,29 @@ test "a substitute isn't a choice, and stands without them and after a failure" 
   })
 }
 
+test "a substitute's own tag meets a condition, but not the tag of a course that wouldn't count"
+    with scenarios {
+  (tagged, listed, expected) = each(
+    (
+      "BIO 250",
+      "STAT 200",
+      "  R  completed  BIO 250 (for STAT 200)\n\nCredits: 3 earned + 0 planned",
+    ),
+    ("STAT 200", "BIO 250", "Credits: 3 earned + 4 planned"),
+  )
+  courses = data_science.map(course => {
+    is_tagged = course.contains("CS 101") or course.starts_with(`{"code": "` + tagged)
+    if is_tagged { course.replace("}", `, "tags": ["lab"]}`) } else { course }
+  })
+
+  requirement = `{"name": "R", "from": ["CS 101", "LISTED"], "courses": 1,`
+    + ` "including": [{"tag": "lab", "courses": 1}]}`
+  with_tool(() => {
+    expect run_substituted(courses, requirement.replace("LISTED", listed), for_statistics).stdout
+      .contains(expected)
+  })
+}
+
 test "has no plan if two requirements can't do without one substitute" with scenarios {
   requirements = data_core + `, {"name": "Science", "from": ["BIO 250"]}`
   with_tool(() => {

@@ -8,6 +8,7 @@ pub data Quota {
   min_courses: Size,
   min_credits: Credits,
   needs_all: Bool = false,  // The degree gives no amount, so it asks for each of the courses.
+  tag: Text? = none,        // It takes any course with this tag that counts toward the requirement.
 }
 
 // "Three courses from this list, one of them advanced" has two quotas. A course that counts toward

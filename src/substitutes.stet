@@ -10,20 +10,31 @@ fn widened(ids: [CourseId], student: Student) -> List<CourseId> {
   Set.of(ids + ids.filter_map(id => student.substitute_for.get(id))).keys()
 }
 
-fn widened_quota(quota: Quota, student: Student) -> Quota {
-  among = widened(quota.among, student)
-  if not quota.needs_all { return Quota { ..quota, among } }
+// The `eligible` courses are the requirement's, with their substitutes.
+fn widened_quota(problem: Problem, quota: Quota, eligible: [CourseId]) -> Quota {
+  student = problem.student
+  if quota.needs_all {
+    // If it asks for both a substitute and the course that it replaces, the one fills both places.
+    among = widened(quota.among, student)
+    return Quota {
+      ..quota,
+      among,
+      min_courses: among.count(id => not student.substitute_for.has(id)),
+    }
+  }
 
-  // If it asks for both a substitute and the course that it replaces, the one fills both places.
-  Quota { ..quota, among, min_courses: among.count(id => not student.substitute_for.has(id)) }
+  // A substitute keeps its own tags, even where it's eligible only in the other course's place.
+  tagged = student.substitute_for.values().filter(id => {
+    quota.tag is some(tag) and problem.catalog.courses[id].tags.has(tag) and eligible.has(id)
+  })
+
+  Quota { ..quota, among: widened(quota.among + tagged, student) }
 }
 
-fn widened_requirement(requirement: Requirement, student: Student) -> Requirement {
-  Requirement {
-    ..requirement,
-    eligible: widened(requirement.eligible, student),
-    quotas: requirement.quotas.map(quota => widened_quota(quota, student)),
-  }
+fn widened_requirement(problem: Problem, requirement: Requirement) -> Requirement {
+  eligible = widened(requirement.eligible, problem.student)
+  quotas = requirement.quotas.map(quota => widened_quota(problem, quota, eligible))
+  Requirement { ..requirement, eligible, quotas }
 }
 
 pub fn with_substitutes(problem: Problem) -> Problem {
@@ -35,7 +46,7 @@ pub fn with_substitutes(problem: Problem) -> Problem {
     }
   })
 
-  requirements = degree.requirements.map(requirement => widened_requirement(requirement, student))
+  requirements = degree.requirements.map(requirement => widened_requirement(problem, requirement))
   Problem {
     catalog: Catalog { ..catalog, courses },
     degree: Degree { ..degree, requirements },
