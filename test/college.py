@@ -17,6 +17,7 @@ class Quota:
     among: set
     courses: int
     credits: int
+    places: set  # The courses that it would take if she had no substitutes.
 
 
 @dataclass
@@ -30,14 +31,16 @@ class College:
         self.files = catalog, degree, student
         self.courses = {course["code"]: course for course in catalog["courses"]}
         self.credits = {code: hundredths(course["credits"]) for code, course in self.courses.items()}
+        self.substitutes = student.get("substitutes", {})
+        self.replaced_by = {replaced: code for code, replaced in self.substitutes.items()}
         self.needs = {
-            code: [need.split(" or ") for need in course.get("prerequisites", [])]
+            code: [self.fillers(need.split(" or ")) for need in course.get("prerequisites", [])]
             for code, course in self.courses.items()
         }
         self.requirements = {}
         for entry in degree["requirements"]:
-            whole = self.read_quota(entry, self.courses)
-            parts = [self.read_quota(part, whole.among) for part in entry.get("including", [])]
+            whole = self.read_quota(entry, self.courses, self.courses)
+            parts = [self.read_quota(part, whole.places, whole.among) for part in entry.get("including", [])]
             self.requirements[entry["name"]] = [whole] + parts
 
         self.total = hundredths(degree.get("total_credits", 0))
@@ -81,13 +84,25 @@ class College:
     def after_failure(self):
         return self.with_student(take=sorted(self.wishes), pinned={}) if self.pins else self
 
-    def read_quota(self, entry, within):
-        among = {
-            code for code in entry.get("from", within)
-            if "tag" not in entry or entry["tag"] in self.courses[code].get("tags", [])
-        }
-        count = entry.get("courses", 0 if "credits" in entry else len(among))
-        return Quota(among, count, hundredths(entry.get("credits", 0)))
+    def fillers(self, places):
+        """The courses that she would have in these places."""
+        return [self.replaced_by.get(code, code) for code in places]
+
+    def read_quota(self, entry, within, counting):
+        """`within` has the requirement's places, and `counting` the courses that can fill them."""
+        def selected(codes):
+            return {
+                code for code in entry.get("from", codes)
+                if "tag" not in entry or entry["tag"] in self.courses[code].get("tags", [])
+            }
+
+        places = selected(within)
+        among = set(self.fillers(places))
+        if "courses" not in entry and "credits" not in entry:
+            return Quota(among, len(among), 0, places)
+
+        among |= selected(counting) - self.replaced_by.keys()
+        return Quota(among, entry.get("courses", 0), hundredths(entry.get("credits", 0)), places)
 
     def since_year_zero(self, name):
         season, year = name.rsplit(" ", 1)
@@ -115,7 +130,7 @@ class College:
         """Whether she may take the course then, leaving aside its prerequisites and her load."""
         return (
             self.season(term) in self.courses[code]["offered"]
-            and code not in self.avoided and self.pins.get(code, term) == term
+            and code not in self.avoided and code not in self.replaced_by and self.pins.get(code, term) == term
         )
 
     def credits_of(self, codes):
@@ -132,7 +147,7 @@ class College:
         return all(self.meets_quota(quota, codes) for quota in self.requirements[name])
 
     def check(self, plan):
-        """Asserts that the plan keeps rules 1 to 4 and 11 of NOTES.md, and returns her final credits."""
+        """Asserts that the plan keeps rules 1 to 4, 11, 13 and 14 of NOTES.md, and returns her final credits."""
         passed = set(self.completed)
         for term, codes in enumerate(plan.terms):
             assert not codes or self.credits_of(codes) <= self.limit(term), codes

@@ -105,10 +105,16 @@ class Printout:
             terms.append(codes)
         return terms
 
+    def written(self, code, name):
+        """How a course has to be written under a requirement."""
+        replaced, quotas = self.college.substitutes.get(code), self.college.requirements.get(name)
+        return f"{code} (for {replaced})" if quotas and replaced in quotas[0].places else code
+
     def read_counted(self):
         counted, name = {name: [] for name in self.college.requirements}, None
         for head, label, row in re.findall(r"^  (.*?) +(completed|planned) +(.*)", self.text, re.M):
-            name, codes = head or name, row.split(", ")
+            name, codes = head or name, re.sub(r" \(for .*?\)", "", row).split(", ")
+            assert row == ", ".join(self.written(code, name) for code in self.college.courses if code in codes), row
             assert all((code in self.college.completed) == (label == "completed") for code in codes), row
             counted.setdefault(name, []).extend(codes)
 
