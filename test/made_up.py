@@ -107,6 +107,17 @@ def make_steered(seed):
     return catalog, degree, student
 
 
+def make_substituting(seed):
+    """A steered student whose old courses replace some in her new major, and in its support."""
+    catalog, degree, student = make_steered(seed)
+    rng = random.Random(f"substitutes {seed}")
+    named = {*student["completed"], *student["take"], *student["avoid"], *sum(student["pinned"].values(), [])}
+    near = [course["code"] for course in catalog["courses"][:60] if course["code"] not in named]
+    old = sorted(set(student["completed"]))
+    student["substitutes"] = dict(zip(rng.sample(old, min(len(old), 6)), rng.sample(near, 6)))
+    return catalog, degree, student
+
+
 def make_switcher(seed):
     """A student with many old courses, most of which fit several requirements that are in credits."""
     rng = random.Random(seed)
