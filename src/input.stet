@@ -319,7 +319,7 @@ fn read_dated_limits(limits: Map<Text, Credits>, calendar: Calendar) -> List<Cre
   by_term
 }
 
-fn StudentFile.chosen_courses(self) -> List<Text> { @wanted + @pinned.values().flatten() + @avoid }
+fn StudentFile.chosen_courses(self) -> List<Name> { @wanted + @pinned.values().flatten() + @avoid }
 
 // Returns her choices by kind, and then in the catalog's order or by date.
 fn read_choices(file: StudentFile, codes: Codes, calendar: Calendar) -> Set<Choice> {
@@ -353,16 +353,17 @@ fn read_choices(file: StudentFile, codes: Codes, calendar: Calendar) -> Set<Choi
 
 // Returns the substitute for each course that's replaced.
 fn read_substitutes(file: StudentFile, codes: Codes) -> Map<CourseId, CourseId> {
-  chosen = file.chosen_courses()
+  completed = Set.of(file.completed.map(code => Text(code)))
+  chosen = Set.of(file.chosen_courses().map(code => Text(code)))
   var substitute_for = Map<CourseId, CourseId>()
   for substitute, replaced in file.substitutes {
     substitute_id = codes.find(substitute, "substitutes")
     replaced_id = codes.find(replaced, "substitutes")
-    if not file.completed.has(substitute) {
+    if not completed.has(substitute) {
       fail InvalidInput { message: "{substitute} is a substitute, but isn't completed" }
     }
 
-    if file.completed.has(replaced) {
+    if completed.has(replaced) {
       fail InvalidInput { message: "{replaced} is replaced by {substitute}, and is also completed" }
     }
 
