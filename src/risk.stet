@@ -61,6 +61,7 @@ fn after_failing(problem: Problem, plan: Plan, term: Size, failed: CourseId) -> 
   claim result.catalog == problem.catalog and result.degree == problem.degree
   claim result.student.max_credits == problem.student.max_credits
     and result.student.other_credits == problem.student.other_credits
+    and result.student.substitute_for == problem.student.substitute_for
 
   passed = plan.terms[..term + 1].flatten().filter(id => id != failed)
   dated_limits = problem.student.dated_limits
