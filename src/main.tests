@@ -294,6 +294,7 @@ test "ends by saying that the search for fewer credits gave up, whatever else di
 }
 
 test "a higher --effort settles each doubt that says it may" with scenarios {
+  set_time_limit(120s)
   expected = """
     BA: the soonest you can finish is Fall 2027.
 
