@@ -1,10 +1,7 @@
 # Notes
 
 ## Open questions about the spec
-- May a substitute count twice where the catalog lets the course that it replaces do so? The ticket
-  has it fill that course's place "wherever" a requirement would take it, and its own place too, but
-  doesn't name rule 2. So for now rule 2 wins: a substitute counts toward two requirements only by
-  its own `also_counts_toward`. If two requirements both can't do without it, there's no plan.
+None.
 
 ## Rules that must always hold
 1. If I pass what the plan lists, I graduate: every requirement is met.
@@ -78,5 +75,8 @@
   the substitute counts once.
 - A substitute keeps its own tags, so they meet the conditions of a requirement that takes it only in
   the other course's place. That course's tags help only in a requirement that would take that course.
+- A substitute doesn't inherit the replaced course's right to count twice. It counts toward two
+  requirements only by its own `also_counts_toward`. If two requirements both can't do without it,
+  there's no plan.
 - A course is the substitute for one other at most.
 - The same files and `--effort` always give the same plan.
