@@ -826,6 +826,57 @@ test "exits with 2 for a mistake in her substitutes, and names the course" with 
   })
 }
 
+// A catalog whose courses run in both terms, each given by its code, title and credits.
+fn open_catalog(courses: [(Str, Str, Int)]) -> Text {
+  entries = courses.map(((code, title, credits)) => {
+    "\{\"code\": \"{code}\", \"title\": \"{title}\", \"credits\": {credits},"
+      + ` "offered": ["Spring", "Fall"]}`
+  })
+
+  `{"terms": ["Spring", "Fall"], "courses": [` + entries.join(",") + "]}"
+}
+
+fn having_completed(codes: Str) -> Text {
+  `{"first_term": "Fall 2027", "max_credits": {"Fall": 18, "Spring": 18}, "completed": [`
+    + codes
+    + "]}"
+}
+
+test "says which completed courses are listed more than once, and counts each once" with scenarios {
+  catalog = open_catalog([
+    ("MUS 105", "Choir", 1),
+    ("ENG 101", "Composition", 3),
+    ("PE 110", "Swimming", 1),
+    ("ART 100", "Drawing", 3),
+  ])
+  degree =
+    `{"name": "BA", "requirements": [{"name": "Writing", "from": ["ENG 101"]}], "total_credits": 8}`
+  student =
+    having_completed(`"PE 110", "MUS 105", "ENG 101", "MUS 105", "PE 110", "MUS 105", "MUS 105"`)
+  expected = """
+    BA: the soonest you can finish is Fall 2027.
+
+    Fall 2027: 3 credits
+      ! ART 100  Drawing  3  free elective
+
+    Failing one of these
+      ! ART 100  Fall 2027  postpones graduation to Spring 2028
+
+    What counts toward what
+      Writing           completed  ENG 101
+      (no requirement)  completed  MUS 105, PE 110
+
+    MUS 105 is listed 4 times, and counts once. If each time earned credit, add the rest to other_credits.
+    PE 110 is listed 2 times, and counts once. If each time earned credit, add the rest to other_credits.
+
+    Credits: 5 earned + 3 planned = 8, of 8 needed
+
+    """
+  with_tool(() => {
+    expect run_files(catalog, degree, student) == CommandResult { stdout: expected }
+  })
+}
+
 const example_catalog: [u8] = embed "../example/catalog.json"
 const example_degree: [u8] = embed "../example/degree.json"
 const example_student: [u8] = embed "../example/student.json"
