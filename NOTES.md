@@ -25,6 +25,7 @@ None.
     may be more, no choice that alone delays me goes unmentioned.
 13. I'm never sent to a course that I have a substitute for.
 14. A substitute earns me its own credits, and no others.
+15. If a completed course is listed twice, my plan says so.
 
 ## Other rules
 - Moving a completed course "breaks" a requirement if completed courses met it and no longer would,

@@ -1,4 +1,5 @@
 """Runs the built program, $PROGRAM, and reads back what it tells the student."""
+import collections
 import json
 import os
 import re
@@ -53,6 +54,18 @@ class Printout:
         assert list(map(hundredths, figures.groups())) == [earned, self.new_credits, total]
         self.check_purposes()
         self.check_nothing_waits()
+        self.check_repeats()
+
+    def check_repeats(self):
+        """Rule 15. Each entry of her `completed` either earns its credits, or is owned up to."""
+        listed = collections.Counter(self.college.files[2].get("completed", []))
+        lines = [
+            f"{code} is listed {listed[code]} times, and counts once."
+            " If each time earned credit, add the rest to other_credits."
+            for code in self.college.courses if listed[code] > 1
+        ]
+        assert self.text.count(" is listed ") == len(lines), f"she isn't told just this: {lines}"
+        assert not lines or self.text.split("\n\n")[-2] == "\n".join(lines)
 
     def check_purposes(self):
         """She could swap all the free electives for others, but no course that's called a prerequisite."""
