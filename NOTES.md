@@ -42,8 +42,8 @@ None.
   finished yet, gets a line that says so. If the search for a way to move it gave up, a second line
   says that. Any other requirement gets a line if the search for a way to satisfy it with completed
   courses gave up.
-- A completed course has to be in the catalog. It counts once however often it's listed, and counts
-  even if its own prerequisites weren't completed.
+- A completed course has to be in the catalog. It counts even if its own prerequisites weren't
+  completed.
 - Prerequisites are finished in an earlier term. There are no corequisites or minimum grades.
 - One course may meet several `including` conditions of the same requirement.
 - An unknown course, term or field is refused, and so is a requirement or a condition that matches

@@ -383,6 +383,13 @@ fn read_substitutes(file: StudentFile, codes: Codes) -> Map<CourseId, CourseId> 
   substitute_for
 }
 
+fn count_repeats(completed: [Text], codes: Codes) -> Map<CourseId, Int> {
+  var counts = Map<CourseId, Int>()
+  for code in completed { counts.increment(codes.find(code, "completed")) }
+  counts.retain((_, count) => count > 1)
+  counts
+}
+
 pub fn read_student(text: Str, catalog: Catalog) -> Student {
   file = decode<StudentFile>(text)
   (season_name, digits) = file.first_term.cut_last(' ')
@@ -402,6 +409,7 @@ pub fn read_student(text: Str, catalog: Catalog) -> Student {
   calendar = Calendar { seasons: catalog.seasons, first_year, first_season }
   Student {
     completed,
+    repeats: count_repeats(file.completed, codes),
     other_credits: file.other_credits,
     first_year,
     first_season,

@@ -53,6 +53,8 @@ pub fn Choice.wish(self) -> CourseId? {
 
 pub data Student {
   completed: List<CourseId>,
+  // How often her file lists each completed course that it has more than once.
+  repeats: Map<CourseId, Int> = Map(),
   other_credits: Credits,  // These count only toward the degree's total.
   first_year: Int,
   first_season: Season,

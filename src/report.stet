@@ -32,6 +32,7 @@ pub fn report(
     failures(problem, risks),
     requirements(problem, plan),
     declined_moves(problem, plan, unsettled),
+    repeats(problem),
     totals(problem, plan) + if may_be_lighter { credits_doubt } else { "" },
   ]
   sections.filter(section => not section.is_empty()).join("\n")
@@ -250,6 +251,18 @@ fn declined_moves(problem: Problem, plan: Plan, unsettled: [Int]) -> Text {
   })
 
   (lines + others).join("")
+}
+
+// Her file can't show whether a repeat earned credit, so it's left to her.
+fn repeats(problem: Problem) -> Text {
+  problem.student.repeats
+    .map((id, count) => (id, count))
+    .sorted()
+    .map(((id, count)) => {
+      "{problem.catalog.courses[id].code} is listed {count} times, and counts once."
+        + " If each time earned credit, add the rest to other_credits.\n"
+    })
+    .join("")
 }
 
 const credits_doubt =
