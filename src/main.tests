@@ -877,6 +877,64 @@ test "says which completed courses are listed more than once, and counts each on
   })
 }
 
+// Runs the command for a degree that needs `count` courses with a tag. She has completed A.
+fn run_tagged(tag_of_a: Str, tag: Str, count: Str) -> CommandResult {
+  catalog = `{"terms": ["Spring", "Fall"], "courses": [{"code": "A", "title": "Model\u00adling",`
+    + ` "credits": 3, "offered": ["Spring", "Fall"], "tags": ["OWN"]},`
+    + `{"code": "B", "title": "Topology", "credits": 3, "offered": ["Spring"], "tags": ["TAG"]}]}`
+  degree = `{"name": "BA", "requirements": [{"name": "R", "tag": "TAG", "courses": COUNT}]}`
+  run_files(
+    catalog.replace("OWN", tag_of_a).replace("TAG", tag),
+    degree.replace("TAG", tag).replace("COUNT", count),
+    having_completed(`"A"`),
+  )
+}
+
+test "refuses a tag with a zero-width space after it" with scenarios {
+  with_tool(() => {
+    expect run_tagged(`advanced\u200b`, "advanced", "1") == CommandResult {
+      exit_code: 2,
+      stderr: `gradpath: c: line 1: "courses[0].tags[0]": has the invisible character U+200B`
+        + "\n",
+    }
+  })
+}
+
+test "refuses an also_counts_toward name with a soft hyphen in it" with scenarios {
+  with_tool(() => {
+    expect run_novel(`"Writ\u00ading"`) == CommandResult {
+      exit_code: 2,
+      stderr: `gradpath: c: line 1: "courses[0].also_counts_toward[0]":`
+        + " has the invisible character U+00AD\n",
+    }
+  })
+}
+
+test "accepts a non-joiner inside a Persian tag, and a soft hyphen in a title" with scenarios {
+  tag = `\u067e\u06cc\u0634\u200c\u0631\u0641\u062a\u0647`
+  expected = """
+    BA: the soonest you can finish is Spring 2028.
+
+    Fall 2027: nothing to take
+
+    Spring 2028: 3 credits
+      ! B  Topology  3  R
+
+    Failing one of these
+      ! B  Spring 2028  postpones graduation to Spring 2029
+
+    What counts toward what
+      R  completed  A
+         planned    B
+
+    Credits: 3 earned + 3 planned = 6
+
+    """
+  with_tool(() => {
+    expect run_tagged(tag, tag, "2") == CommandResult { stdout: expected }
+  })
+}
+
 const example_catalog: [u8] = embed "../example/catalog.json"
 const example_degree: [u8] = embed "../example/degree.json"
 const example_student: [u8] = embed "../example/student.json"
