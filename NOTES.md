@@ -26,6 +26,7 @@ None.
 13. I'm never sent to a course that I have a substitute for.
 14. A substitute earns me its own credits, and no others.
 15. If a completed course is listed twice, my plan says so.
+16. A name with one of the invisible characters that README.md lists is refused.
 
 ## Other rules
 - Moving a completed course "breaks" a requirement if completed courses met it and no longer would,

@@ -346,3 +346,55 @@ test "a course's name or tag is refused exactly if the degree has it only in ano
     }
   }
 }
+
+// Files that use every field that holds a name. Each name is between < and >.
+const marked_files: List<Text> = [
+  `{"terms": ["<Spring>", "<Fall>"], "courses": [`
+    + `{"code": "<AA>", "credits": 3, "offered": ["<Fall>"], "tags": ["<lab>", "<art>"]},`
+    + `{"code": "<BB>", "credits": 3, "offered": [], "prerequisites": ["<AA> or <CC>"]},`
+    + `{"code": "<CC>", "credits": 3, "offered": [], "also_counts_toward": ["<Core>", "<Minor>"]},`
+    + `{"code": "<DD>", "credits": 3, "offered": []}, {"code": "<EE>", "credits": 3, "offered": []}]}`,
+  `{"name": "<BA>", "requirements": [{"name": "<Core>", "from": ["<AA>"], "tag": "<lab>",`
+    + ` "including": [{"from": ["<AA>"], "tag": "<lab>"}]}]}`,
+  `{"completed": ["<CC>"], "substitutes": {"<CC>": "<DD>"}, "first_term": "<Fall> <2027>",`
+    + ` "max_credits": {"<Spring>": 9, "<Fall> <2028>": 3}, "take": ["<AA>"], "avoid": ["<EE>"],`
+    + ` "pinned": {"<Spring> <2029>": ["<BB>"]}, "away": ["<Spring> <2028>"]}`,
+]
+
+fn error_in(marked: [Text]) -> Text {
+  files = marked.map(file => file.replace("<", "").replace(">", ""))
+  {
+    catalog = read_catalog(files[0])
+    _ = read_degree(files[1], catalog)
+    _ = read_student(files[2], catalog)
+  } catch e {
+    return e.message
+  }
+
+  "accepted"
+}
+
+test "an invisible character anywhere in any name is refused, and named" {
+  expect error_in(marked_files) == "accepted"
+  number = each("00AD", "200B", "2060", "FEFF", "200C", "200D")
+  is_joiner = number == "200C" or number == "200D"
+  for which, file in marked_files {
+    for at in 0..file.size {
+      is_in_name = file[..at].count("<") > file[..at].count(">")
+      if not is_in_name { continue }
+      var slipped = copy marked_files
+      slipped[which] = "{file[..at]}\\u{number}{file[at..]}"
+      is_refused = not is_joiner or file[at - 1] == '<' or file[at] == '>'
+      expect error_in(slipped).contains("U+{number}") == is_refused
+    }
+  }
+}
+
+test "a joiner inside a name is part of its spelling" {
+  joiner = each(`\u200c`, `\u200d`)
+  files = marked_files.map(file => {
+    file.replace("AA", "A{joiner}A").replace("Fall", "Fa{joiner}ll").replace("lab", "l{joiner}ab")
+  })
+
+  expect error_in(files) == "accepted"
+}
