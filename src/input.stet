@@ -7,7 +7,19 @@ import ./problem { Choice, Degree, Quota, Requirement, Student, Term }
 
 pub data InvalidInput { message: Text }
 
-type Name = Text
+// Pasting can leave one of these in a name, which then looks right and matches nothing. Some
+// scripts spell with the last two, between letters.
+type Visible = Text
+  where not it.contains("\u{AD}"), "has the invisible character U+00AD",
+    not it.contains("\u{200B}"), "has the invisible character U+200B",
+    not it.contains("\u{2060}"), "has the invisible character U+2060",
+    not it.contains("\u{FEFF}"), "has the invisible character U+FEFF",
+    not has_at_an_end(it, "\u{200C}"), "begins or ends with the invisible character U+200C",
+    not has_at_an_end(it, "\u{200D}"), "begins or ends with the invisible character U+200D"
+
+fn has_at_an_end(text: Str, part: Str) -> Bool { text.starts_with(part) or text.ends_with(part) }
+
+type Name = Visible
   where is_name(it), "can't be blank, have spaces around it or hold a control character"
 
 fn is_name(text: Str) -> Bool {
@@ -72,6 +84,14 @@ fn decode<T: Json + Owned>(text: Str) -> T {
   }
 }
 
+// For a name that's a key or just part of a string, and so wasn't read as a Name. Only a reader
+// gives the message of a `where`.
+fn refuse_invisible(name: Str, place: Str) {
+  _ = json.decode<Visible>(json.quote(name)) catch e {
+    fail InvalidInput { message: "{place}: \"{name}\" {e.reason}" }
+  }
+}
+
 fn refuse_repeats(names: [Text], kind: Str) {
   var seen = Set<Text>()
   for name in names {
@@ -93,7 +113,9 @@ fn Codes.new(codes: [Text]) -> Codes {
 }
 
 fn Codes.find(self, code: Str, place: Str) -> CourseId {
-  @ids.get(code) else fail InvalidInput { message: "{place}: the catalog has no course \"{code}\"" }
+  if @ids.get(code) is some(id) { return id }
+  refuse_invisible(code, place)
+  fail InvalidInput { message: "{place}: the catalog has no course \"{code}\"" }
 }
 
 // Returns each course once, however often it's named.
@@ -104,8 +126,11 @@ fn Codes.find_all(self, codes: [Text], place: Str) -> List<CourseId> {
 }
 
 fn find_season(seasons: [Text], name: Str, place: Str) -> Season {
-  seasons.find_where(season => season == name)
-    else fail InvalidInput { message: "{place}: the catalog has no term \"{name}\"" }
+  if seasons.find_where(season => season == name) is some(season) { return season }
+
+  // It may have been meant as a term and a year.
+  for word in name.words() { refuse_invisible(word, place) }
+  fail InvalidInput { message: "{place}: the catalog has no term \"{name}\"" }
 }
 
 fn read_course(entry: CourseEntry, seasons: [Text], codes: Codes) -> Course {
@@ -284,9 +309,12 @@ const max_years_ahead = 20
 data Calendar { seasons: [Text], first_year: Int, first_season: Season }
 
 fn Calendar.find(self, date: Str, place: Str) -> Term {
-  (year, season) = read_date(@seasons, date) else fail InvalidInput {
-    message: "{place}: \"{date}\" isn't one of the catalog's terms and a year,"
-      + " such as \"{@seasons[@first_season]} {@first_year}\"",
+  (year, season) = read_date(@seasons, date) else {
+    for word in date.words() { refuse_invisible(word, place) }
+    fail InvalidInput {
+      message: "{place}: \"{date}\" isn't one of the catalog's terms and a year,"
+        + " such as \"{@seasons[@first_season]} {@first_year}\"",
+    }
   }
 
   if (year, season) < (@first_year, @first_season) {
@@ -393,8 +421,9 @@ fn count_repeats(completed: [Text], codes: Codes) -> Map<CourseId, Int> {
 pub fn read_student(text: Str, catalog: Catalog) -> Student {
   file = decode<StudentFile>(text)
   (season_name, digits) = file.first_term.cut_last(' ')
-  first_year = read_year(digits) else fail InvalidInput {
-    message: "first_term: must be a term and a year, such as \"Fall 2027\"",
+  first_year = read_year(digits) else {
+    for word in file.first_term.words() { refuse_invisible(word, "first_term") }
+    fail InvalidInput { message: "first_term: must be a term and a year, such as \"Fall 2027\"" }
   }
 
   var max_credits = List<Credits?>.filled(catalog.seasons.size, none)
