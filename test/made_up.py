@@ -145,3 +145,12 @@ def make_switcher(seed):
         "max_credits": {"Fall": 15, "Spring": 15},
     }
     return {"terms": SEASONS, "courses": courses}, degree, student
+
+
+def make_crowded(seed, contested, electives):
+    """Requirements in credits compete for a few courses, and the rest of the catalog fits none of them."""
+    catalog, degree, student = make_switcher(seed)
+    catalog["courses"] = catalog["courses"][:contested] + [
+        {"code": f"X{number}", "credits": 3, "offered": ["Spring", "Fall"]} for number in range(electives)
+    ]
+    return catalog, degree | {"total_credits": 120}, student | {"completed": []}

@@ -14,13 +14,14 @@ CHOICES_DOUBT = "There may be more. A higher --effort searches longer."
 ALL_CHOICES = "any of them"
 
 
-def run(college, *options):
+def run(college, *options, timeout=None):
     with tempfile.TemporaryDirectory(dir=".") as folder:
         paths = [f"{folder}/{name}.json" for name in ["catalog", "degree", "student"]]
         for path, contents in zip(paths, college.files):
             with open(path, "w") as file:
                 json.dump(contents, file)
-        return subprocess.run([os.environ["PROGRAM"], *paths, *options], capture_output=True, text=True)
+        command = [os.environ["PROGRAM"], *paths, *options]
+        return subprocess.run(command, capture_output=True, text=True, timeout=timeout)
 
 
 @dataclass
