@@ -6,19 +6,34 @@ import ./selection { Selection }
 import ./sums { Sums }
 import ./timetable { Slot }
 
-pub fn candidates(outlook: Outlook, selection: Selection) -> List<CourseId> {
-  List.filled_by(outlook.courses.size, id => id).filter(id => {
-    outlook.can_take(id)
-      and outlook.courses[id].credits > 0
-      and not selection.is_held[id]
-      and not selection.declined_kinds.has(outlook.courses[id].kind)
-  })
+fn is_candidate(outlook: Outlook, selection: Selection, id: CourseId) -> Bool {
+  outlook.can_take(id)
+    and outlook.courses[id].credits > 0
+    and not selection.is_held[id]
+    and not selection.declined_kinds.has(outlook.courses[id].kind)
 }
 
-// The terms, each with the credits of every candidate that might go in it.
-pub fn slots_with(outlook: Outlook, ids: [CourseId]) -> List<Slot> {
+pub fn candidates(outlook: Outlook, selection: Selection) -> List<CourseId> {
+  List.filled_by(outlook.courses.size, id => id).filter(id => is_candidate(outlook, selection, id))
+}
+
+// The terms, each with the credits of the candidates that might go in it. Of those in one pool, it
+// has only as many as a term could hold, so a large catalog takes no longer than a small one.
+pub fn slots_with_extras(outlook: Outlook, selection: Selection) -> List<Slot> {
+  most_room = outlook.slots.map(slot => slot.room).max() else 0
+  var enough = List<CourseId>()
+  for pool in outlook.pools {
+    var room = most_room
+    for id in pool {
+      if outlook.courses[id].credits > room { break }
+      if not is_candidate(outlook, selection, id) { continue }
+      enough.push(id)
+      room -= outlook.courses[id].credits
+    }
+  }
+
   List.filled_by(outlook.slots.size, term => {
-    Slot { ..outlook.slots[term], extras: outlook.credits_open_in(term, ids) }
+    Slot { ..outlook.slots[term], extras: outlook.credits_open_in(term, enough) }
   })
 }
 

@@ -24,13 +24,20 @@ pub data Prospect {
   kind: Int = 0,
 }
 
-pub data Outlook { slots: List<Slot>, courses: List<Prospect> }
+pub data Outlook {
+  slots: List<Slot>,
+  courses: List<Prospect>,
+  // The courses with credits that she can take, grouped by their credits and seasons. Each group is
+  // in the order that they open up.
+  pools: List<List<CourseId>> = [],
+}
 
 pub fn Outlook.new(problem: Problem, term_count: Size) -> Outlook {
   var outlook = with_earliest_terms(problem, term_count)
   outlook.mark_prerequisites()
   outlook.find_kinds(problem)
   outlook.drop_unusable_room()
+  outlook.find_pools()
   outlook
 }
 
@@ -139,6 +146,15 @@ fn Outlook.drop_unusable_room(edit self) {
     room = @slots[term].room
     @slots[term].room = Sums(@credits_open_in(term, ids), room).largest_within(room)
   }
+}
+
+fn Outlook.find_pools(edit self) {
+  @pools = List
+    .filled_by(@courses.size, id => id)
+    .filter(id => @can_take(id) and @courses[id].credits > 0)
+    .sorted_by(id => @courses[id].earliest else panic("she can take it"))
+    .group_by(id => (@courses[id].credits, @courses[id].seasons))
+    .values()
 }
 
 // Supposes that she takes every course as soon as it opens up, whatever the load.

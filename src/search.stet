@@ -93,9 +93,7 @@ fn Search.try_timetable(edit self, selection: Selection) -> List<Term>? {
       _ = try @arrange_with_stand_ins(selection, lead.requirement)
     }
 
-    if selection.credits < @min_credits {
-      _ = try @leave_room_for(selection, electives.candidates(@outlook, selection))
-    }
+    if selection.credits < @min_credits { _ = try @leave_room_for_electives(selection) }
   }
 
   @arrange_with_stand_ins(selection, none)
@@ -106,9 +104,9 @@ fn Search.arrange_with_stand_ins(edit self, selection: Selection, lead: Int?) ->
   timetable.arrange(jobs, @outlook.slots, 0, edit @effort)
 }
 
-// Returns terms for the chosen courses whose gaps the other courses might fill to the total.
-fn Search.leave_room_for(edit self, selection: Selection, others: [CourseId]) -> List<Term>? {
-  slots = electives.slots_with(@outlook, others)
+// Returns terms for the chosen courses whose gaps free electives might fill to the total.
+fn Search.leave_room_for_electives(edit self, selection: Selection) -> List<Term>? {
+  slots = electives.slots_with_extras(@outlook, selection)
   timetable.arrange(jobs_of(@outlook, selection), slots, @min_credits, edit @effort)
 }
 
@@ -125,7 +123,7 @@ fn Search.finish(edit self, selection: Selection, terms: [Term]) -> Finish {
   candidates = electives.candidates(@outlook, selection)
   if candidates.sum(id => @outlook.courses[id].credits) < wanted { return :hopeless }
 
-  roomy = @leave_room_for(selection, candidates) else return :hopeless
+  roomy = @leave_room_for_electives(selection) else return :hopeless
   if electives.top_up(@outlook, by_term(selection, roomy), candidates, wanted) is some(filled) {
     credits = filled.flatten().sum(id => @outlook.courses[id].credits)
     if credits <= @max_credits { return :done(Plan { terms: filled, counted }) }
