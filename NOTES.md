@@ -58,6 +58,8 @@ None.
   electives mostly come last, but one may go before a required course, as when the credits fit
   better that way.
 - The search for fewer credits gets a quarter of the effort that the others do.
+- If a search for a date gives up, a second one with a twentieth of the effort counts the courses as
+  an earlier answer did. It can find her a plan, but never rules one out.
 - Any course in the catalog that she doesn't avoid or have a substitute for may be picked as a free
   elective.
 - A course is called a prerequisite only of those that she couldn't take without it. She can swap

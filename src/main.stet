@@ -47,11 +47,9 @@ fn load<T: Owned>(file: cli.File, parse: fn(Str) -> T fails input.InvalidInput) 
 }
 
 fn run(options: Options) {
-  // Every search gets the effort that she asked for, or a quarter of it if it's for fewer credits.
+  // Every search gets the effort that she asked for, or a fixed share of it.
   spec asked = base_effort * options.effort
-  claim before search.find_plan(_, goal, given) {
-    given.left == if goal.max_credits is none { asked } else { asked / 4 }
-  }
+  claim before search.find_plan(_, goal, given) { given.left == search.allowance(goal, asked) }
 
   catalog = load(options.catalog, text => input.read_catalog(text))
   degree = load(options.degree, text => input.read_degree(text, catalog))

@@ -19,6 +19,7 @@ pub data Refined {
 // A plan as short, in which completed courses satisfy one more requirement.
 fn goal_to_satisfy(problem: Problem, plan: Plan, requirement: Int) -> Goal {
   claim result.term_count == plan.terms.size and result.max_credits is none
+  claim result.only_counting is none
   claim every index in result.by_old_credits {
     index == requirement or rules.is_satisfied(problem, index, plan.counted[index])
   }
@@ -34,6 +35,7 @@ fn find_lighter(problem: Problem, plan: Plan, by_old_credits: [Int], effort: Eff
   claim before find_plan(_, asked, _) {
     asked.term_count == plan.terms.size
       and asked.by_old_credits == by_old_credits
+      and asked.only_counting is none
       and asked.max_credits is some(limit)
       and limit.units == rules.hundredths(problem.catalog, plan.terms.flatten()) - 1
   }

@@ -17,6 +17,14 @@ pub data Goal {
   term_count: Size,
   by_old_credits: List<Int> = [],    // The requirements that completed courses have to meet alone.
   max_credits: CreditTotal? = none,  // In all the planned courses.
+  // For each requirement, the only courses that may count toward it.
+  only_counting: List<List<CourseId>>? = none,
+}
+
+// What a search for the goal gets of the effort that she asked for.
+pub spec fn allowance(goal: Goal, asked: Int) -> Int {
+  if goal.only_counting is not none { return asked / 20 }
+  if goal.max_credits is none { asked } else { asked / 4 }
 }
 
 pub type Outcome = found(Plan) | impossible | gave_up
@@ -47,6 +55,10 @@ pub fn find_plan(problem: Problem, goal: Goal, effort: Effort) -> Outcome {
   if not start.chosen.all((id, _) => outlook.can_take(id)) { return :impossible }
   for requirement in goal.by_old_credits {
     start.requirements[requirement].drop_candidates(id => not outlook.courses[id].is_completed)
+  }
+
+  for requirement, allowed in goal.only_counting else [] {
+    start.requirements[requirement].drop_candidates(id => not allowed.has(id))
   }
 
   min_credits = (problem.degree.total_credits - problem.earned_credits()).units

@@ -17,6 +17,14 @@ test "finds a plan exactly when the model does" {
   }
 }
 
+test "counts only the courses that it's allowed to" {
+  problem = problem_of([course(), course(), course(after: [[0]])], [pick("A", 1, [0, 1, 2])])
+  only_counting: List<List<CourseId>> = [[2]]
+  expect find_plan(problem, Goal { term_count: 1, only_counting }, ample) is :impossible
+  expect find_plan(problem, Goal { term_count: 2, only_counting }, ample) is :found(plan)
+    and plan.counted == only_counting
+}
+
 test "sees at once that three requirements can't get 18 courses from 17" {
   ids = List.filled_by(17, id => id)
   requirements = [pick("A", 6, ids), pick("B", 6, ids), pick("C", 6, ids)]

@@ -68,6 +68,19 @@ pub fn find_soonest(problem: Problem, floor: Size, effort: Effort) -> Soonest {
   shortened(problem, first_plan(problem, floor, effort), floor, effort)
 }
 
+// Sharing the courses out between the requirements can be the hard part, and more terms don't help
+// with that. So if the search gives up, this makes a quick try with a way that's known to work.
+fn find_within(problem: Problem, term_count: Size, known: Plan, effort: Effort) -> Outcome {
+  outcome = find_plan(problem, Goal { term_count }, effort)
+  if outcome is not :gave_up { return outcome }
+  alike = Goal { term_count, only_counting: known.counted }
+  if find_plan(problem, alike, Effort { left: effort.left / 20 }) is :found(plan) {
+    return :found(plan)
+  }
+
+  :gave_up
+}
+
 // Asks for a plan with fewer terms until there's none.
 pub fn shortened(problem: Problem, first: Plan, floor: Size, effort: Effort) -> Soonest {
   claim if first.is_valid(problem) { result.plan.is_valid(problem) }
@@ -90,7 +103,7 @@ pub fn shortened(problem: Problem, first: Plan, floor: Size, effort: Effort) -> 
 
     // A plan never ends with a term that she sits out.
     if term_count > 0 and not problem.attends(term_count - 1) { continue }
-    match find_plan(problem, Goal { term_count }, effort) {
+    match find_within(problem, term_count, best, effort) {
       :found(plan) => {
         term_count = plan.terms.size
         best = plan
@@ -110,8 +123,8 @@ fn first_plan(problem: Problem, floor: Size, effort: Effort) -> Plan {
   claim if succeeds { result.is_valid(problem) }
   claim if fails NoPlan.impossible { with_unlimited_time(problem, effort) is :impossible }
 
-  match with_unlimited_time(problem, effort) {
-    :found(_) => {}
+  some_day = match with_unlimited_time(problem, effort) {
+    :found(plan) => plan
     :impossible => fail NoPlan.impossible
     :gave_up => fail NoPlan.gave_up
   }
@@ -119,7 +132,7 @@ fn first_plan(problem: Problem, floor: Size, effort: Effort) -> Plan {
   enough = time_enough(problem, problem.catalog.courses.size)
   var extra = 0
   loop {
-    match find_plan(problem, Goal { term_count: floor + extra }, effort) {
+    match find_within(problem, floor + extra, some_day, effort) {
       :found(plan) => return plan
       :impossible => if extra >= enough { panic("a plan exists, and has time enough") }
       :gave_up => if extra >= enough { fail NoPlan.gave_up }
