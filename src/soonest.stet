@@ -50,7 +50,7 @@ spec fn is_next_sooner(problem: Problem, term_count: Int, min_terms: Int) -> Boo
     and sits_out(problem, term_count, min_terms - 1)
 }
 
-// The caller may know already that there's no plan with fewer than `floor` terms.
+// The caller may have searched already for a plan with fewer than `floor` terms.
 pub fn find_soonest(problem: Problem, floor: Size, effort: Effort) -> Soonest {
   claim if succeeds { result.plan.is_valid(problem) }
 
@@ -65,7 +65,8 @@ pub fn find_soonest(problem: Problem, floor: Size, effort: Effort) -> Soonest {
     }
   }
 
-  shortened(problem, first_plan(problem, floor, effort), floor, effort)
+  first = first_plan(problem, floor, effort)
+  shortened(problem, first.plan, floor, effort, first.given_up)
 }
 
 // Sharing the courses out between the requirements can be the hard part, and more terms don't help
@@ -81,8 +82,15 @@ fn find_within(problem: Problem, term_count: Size, known: Plan, effort: Effort) 
   :gave_up
 }
 
-// Asks for a plan with fewer terms until there's none.
-pub fn shortened(problem: Problem, first: Plan, floor: Size, effort: Effort) -> Soonest {
+// Asks for a plan with fewer terms until there's none. It doesn't ask again for the numbers of
+// terms that have been `given_up` on.
+pub fn shortened(
+  problem: Problem,
+  first: Plan,
+  floor: Size,
+  effort: Effort,
+  given_up: [Size] = [],
+) -> Soonest {
   claim if first.is_valid(problem) { result.plan.is_valid(problem) }
   claim result.min_terms <= result.plan.terms.size <= first.terms.size
   claim every term_count in floor..result.min_terms {
@@ -103,7 +111,13 @@ pub fn shortened(problem: Problem, first: Plan, floor: Size, effort: Effort) -> 
 
     // A plan never ends with a term that she sits out.
     if term_count > 0 and not problem.attends(term_count - 1) { continue }
-    match find_within(problem, term_count, best, effort) {
+    outcome: Outcome = if given_up.has(term_count) {
+      :gave_up
+    } else {
+      find_within(problem, term_count, best, effort)
+    }
+
+    match outcome {
       :found(plan) => {
         term_count = plan.terms.size
         best = plan
@@ -118,9 +132,18 @@ pub fn shortened(problem: Problem, first: Plan, floor: Size, effort: Effort) -> 
   Soonest { plan: best, min_terms }
 }
 
+// As many terms, less those at the end that she sits out.
+fn up_to_last_attended(problem: Problem, term_count: Size) -> Size {
+  var count = term_count
+  while count > 0 and not problem.attends(count - 1) { count -= 1 }
+  count
+}
+
+data FirstPlan { plan: Plan, given_up: List<Size> }
+
 // Allows more and more terms until a plan turns up.
-fn first_plan(problem: Problem, floor: Size, effort: Effort) -> Plan {
-  claim if succeeds { result.is_valid(problem) }
+fn first_plan(problem: Problem, floor: Size, effort: Effort) -> FirstPlan {
+  claim if succeeds { result.plan.is_valid(problem) }
   claim if fails NoPlan.impossible { with_unlimited_time(problem, effort) is :impossible }
 
   some_day = match with_unlimited_time(problem, effort) {
@@ -130,14 +153,18 @@ fn first_plan(problem: Problem, floor: Size, effort: Effort) -> Plan {
   }
 
   enough = time_enough(problem, problem.catalog.courses.size)
-  var extra = 0
+  var extra = 0, given_up = List<Size>()
   loop {
-    match find_within(problem, floor + extra, some_day, effort) {
-      :found(plan) => return plan
-      :impossible => if extra >= enough { panic("a plan exists, and has time enough") }
-      :gave_up => if extra >= enough { fail NoPlan.gave_up }
+    term_count = up_to_last_attended(problem, floor + extra)
+    if term_count >= floor and not given_up.has(term_count) {
+      match find_within(problem, term_count, some_day, effort) {
+        :found(plan) => return FirstPlan { plan, given_up }
+        :impossible => if extra >= enough { panic("a plan exists, and has time enough") }
+        :gave_up => given_up.push(term_count)
+      }
     }
 
+    if extra >= enough { fail NoPlan.gave_up }
     extra = 2 * extra + 1
   }
 }
