@@ -172,26 +172,28 @@ fn by_term(selection: Selection, terms: [Term]) -> List<List<CourseId>> {
 // Picks the gap with the fewest candidates for its blame, and the most promising step for it.
 // Returns none if every requirement and prerequisite is met.
 fn Search.next_step(self, selection: Selection) -> (Gap, Step)? {
-  var options = List<(Gap, Step, Int)>()
-  for position, need in selection.open_needs {
-    id = need.candidates.min_by(id => (@price(selection, id), @outlook.courses[id].earliest else 0))
-      else panic("a settled need has candidates")
-    options.push((:prerequisite(need.course), :prepare(position, id), need.candidates.size))
-  }
+  needs = selection.open_needs
+  var options = List.filled_by(needs.size, at => {
+    (Gap.prerequisite(needs[at].course), at, needs[at].candidates.size)
+  })
 
-  suitors = selection.suitor_counts()
   for requirement, progress in selection.requirements {
-    for shortfall in progress.shortfalls {
-      id = @best_candidate(selection, requirement, shortfall, suitors)
-      options.push(
-        (:quota(requirement, shortfall.quota), :count(requirement, id), shortfall.candidates.size)
-      )
+    for at, shortfall in progress.shortfalls {
+      options.push((:quota(requirement, shortfall.quota), at, shortfall.candidates.size))
     }
   }
 
-  (gap, step, _) =
+  (gap, at, _) =
     try options.min_by(((gap, _, count)) => F64(count) / F64(1 + (@blame.get(gap) else 0)))
-  (gap, step)
+  if gap is :quota(requirement, _) {
+    shortfall = selection.requirements[requirement].shortfalls[at]
+    return (gap, :count(requirement, @best_candidate(selection, requirement, shortfall)))
+  }
+
+  id = needs[at].candidates.min_by(
+    id => (@price(selection, id), @outlook.courses[id].earliest else 0)
+  ) else panic("a settled need has candidates")
+  (gap, :prepare(at, id))
 }
 
 // An estimate of the new credits that it takes to hold a course.
@@ -211,8 +213,8 @@ fn Search.best_candidate(
   selection: Selection,
   requirement: Int,
   shortfall: Shortfall,
-  suitors: [Int],
 ) -> CourseId {
+  suitors = selection.suitor_counts()
   shareable = selection.requirements[requirement].shareable
 
   // The bounds count on the lightest candidates. So where there has been trouble, those are tried
