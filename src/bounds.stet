@@ -14,22 +14,66 @@ import ./selection { Selection, Shortfall }
 import ./timetable { Job }
 
 // It takes at least `count` of the candidates, and at least `credits` from among them.
-data Demand { candidates: List<CourseId>, count: Int, credits: Int }
+pub data Demand {
+  candidates: List<CourseId> = [],
+  tally: List<Int> = [],  // How many of the candidates are in each pool.
+  count: Int = 0,
+  credits: Int = 0,
+}
 
-// What's left of a shortfall after it's given the candidates that are free.
+// The credits of the lightest `count` courses in a tally.
+fn lightest(outlook: Outlook, tally: [Int], count: Int) -> List<Int> {
+  var credits = List<Int>()
+  for at, pool in outlook.pools {
+    credits.grow_by(min(tally[at], count - credits.size), pool.credits)
+  }
+
+  credits
+}
+
+// What's left of a shortfall after it's given the candidates that are free. There may be thousands,
+// so they're tallied and not sorted.
 fn demand(outlook: Outlook, shortfall: Shortfall, is_free: fn(CourseId) -> Bool) -> Demand {
-  free = shortfall.candidates.filter(id => is_free(id))
-  candidates = shortfall.candidates.filter(id => not is_free(id))
-  credits = shortfall.credits - free.sum(id => outlook.courses[id].credits)
+  var courses = shortfall.courses, credits = shortfall.credits
+  var candidates = List<CourseId>(), tally = List.filled(outlook.pools.size, 0)
+  candidates.reserve(shortfall.candidates.size)
+  for id in shortfall.candidates {
+    if is_free(id) {
+      courses -= 1
+      credits -= outlook.credits_of(id)
+      if courses <= 0 and credits <= 0 { return Demand {} }
+    } else {
+      candidates.push(id)
+      tally[outlook.pool_of[id]] += 1
+    }
+  }
 
-  rising = candidates.map(id => outlook.courses[id].credits).sorted()
-  var count = max(shortfall.courses - free.size, 0)
-  while rising[rising.size - count..].sum() < credits { count += 1 }
-  Demand { candidates, count, credits: max(credits, rising[..count].sum()) }
+  var heaviest_count = 0, lacking = credits
+  for at, pool in reverse outlook.pools {
+    if lacking <= 0 { break }
+    used = min(tally[at], lacking.ceil_div(pool.credits))
+    heaviest_count += used
+    lacking -= used * pool.credits
+  }
+
+  count = max(courses, heaviest_count)
+  credits = max(credits, lightest(outlook, tally, count).sum())
+  Demand { candidates, tally, count, credits }
+}
+
+// For each requirement, a demand for each of its shortfalls.
+pub type Demands = List<List<Demand>>
+
+// What each requirement's quotas need in courses of its own, held or new.
+fn demands_for_own(outlook: Outlook, selection: Selection) -> Demands {
+  selection.requirements.map(progress => {
+    progress.shortfalls.map(shortfall => demand(outlook, shortfall, id => progress.shareable[id]))
+  })
 }
 
 // What each requirement's quotas need in new courses, even if it gets every held one that it wants.
-fn demands_for_new(outlook: Outlook, selection: Selection, lead: Int?) -> List<List<Demand>> {
+// The selection has to be settled.
+pub fn demands_for_new(outlook: Outlook, selection: Selection, lead: Int? = none) -> Demands {
   var is_free = copy selection.is_held
   if lead is some(requirement) {
     for shortfall in selection.requirements[requirement].shortfalls {
@@ -48,20 +92,26 @@ fn demands_for_new(outlook: Outlook, selection: Selection, lead: Int?) -> List<L
 }
 
 // Placeholders for the courses that have yet to be chosen. Each is as easy to fit as any course
-// that could take its place. The selection has to be settled.
-pub fn stand_ins(outlook: Outlook, selection: Selection, lead: Int? = none) -> List<Job> {
+// that could take its place.
+pub fn stand_ins(outlook: Outlook, for_new: Demands) -> List<Job> {
   var jobs = List<Job>()
-  for demands in demands_for_new(outlook, selection, lead) {
+  for demands in for_new {
     largest = demands.max_by(each_demand => each_demand.count) else continue
-    earliest = largest.candidates.filter_map(id => outlook.courses[id].earliest).min() else continue
+    if largest.count == 0 { continue }
 
-    var seasons = List<Season>()
+    var earliest = outlook.slots.size
     for id in largest.candidates {
-      for season in outlook.courses[id].seasons { seasons.push_unique(season) }
+      earliest = min(earliest, outlook.courses[id].earliest else panic("she can take a candidate"))
+      if earliest == 0 { break }
     }
 
-    rising = largest.candidates.map(id => outlook.courses[id].credits).sorted()
-    for credits in rising[..largest.count] {
+    var seasons = List<Season>()
+    for at, pool in outlook.pools {
+      if largest.tally[at] == 0 { continue }
+      for season in pool.seasons { seasons.push_unique(season) }
+    }
+
+    for credits in lightest(outlook, largest.tally, largest.count) {
       jobs.push(Job { credits, seasons, earliest, after: [] })
     }
   }
@@ -71,21 +121,20 @@ pub fn stand_ins(outlook: Outlook, selection: Selection, lead: Int? = none) -> L
 
 // A lower bound on the credits that have yet to be chosen, or none if the requirements have too few
 // courses between them. The selection has to be settled.
-pub fn credits_to_come(outlook: Outlook, selection: Selection) -> Int? {
-  by_courses = try cheapest_matching(outlook, selection)
-  by_credits = max(credits_demanded(outlook, selection, none), credits_unfunded(outlook, selection))
+pub fn credits_to_come(outlook: Outlook, selection: Selection, for_new: Demands) -> Int? {
+  own = demands_for_own(outlook, selection)
+  by_courses = try cheapest_matching(outlook, selection, own)
+  by_credits = max(credits_demanded(for_new), credits_unfunded(outlook, selection, own))
   max(by_courses, by_credits)
 }
 
 // The credits that the requirements would still lack, even if each held course could be split
 // between them. Its credits flow from the source, through it and the requirements, to the sink.
-fn credits_unfunded(outlook: Outlook, selection: Selection) -> Int {
+fn credits_unfunded(outlook: Outlook, selection: Selection, own: Demands) -> Int {
   source = selection.requirements.size
   sink = source + 1
   var pipes = Map<(Int, Int), u32>(), nodes = Map<CourseId, Int>(), wanted = 0
-  for requirement, progress in selection.requirements {
-    demands =
-      progress.shortfalls.map(shortfall => demand(outlook, shortfall, id => progress.shareable[id]))
+  for requirement, demands in own {
     largest = demands.max_by(each_demand => each_demand.credits) else continue
 
     // A pipe's capacity is a u32. Asking for less only lowers the bound.
@@ -104,13 +153,12 @@ fn credits_unfunded(outlook: Outlook, selection: Selection) -> Int {
   wanted - network.max_flow(source, sink, pipes.values()).total
 }
 
-fn credits_demanded(outlook: Outlook, selection: Selection, lead: Int?) -> Int {
-  demands_for_new(outlook, selection, lead)
-    .sum(demands => { demands.map(each_demand => each_demand.credits).max() else 0 })
+fn credits_demanded(for_new: Demands) -> Int {
+  for_new.sum(demands => { demands.map(each_demand => each_demand.credits).max() else 0 })
 }
 
-// A requirement, and the bound on the credits to come when it's the lead.
-pub data Lead { requirement: Int, credits: Int }
+// A requirement, and what's needed in new courses and credits when it's the lead.
+pub data Lead { requirement: Int, for_new: Demands, credits: Int }
 
 // A smaller requirement is better left to the search, which learns from its dead ends to decide it
 // first. As the lead, it would cut those short.
@@ -127,54 +175,52 @@ pub fn best_lead(outlook: Outlook, selection: Selection, known_credits: Int) -> 
     })
 
     if not is_worth_trying { continue }
-    credits = credits_demanded(outlook, selection, requirement)
-    if credits > (best?.credits else known_credits) { best = Lead { requirement, credits } }
+    for_new = demands_for_new(outlook, selection, requirement)
+    credits = credits_demanded(for_new)
+    if credits > (best?.credits else known_credits) {
+      best = Lead { requirement, for_new, credits }
+    }
   }
 
   best
 }
 
-// Courses in the seats that the requirements have to fill.
+// Courses in the seats that the unmet requirements have to fill.
 type Seating {
-  seat_counts: List<Int>,
-  seated: List<List<CourseId>>,
-  suitors: List<List<Int>>,  // For each course, the requirements that have a seat for it.
+  seat_counts: List<Int> = [],
+  seated: List<List<CourseId>> = [],
+  welcomes: List<List<Bool>> = [],  // For each requirement, whether it has a seat for each course.
 }
 
 // The fewest new credits that give each requirement enough courses of its own. Seating the
 // cheapest first is exact, since a seated course may move but never loses its seat.
-fn cheapest_matching(outlook: Outlook, selection: Selection) -> Int? {
-  var seating = Seating {
-    seat_counts: List.filled(selection.requirements.size, 0),
-    seated: List.filled(selection.requirements.size, List<CourseId>()),
-    suitors: List.filled(outlook.courses.size, List<Int>()),
-  }
-
+fn cheapest_matching(outlook: Outlook, selection: Selection, own: Demands) -> Int? {
+  var seating = Seating {}, is_wanted = List.filled(outlook.courses.size, false)
   var wanted = List<CourseId>()
-  for requirement, progress in selection.requirements {
-    demands =
-      progress.shortfalls.map(shortfall => demand(outlook, shortfall, id => progress.shareable[id]))
+  for demands in own {
     largest = demands.max_by(each_demand => each_demand.count) else continue
-    seating.seat_counts[requirement] = largest.count
+    var welcome = List.filled(outlook.courses.size, false)
     for id in largest.candidates {
-      if seating.suitors[id].is_empty() { wanted.push(id) }
-      seating.suitors[id].push(requirement)
+      welcome[id] = true
+      if not is_wanted[id] { wanted.push(id) }
+      is_wanted[id] = true
     }
+
+    seating.seat_counts.push(largest.count)
+    seating.seated.push([])
+    seating.welcomes.push(welcome)
   }
 
-  prices = List.filled_by(outlook.courses.size, id => {
-    if selection.is_held[id] { 0 } else { outlook.courses[id].credits }
-  })
-
-  wanted.sort_by_int(id => prices[id])
+  wanted.sort_by_int(id => if selection.is_held[id] { -1 } else { outlook.pool_of[id] })
 
   var empty_seats = seating.seat_counts.sum(), total = 0
   var was_tried = List.filled(selection.requirements.size, false)
   for id in wanted {
+    if empty_seats == 0 { break }
     if not seating.seat(id, edit was_tried) { continue }
     was_tried.fill(false)
     empty_seats -= 1
-    total += prices[id]
+    if not selection.is_held[id] { total += outlook.courses[id].credits }
   }
 
   if empty_seats == 0 { total } else { none }
@@ -182,9 +228,8 @@ fn cheapest_matching(outlook: Outlook, selection: Selection) -> Int? {
 
 // Finds the course a seat, moving others to different requirements if it has to.
 fn Seating.seat(edit self, id: CourseId, edit was_tried: [Bool]) -> Bool {
-  for at in 0..@suitors[id].size {
-    requirement = @suitors[id][at]
-    if was_tried[requirement] { continue }
+  for requirement in 0..@seat_counts.size {
+    if was_tried[requirement] or not @welcomes[requirement][id] { continue }
     was_tried[requirement] = true
     if @seated[requirement].size < @seat_counts[requirement] {
       @seated[requirement].push(id)

@@ -4,7 +4,8 @@ import ./samples { course, fall_only, pick, problem_of }
 
 fn least_credits(problem: Problem) -> Int? {
   outlook = Outlook(problem, 8)
-  credits_to_come(outlook, Selection(problem, outlook))
+  selection = Selection(problem, outlook)
+  credits_to_come(outlook, selection, demands_for_new(outlook, selection))
 }
 
 test "requirements that overlap can't both have the cheap course" {
@@ -36,7 +37,7 @@ test "stand-ins are as light as the candidates, and keep to their seasons" {
   courses = [course(4, fall_only), course(2, fall_only), course(3, fall_only), course()]
   problem = problem_of(courses, [pick("A", 3, [0, 1, 2, 3])], completed: [3])
   outlook = Outlook(problem, 8)
-  expect stand_ins(outlook, Selection(problem, outlook)) == [
+  expect stand_ins(outlook, demands_for_new(outlook, Selection(problem, outlook))) == [
     Job { credits: 200, seasons: fall_only, earliest: 0, after: [] },
     Job { credits: 300, seasons: fall_only, earliest: 0, after: [] },
   ]
@@ -49,8 +50,9 @@ test "as the lead, a requirement pays for the courses that it could share" {
   outlook = Outlook(problem, 8)
   selection = Selection(problem, outlook)
   expect least_credits(problem) == 400
-  expect best_lead(outlook, selection, 400) == Lead { requirement: 2, credits: 1000 }
-  expect stand_ins(outlook, selection, 2).map(job => job.credits) == [100, 300, 300, 300]
+  for_new = demands_for_new(outlook, selection, 2)
+  expect best_lead(outlook, selection, 400) == Lead { requirement: 2, for_new, credits: 1000 }
+  expect stand_ins(outlook, for_new).map(job => job.credits) == [100, 300, 300, 300]
 }
 
 // The search uses a lead only after a dead end, which few small problems have.
@@ -67,8 +69,9 @@ test "whichever requirement leads, no plan in the model has fewer new courses or
       .filter(passed => model.graduates(problem, passed))
       .map(passed => passed - completed)
     for lead in 0..selection.requirements.size {
-      count = selection.chosen.size + stand_ins(outlook, selection, lead).size
-      credits = selection.credits + credits_demanded(outlook, selection, lead)
+      for_new = demands_for_new(outlook, selection, lead)
+      count = selection.chosen.size + stand_ins(outlook, for_new).size
+      credits = selection.credits + credits_demanded(for_new)
       expect added.all(
         mask => model.ids_in(problem, mask).size >= count
           and model.hundredths(problem, mask) >= credits

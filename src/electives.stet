@@ -23,12 +23,13 @@ pub fn slots_with_extras(outlook: Outlook, selection: Selection) -> List<Slot> {
   most_room = outlook.slots.map(slot => slot.room).max() else 0
   var enough = List<CourseId>()
   for pool in outlook.pools {
+    if pool.credits == 0 { continue }
     var room = most_room
-    for id in pool {
-      if outlook.courses[id].credits > room { break }
+    for id in pool.open {
+      if pool.credits > room { break }
       if not is_candidate(outlook, selection, id) { continue }
       enough.push(id)
-      room -= outlook.courses[id].credits
+      room -= pool.credits
     }
   }
 

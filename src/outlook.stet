@@ -24,12 +24,15 @@ pub data Prospect {
   kind: Int = 0,
 }
 
+// Courses with the same credits and seasons. Those that she can take are listed as they open up.
+pub data Pool { credits: Int, seasons: List<Season>, open: List<CourseId> = [] }
+
 pub data Outlook {
   slots: List<Slot>,
   courses: List<Prospect>,
-  // The courses with credits that she can take, grouped by their credits and seasons. Each group is
-  // in the order that they open up.
-  pools: List<List<CourseId>> = [],
+  // A large catalog has few pools, so these are quicker to go through than its courses.
+  pools: List<Pool> = [],   // From the lightest up.
+  pool_of: List<Int> = [],  // For each course.
 }
 
 pub fn Outlook.new(problem: Problem, term_count: Size) -> Outlook {
@@ -149,13 +152,20 @@ fn Outlook.drop_unusable_room(edit self) {
 }
 
 fn Outlook.find_pools(edit self) {
-  @pools = List
-    .filled_by(@courses.size, id => id)
-    .filter(id => @can_take(id) and @courses[id].credits > 0)
-    .sorted_by(id => @courses[id].earliest else panic("she can take it"))
-    .group_by(id => (@courses[id].credits, @courses[id].seasons))
-    .values()
+  var positions = Map<(Int, List<Season>), Int>()
+  @pool_of = List.filled(@courses.size, 0)
+  ids = List.filled_by(@courses.size, id => id)
+  for id in ids.sorted_by(id => (@courses[id].credits, @courses[id].earliest else 0)) {
+    Prospect { credits, seasons, .. } = @courses[id]
+    position = positions.get_or_insert((credits, seasons), @pools.size)
+    if position == @pools.size { @pools.push(Pool { credits, seasons }) }
+    if @can_take(id) { @pools[position].open.push(id) }
+    @pool_of[id] = position
+  }
 }
+
+// This is the course's own figure, from a table that's small enough to stay in the cache.
+pub fn Outlook.credits_of(self, id: CourseId) -> Int { @pools[@pool_of[id]].credits }
 
 // Supposes that she takes every course as soon as it opens up, whatever the load.
 fn Outlook.find_earliest_terms(edit self, first_usual_term: Term, terms_per_year: Int) {

@@ -95,24 +95,29 @@ fn Search.complete(edit self, take selection: Selection) -> Plan? {
 
 // Returns terms for the chosen courses, in their order, or none if the selection is hopeless.
 fn Search.try_timetable(edit self, selection: Selection) -> List<Term>? {
-  to_come = try bounds.credits_to_come(@outlook, selection)
+  for_new = bounds.demands_for_new(@outlook, selection)
+  to_come = try bounds.credits_to_come(@outlook, selection, for_new)
   if max(selection.credits + to_come, @min_credits) > @max_credits { return none }
 
   // These tests are slow in a large catalog, so they wait until the search has met trouble.
   if not @blame.is_empty() {
     if bounds.best_lead(@outlook, selection, to_come) is some(lead) {
       if selection.credits + lead.credits > @max_credits { return none }
-      _ = try @arrange_with_stand_ins(selection, lead.requirement)
+      _ = try @arrange_with_stand_ins(selection, lead.for_new)
     }
 
     if selection.credits < @min_credits { _ = try @leave_room_for_electives(selection) }
   }
 
-  @arrange_with_stand_ins(selection, none)
+  @arrange_with_stand_ins(selection, for_new)
 }
 
-fn Search.arrange_with_stand_ins(edit self, selection: Selection, lead: Int?) -> List<Term>? {
-  jobs = jobs_of(@outlook, selection) + bounds.stand_ins(@outlook, selection, lead)
+fn Search.arrange_with_stand_ins(
+  edit self,
+  selection: Selection,
+  for_new: bounds.Demands,
+) -> List<Term>? {
+  jobs = jobs_of(@outlook, selection) + bounds.stand_ins(@outlook, for_new)
   timetable.arrange(jobs, @outlook.slots, 0, edit @effort)
 }
 

@@ -184,10 +184,10 @@ fn Selection.sure_courses(
   var sure = List<CourseId>()
   for shortfall in progress.shortfalls {
     spare_courses = shortfall.candidates.size - shortfall.courses
-    spare_credits = shortfall.candidates.sum(id => outlook.courses[id].credits) - shortfall.credits
+    spare_credits = shortfall.candidates.sum(id => outlook.credits_of(id)) - shortfall.credits
     if spare_courses < 0 or spare_credits < 0 { return none }
     for id in shortfall.candidates {
-      is_needed = spare_courses == 0 or outlook.courses[id].credits > spare_credits
+      is_needed = spare_courses == 0 or outlook.credits_of(id) > spare_credits
       is_free = @is_held[id] and (progress.shareable[id] or suitors[id] == 1)
       if is_needed or is_free { sure.push(id) }
     }
