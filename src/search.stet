@@ -35,6 +35,12 @@ const dead_end_effort = 50
 // Something that a selection has yet to decide.
 type Gap = quota(requirement: Int, quota: Int) | prerequisite(course: CourseId) | total
 
+// A timetable's answer, and the effort that it took.
+data Arranged { terms: List<Term>?, effort: Size }
+
+// Only recent ones come up again, and a long search mustn't fill her memory.
+const max_arranged = 1000
+
 type Search {
   outlook: Outlook,
   min_credits: Int,  // What she lacks of the degree's total.
@@ -43,6 +49,8 @@ type Search {
   // How many dead ends each gap has led to. Deciding the troublesome ones first saves finding the
   // same trouble again under each way of deciding the others.
   blame: Map<Gap, Int> = Map(),
+  // Courses that are tried in turn often differ in nothing that a timetable sees.
+  arranged: Map<List<Job>, Arranged> = Map(),
 }
 
 pub fn find_plan(problem: Problem, goal: Goal, effort: Effort) -> Outcome {
@@ -118,7 +126,16 @@ fn Search.arrange_with_stand_ins(
   for_new: bounds.Demands,
 ) -> List<Term>? {
   jobs = jobs_of(@outlook, selection) + bounds.stand_ins(@outlook, for_new)
-  timetable.arrange(jobs, @outlook.slots, 0, edit @effort)
+  if @arranged.get(jobs) is some(known) {
+    @effort.spend(known.effort)
+    return known.terms
+  }
+
+  before = @effort.left
+  terms = timetable.arrange(jobs, @outlook.slots, 0, edit @effort)
+  if @arranged.size == max_arranged { @arranged.clear() }
+  @arranged[jobs] = Arranged { terms, effort: before - @effort.left }
+  terms
 }
 
 // Returns terms for the chosen courses whose gaps free electives might fill to the total.
