@@ -197,10 +197,21 @@ type Seating {
 fn cheapest_matching(outlook: Outlook, selection: Selection, own: Demands) -> Int? {
   var seating = Seating {}, is_wanted = List.filled(outlook.courses.size, false)
   var wanted = List<CourseId>()
+  seat_total = own.sum(demands => demands.map(each_demand => each_demand.count).max() else 0)
   for demands in own {
     largest = demands.max_by(each_demand => each_demand.count) else continue
+    if largest.count == 0 { continue }
+
+    // With a lighter candidate for every seat that there is, it has no use for a heavier one.
+    var pool_count = 0, lighter = 0
+    while lighter < seat_total and pool_count < largest.tally.size {
+      lighter += largest.tally[pool_count]
+      pool_count += 1
+    }
+
     var welcome = List.filled(outlook.courses.size, false)
     for id in largest.candidates {
+      if outlook.pool_of[id] >= pool_count and not selection.is_held[id] { continue }
       welcome[id] = true
       if not is_wanted[id] { wanted.push(id) }
       is_wanted[id] = true

@@ -236,7 +236,7 @@ fn Search.best_candidate(
   requirement: Int,
   shortfall: Shortfall,
 ) -> CourseId {
-  suitors = selection.suitor_counts()
+  suitors = selection.suitor_counts(_ => true)
   shareable = selection.requirements[requirement].shareable
 
   // The bounds count on the lightest candidates. So where there has been trouble, those are tried

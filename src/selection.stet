@@ -144,7 +144,7 @@ pub fn Selection.settle(edit self, outlook: Outlook) -> Bool {
     }
 
     var has_changed = false
-    suitors = @suitor_counts()
+    suitors = @suitor_counts(id => @is_held[id])
     for requirement in 0..@requirements.size {
       for id in @sure_courses(outlook, requirement, suitors) else return false {
         if not @requirements[requirement].wants(id) { continue }
@@ -157,12 +157,13 @@ pub fn Selection.settle(edit self, outlook: Outlook) -> Bool {
   }
 }
 
-// How many requirements would use up each course.
-pub fn Selection.suitor_counts(self) -> List<Int> {
+// How many requirements would use up each course that's of interest.
+pub fn Selection.suitor_counts(self, is_of_interest: fn(CourseId) -> Bool) -> List<Int> {
   var counts = List.filled(@is_held.size, 0), last_suitor = List.filled(@is_held.size, -1)
   for requirement, progress in @requirements {
     for shortfall in progress.shortfalls {
       for id in shortfall.candidates {
+        if not is_of_interest(id) { continue }
         if not progress.shareable[id] and last_suitor[id] != requirement { counts[id] += 1 }
         last_suitor[id] = requirement
       }
@@ -181,13 +182,22 @@ fn Selection.sure_courses(
   suitors: [Int],
 ) -> List<CourseId>? {
   progress = @requirements[requirement]
+  heaviest = outlook.pools.last()?.credits else 0
   var sure = List<CourseId>()
   for shortfall in progress.shortfalls {
     spare_courses = shortfall.candidates.size - shortfall.courses
-    spare_credits = shortfall.candidates.sum(id => outlook.credits_of(id)) - shortfall.credits
+
+    // Once she could spare even the heaviest course, the rest make no difference.
+    var spare_credits = -shortfall.credits
+    for id in shortfall.candidates {
+      if spare_credits >= heaviest { break }
+      spare_credits += outlook.credits_of(id)
+    }
+
     if spare_courses < 0 or spare_credits < 0 { return none }
     for id in shortfall.candidates {
-      is_needed = spare_courses == 0 or outlook.credits_of(id) > spare_credits
+      is_needed =
+        spare_courses == 0 or (spare_credits < heaviest and outlook.credits_of(id) > spare_credits)
       is_free = @is_held[id] and (progress.shareable[id] or suitors[id] == 1)
       if is_needed or is_free { sure.push(id) }
     }
