@@ -1,4 +1,5 @@
 // Finds the courses where one failure would postpone graduation, by planning afresh after each.
+import parallel
 import ./catalog { CourseId }
 import ./effort { Effort }
 import ./plan { Plan }
@@ -176,17 +177,23 @@ pub fn find_risks(problem: Problem, plan: Plan, effort: Effort) -> List<Risk> {
   claim every risk in result { has_feasible_date(problem, plan, risk) }
   claim every risk in result { is_certain_with_reason(problem, plan, risk, effort) }
 
+  // A half-time student has many courses whose searches may give up, and none needs another's
+  // answer.
+  verdicts = parallel.filled_by(plan.terms.size, term => {
+    parallel.map(plan.terms[term].sorted(), course => judge(problem, plan, term, course, effort))
+  })
+
   var risks = List<Risk>()
   for term, courses in plan.terms {
     in_order = courses.sorted()
-    for at, course in in_order {
+    for at in 0..in_order.size {
       invariant every done in 0..term {
         every id in plan.terms[done] { is_safe_or_flagged(problem, plan, risks, done, id) }
       }
 
       invariant every id in in_order[..at] { is_safe_or_flagged(problem, plan, risks, term, id) }
 
-      if judge(problem, plan, term, course, effort) is :risky(risk) { risks.push(risk) }
+      if verdicts[term][at] is :risky(risk) { risks.push(risk) }
     }
   }
 
