@@ -18,7 +18,8 @@ None.
    first of several terms or comes before Spring, or a course's tag or `also_counts_toward` name
    differs from the degree's only in upper and lower case.
 9. If a search for fewer credits gave up on my plan, I'm told. If I'm not, no plan as short that keeps
-   my choices, with the same requirements satisfied by completed courses, has fewer new credits.
+   my choices has fewer new credits, if it's full or has completed courses satisfy the same
+   requirements as mine. README.md says what a full plan is.
 10. A higher `--effort` reaches every search that a message says it will.
 11. Every plan that I'm given keeps all of my choices and dated limits.
 12. If I'm told that I could finish in some term without a choice, I can. Unless I'm told that there
@@ -27,6 +28,8 @@ None.
 14. A substitute earns me its own credits, and no others.
 15. If a completed course is listed twice, my plan says so.
 16. A name with one of the invisible characters that README.md lists is refused.
+17. Unless I'm told that a search gave up, my date and my new credits don't depend on the order of
+    the requirements.
 
 ## Other rules
 - Moving a completed course "breaks" a requirement if completed courses met it and no longer would,

@@ -111,6 +111,45 @@ test "when its searches give up, it owns up if the model has a plan with fewer c
   expect missed > 0
 }
 
+fn new_credits(problem: Problem, plan: Plan) -> Int {
+  model.hundredths(problem, model.mask_of(plan.courses()))
+}
+
+fn contested_problems() -> List<Problem> {
+  List.filled_by(3000, seed => model.random_problem(seed, :contested))
+}
+
+test "in the model, no full plan has fewer new credits, however the requirements are listed" {
+  set_time_limit(120s)
+  for problem in contested_problems() + model.random_problems(1000) {
+    plan = best_plan(problem) catch :impossible { continue }
+    expect new_credits(problem, plan) == model.fewest_when_full(problem, plan.terms.size)
+
+    var reversed = copy problem
+    reversed.degree.requirements.reverse()
+    other = best_plan(reversed)
+    expect other.terms.size == plan.terms.size
+      and new_credits(problem, other) == new_credits(problem, plan)
+  }
+}
+
+test "when its searches give up, it owns up if the model has a full plan with fewer credits" {
+  set_time_limit(120s)
+  effort = Effort { left: each(0, 300) }
+  var missed = 0
+  for problem in contested_problems() {
+    first = find_soonest(problem, 0, ample).plan catch :impossible { continue }
+    Refined { plan, may_be_lighter, .. } = refined(problem, first, effort)
+    fewest = model.fewest_when_full(problem, plan.terms.size) else panic("some plan is full")
+    if fewest < new_credits(problem, plan) {
+      expect may_be_lighter
+      missed += 1
+    }
+  }
+
+  expect missed > 0
+}
+
 // The courses that she could take in an earlier term, on top of those that it has.
 fn waiting_courses(problem: Problem, plan: Plan) -> List<CourseId> {
   var waiting = List<CourseId>(), passed = model.mask_of(problem.student.completed)

@@ -78,6 +78,18 @@ def check_credits(printout):
         assert other.new_credits >= printout.new_credits, f"fewer credits are enough: {other.plan}"
 
 
+def check_order(printout):
+    """Rule 17. Where neither has a doubt, listing the requirements in reverse changes no date or total."""
+    if printout.doubts():
+        return
+    catalog, degree, student = printout.college.files
+    college = College(catalog, degree | {"requirements": degree["requirements"][::-1]}, student)
+    other = Printout(college, run(college))
+    if not other.doubts():
+        assert len(other.plan.terms) == len(printout.plan.terms), "the order changes her date"
+        assert other.new_credits == printout.new_credits, "the order changes her credits"
+
+
 def check_delays(printout, depth):
     """Rule 12."""
     college, delays = printout.college, printout.delays
@@ -149,6 +161,7 @@ def audit(seed, files, depth):
         check_date(printout, depth)
         check_reassignment(printout, depth)
         check_credits(printout)
+        check_order(printout)
         check_delays(printout, depth)
 
         planned = [code for codes in printout.plan.terms for code in codes]

@@ -77,6 +77,12 @@ class Exhaustive:
                 reached |= loads
         return any(new < credits and self.graduates(passed, by_old_credits) for passed, new in reached.items())
 
+    def full_ways(self, term_count):
+        """Each set of requirements that completed courses satisfy in some full plan."""
+        completed = frozenset(self.college.completed)
+        ways = [names for names in subsets(self.ways) if self.can_finish(completed, 0, term_count, names)]
+        return [names for names in ways if not any(names < more for more in ways)]
+
     def can_ever_finish(self, passed, term):
         if term < self.college.first_usual_term:
             return any(self.can_ever_finish(passed | load, term + 1) for load in self.full_loads(passed, term))

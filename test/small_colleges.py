@@ -87,6 +87,9 @@ def check_credits(printout, exact):
     conditions = len(printout.plan.terms), frozenset(check_stays(printout))
     assert exact.can_finish_with_fewer(printout.new_credits + 1, *conditions), "it misses the printed plan"
     assert printout.may_be_lighter or not exact.can_finish_with_fewer(printout.new_credits, *conditions)
+    if not printout.may_be_lighter:
+        for satisfied in exact.full_ways(len(printout.plan.terms)):
+            assert not exact.can_finish_with_fewer(printout.new_credits, len(printout.plan.terms), satisfied), satisfied
 
 
 def soonest_without(college, phrases):
