@@ -60,7 +60,9 @@ None.
 - No course but a pinned one waits for a later term if an earlier one could have it too. Free
   electives mostly come last, but one may go before a required course, as when the credits fit
   better that way.
-- The search for fewer credits gets a quarter of the effort that the others do.
+- A search for fewer credits gets a quarter of the effort that the others do. Comparing the ways to be
+  full takes many searches, and stops once they've used the usual effort between them. It's left out
+  if a search for fewer credits has given up already. Either way she's told that fewer may be enough.
 - If a search for a date gives up, a second one with a twentieth of the effort counts the courses as
   an earlier answer did. It can find her a plan, but never rules one out.
 - Any course in the catalog that she doesn't avoid or have a substitute for may be picked as a free

@@ -5,7 +5,7 @@
 import ./effort { Effort }
 import ./plan { Plan }
 import ./problem { Choice, Problem }
-import ./search { Goal, Outcome, allowance, find_plan }
+import ./search { Goal, Outcome, allowance, attempt, find_plan }
 import ./soonest { with_unlimited_time }
 
 // The search found this plan once the choice was dropped.
@@ -59,7 +59,7 @@ pub fn sift(problem: Problem, group: [Choice], term_count: Size?, effort: Effort
     every culprit in result.culprits { culprit.plan.terms.size <= count }
   }
 
-  claim before find_plan(_, goal, given) { given.left == allowance(goal, effort.left) }
+  claim before attempt(_, goal, given) { given.left == allowance(goal, effort.left) }
   claim result.may_be_more or every choice in group {
     (any culprit in result.culprits { culprit.choice == choice })
       or is_cleared(problem, choice, term_count, effort)

@@ -4,7 +4,7 @@ import ./effort { Effort }
 import ./plan { Plan }
 import ./problem { Choice, Problem }
 import ./rules
-import ./search { allowance, find_plan }
+import ./search { allowance, attempt }
 import ./soonest { Soonest, shortened }
 
 // Without the choice, she could finish in so many terms.
@@ -57,7 +57,7 @@ pub fn find_delays(problem: Problem, term_count: Size, effort: Effort) -> Delays
     }
   }
 
-  claim before find_plan(_, goal, given) { given.left == allowance(goal, effort.left) }
+  claim before attempt(_, goal, given) { given.left == allowance(goal, effort.left) }
 
   choices = problem.student.choices.keys()
   if choices.is_empty() or term_count == 0 { return Delays {} }

@@ -49,7 +49,7 @@ fn load<T: Owned>(file: cli.File, parse: fn(Str) -> T fails input.InvalidInput) 
 fn run(options: Options) {
   // Every search gets the effort that she asked for, or a fixed share of it.
   spec asked = base_effort * options.effort
-  claim before search.find_plan(_, goal, given) { given.left == search.allowance(goal, asked) }
+  claim before search.attempt(_, goal, given) { given.left == search.allowance(goal, asked) }
 
   catalog = load(options.catalog, text => input.read_catalog(text))
   degree = load(options.degree, text => input.read_degree(text, catalog))

@@ -25,8 +25,8 @@ fn random_quota(edit rng: random.Rng, among: [CourseId], most: Int) -> Quota {
 // An overlapping problem is larger, and has a requirement that each of its courses may count toward
 // on top of another, like "36 upper-division credits". A dated one has limits for particular terms.
 // In a steered one she has choices, and it may be of those kinds too. A substituted one is steered,
-// and has courses that she can't take because she has substitutes for them. In a contested one, several
-// requirements want the same completed courses.
+// and has courses that she can't take because she has substitutes for them. In a contested one,
+// several requirements want the same completed courses.
 pub type Family = plain | overlapping | dated | steered | substituted | contested
 
 pub fn random_problem(seed: Int, family: Family = :plain) -> Problem {
@@ -56,8 +56,8 @@ fn contest(edit rng: random.Rng, edit problem: Problem) {
   problem.student.max_credits = problem.catalog.seasons.map(_ => one_of(edit rng, [7, 18]))
   problem.degree.total_credits = 0
   problem.degree.requirements = List.filled_by(3 + rng.below(2), index => {
-    eligible =
-      some_of(edit rng, old_count, 0.7) + some_of(edit rng, count - old_count, 0.4).map(at => old_count + at)
+    eligible = some_of(edit rng, old_count, 0.7)
+      + some_of(edit rng, count - old_count, 0.4).map(at => old_count + at)
     Requirement { name: "R{index}", eligible, quotas: [random_quota(edit rng, eligible, 2)] }
   })
 }
@@ -329,8 +329,8 @@ pub fn satisfied(problem: Problem, counted: [List<CourseId>]) -> List<Int> {
   })
 }
 
-// The fewest new credits of any full plan with so many terms. A plan is full if no plan as short has
-// completed courses satisfy the same requirements and another besides.
+// The fewest new credits of any full plan with so many terms. A plan is full if no plan as short
+// has completed courses satisfy the same requirements and another besides.
 pub fn fewest_when_full(problem: Problem, term_count: Int) -> Int? {
   completed = mask_of(problem.student.completed)
   var reached = Set.of([completed])
@@ -342,13 +342,20 @@ pub fn fewest_when_full(problem: Problem, term_count: Int) -> Int? {
   lightest_first = reached.keys().sorted_by(passed => hundredths(problem, passed))
   for mask in subsets(mask_of(indexes)) {
     by_old_credits = indexes.filter(index => is_in(index, mask))
-    passed = lightest_first.first_where(each_set => graduates(problem, each_set, by_old_credits)) else continue
+    passed = lightest_first.first_where(each_set => graduates(problem, each_set, by_old_credits))
+      else continue
     fewest[mask] = hundredths(problem, passed - completed)
   }
 
-  fewest.filter_map((mask, credits) => {
-    if fewest.any((other, _) => other != mask and (other & mask) == mask) { none } else { credits }
-  }).min()
+  fewest
+    .filter_map((mask, credits) => {
+      if fewest.any((other, _) => other != mask and (other & mask) == mask) {
+        none
+      } else {
+        credits
+      }
+    })
+    .min()
 }
 
 // Each requirement and completed course where counting the one toward the other, and taking it from

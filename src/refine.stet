@@ -1,12 +1,13 @@
 // Improves a plan without making it longer: it asks for fewer credits, and gets more from the old
 // ones.
+import ./catalog { CreditTotal }
 import ./compact { compacted }
 import ./effort { Effort }
 import ./old_credits
 import ./plan { Plan }
 import ./problem { Problem }
 import ./rules
-import ./search { Goal, Outcome, find_plan }
+import ./search { Attempt, Goal, Outcome, attempt, find_plan }
 
 pub data Refined {
   plan: Plan,
@@ -30,9 +31,9 @@ fn goal_to_satisfy(problem: Problem, plan: Plan, requirement: Int) -> Goal {
 
 // Asks for a plan as short with fewer credits. This matters less than the date, and often has to
 // give up, so it gets a share of the effort.
-fn find_lighter(problem: Problem, plan: Plan, by_old_credits: [Int], effort: Effort) -> Outcome {
+fn find_lighter(problem: Problem, plan: Plan, by_old_credits: [Int], effort: Effort) -> Attempt {
   // It lets in every such plan, even one that saves just a hundredth of a credit.
-  claim before find_plan(_, asked, _) {
+  claim before attempt(_, asked, _) {
     asked.term_count == plan.terms.size
       and asked.by_old_credits == by_old_credits
       and asked.only_counting is none
@@ -46,11 +47,11 @@ fn find_lighter(problem: Problem, plan: Plan, by_old_credits: [Int], effort: Eff
     max_credits: problem.catalog.credits_of(plan.courses()) - 0.01,
   }
 
-  find_plan(problem, goal, Effort { left: effort.left / 4 })
+  attempt(problem, goal, Effort { left: effort.left / 4 })
 }
 
-// A move that would leave its old requirement short may still work with other courses, so this
-// plans afresh for each requirement that old credits might satisfy.
+// Of the full plans, this looks for one with the fewest new credits. A plan is full if no plan as
+// short has completed courses satisfy the same requirements and another besides.
 pub fn refined(problem: Problem, plan: Plan, effort: Effort) -> Refined {
   claim result.plan.is_valid(problem)
   claim result.plan.terms.size <= plan.terms.size
@@ -72,48 +73,131 @@ pub fn refined(problem: Problem, plan: Plan, effort: Effort) -> Refined {
   // asked no more of her completed courses than this plan does.
   claim result.may_be_lighter or any kept: List<Int> {
     satisfies_all(problem, result.plan, kept)
-      and find_lighter(problem, result.plan, kept, effort) is :impossible
+      and find_lighter(problem, result.plan, kept, effort).outcome is :impossible
   }
 
-  var best = lightest(problem, plan, [], effort)
+  first = lightest(problem, plan, [], effort)
+  var best = filled(problem, first, effort)
 
-  // Each plan that's found here satisfies one more requirement, so this ends.
+  // There can be very many ways to be full, so the searches among them share one allowance too.
+  var budget = effort.left
   loop {
-    match review(problem, best.plan, effort) {
-      :better(found) =>
-        best = lightest(problem, found, old_credits.satisfied(problem, found.counted), effort)
-      :final(unsettled) => {
-        if not best.plan.is_valid(problem) { panic("tidying a plan broke a rule") }
-        return Refined { plan: best.plan, unsettled, may_be_lighter: best.may_be_lighter }
-      }
+    is_lightest_of_all =
+      not first.may_be_lighter and credits(problem, best.plan) <= credits(problem, first.plan)
+    if best.may_be_lighter or is_lightest_of_all { return best }
+
+    match find_rival(problem, best.plan, best.plan, [], satisfiable(problem), effort, edit budget) {
+      :found(rival) => best = filled(problem, lightest_alike(problem, rival, effort), effort)
+      :impossible => return best
+      :gave_up => return Refined { ..best, may_be_lighter: true }
     }
   }
 }
 
-type Review = better(Plan) | final(unsettled: List<Int>)
+fn credits(problem: Problem, plan: Plan) -> CreditTotal {
+  problem.catalog.credits_of(plan.courses())
+}
+
+// The requirements that her completed courses could satisfy, if no other wanted them.
+fn satisfiable(problem: Problem) -> List<Int> {
+  old_credits.satisfied(
+    problem,
+    problem.degree.requirements.map(requirement => requirement.eligible),
+  )
+}
+
+// Looks for a full plan with fewer credits than `best`. Its completed courses satisfy the
+// `required` requirements, and no others but `open` ones. No such plan satisfies only ones that
+// `beaten` does, so this asks for each of the rest in turn.
+fn find_rival(
+  problem: Problem,
+  best: Plan,
+  beaten: Plan,
+  required: [Int],
+  open: [Int],
+  effort: Effort,
+  edit budget: Int,
+) -> Outcome {
+  claim if result is :found(plan) { plan.terms.size <= best.terms.size }
+
+  var untried = open.list()
+  for index in open {
+    if old_credits.is_satisfied(problem, index, beaten.counted[index]) { continue }
+    if budget <= 0 { return :gave_up }
+    untried.retain(other => other != index)
+    wanted = required + [index]
+    tried = find_lighter(problem, best, wanted, effort)
+    budget -= tried.work
+    lighter = match tried.outcome {
+      :found(plan) => tidied(problem, plan)
+      :impossible => continue
+      :gave_up => return :gave_up
+    }
+
+    // This happens only if her date was in doubt, and the date comes first.
+    if lighter.terms.size < best.terms.size { return :found(lighter) }
+    verdict = review(problem, lighter, effort)
+    budget -= verdict.work
+    if verdict.better is none {
+      return if verdict.unsettled.is_empty() { :found(lighter) } else { :gave_up }
+    }
+
+    outcome = find_rival(problem, best, lighter, wanted, untried, effort, edit budget)
+    if outcome is not :impossible { return outcome }
+  }
+
+  :impossible
+}
+
+// Makes a plan full. A move that would leave its old requirement short may still work with other
+// courses, so this plans afresh for each requirement that old credits might satisfy.
+fn filled(problem: Problem, first: Lightest, effort: Effort) -> Refined {
+  claim result.plan.terms.size <= first.plan.terms.size
+
+  var best = copy first
+
+  // Each plan that's found here satisfies one more requirement, so this ends.
+  loop {
+    Review { better, unsettled, .. } = review(problem, best.plan, effort)
+    found = better else {
+      if not best.plan.is_valid(problem) { panic("tidying a plan broke a rule") }
+      return Refined { plan: best.plan, unsettled, may_be_lighter: best.may_be_lighter }
+    }
+
+    best = lightest_alike(problem, found, effort)
+  }
+}
+
+fn lightest_alike(problem: Problem, plan: Plan, effort: Effort) -> Lightest {
+  lightest(problem, plan, old_credits.satisfied(problem, plan.counted), effort)
+}
+
+data Review { better: Plan? = none, unsettled: List<Int> = [], work: Int = 0 }
 
 // Looks for a plan as short in which completed courses satisfy any one more requirement.
 fn review(problem: Problem, plan: Plan, effort: Effort) -> Review {
-  claim if result is :better(found) { found.terms.size <= plan.terms.size }
-  claim if result is :final(unsettled) {
+  claim if result.better is some(found) { found.terms.size <= plan.terms.size }
+  claim if result.better is none {
     every to, ids in plan.counted {
-      if not rules.is_satisfied(problem, to, ids) and not unsettled.has(to) {
+      if not rules.is_satisfied(problem, to, ids) and not result.unsettled.has(to) {
         find_plan(problem, goal_to_satisfy(problem, plan, to), effort) is :impossible
       }
     }
   }
 
-  var unsettled = List<Int>()
+  var unsettled = List<Int>(), work = 0
   for to, ids in plan.counted {
     if old_credits.is_satisfied(problem, to, ids) { continue }
-    match find_plan(problem, goal_to_satisfy(problem, plan, to), effort) {
-      :found(found) => return :better(found)
+    tried = attempt(problem, goal_to_satisfy(problem, plan, to), effort)
+    work += tried.work
+    match tried.outcome {
+      :found(found) => return Review { better: found, work }
       :impossible => {}
       :gave_up => unsettled.push(to)
     }
   }
 
-  :final(unsettled)
+  Review { unsettled, work }
 }
 
 data Lightest { plan: Plan, may_be_lighter: Bool }
@@ -134,7 +218,7 @@ fn lightest(problem: Problem, plan: Plan, by_old_credits: [Int], effort: Effort)
   claim rules.leaves_nothing_to_reassign(problem, result.plan.counted)
   claim satisfies_all(problem, result.plan, by_old_credits)
   claim result.may_be_lighter
-    or find_lighter(problem, result.plan, by_old_credits, effort) is :impossible
+    or find_lighter(problem, result.plan, by_old_credits, effort).outcome is :impossible
 
   var best = tidied(problem, plan)
   loop {
@@ -144,7 +228,7 @@ fn lightest(problem: Problem, plan: Plan, by_old_credits: [Int], effort: Effort)
       panic("saving credits lost a requirement that completed courses satisfied")
     }
 
-    match find_lighter(problem, best, by_old_credits, effort) {
+    match find_lighter(problem, best, by_old_credits, effort).outcome {
       :found(lighter) => best = tidied(problem, lighter)
       :impossible => return Lightest { plan: best, may_be_lighter: false }
       :gave_up => return Lightest { plan: best, may_be_lighter: true }

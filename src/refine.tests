@@ -150,6 +150,23 @@ test "when its searches give up, it owns up if the model has a full plan with fe
   expect missed > 0
 }
 
+test "owns up if there are too many ways to be full, and a higher effort tries them all" {
+  // C0 would save more in Major, but has to satisfy Lab. Each later old course fits two
+  // requirements.
+  var requirements = [pick("Major", 2, [0, 1, 2]), pick("Lab", 1, [0, 3])].list()
+  var completed: List<CourseId> = [0]
+  for id in 4..22 by 3 {
+    requirements.extend([pick("P{id}", 1, [id, id + 1]), pick("Q{id}", 1, [id, id + 2])])
+    completed.push(id)
+  }
+
+  courses = List.filled_by(22, id => course(if id == 3 { 1 } else { 3 }))
+  problem = problem_of(courses, requirements, completed, max_credits: 30)
+  first = find_soonest(problem, 0, ample).plan
+  expect refined(problem, first, Effort { left: 10_000 }).may_be_lighter
+  expect not refined(problem, first, ample).may_be_lighter
+}
+
 // The courses that she could take in an earlier term, on top of those that it has.
 fn waiting_courses(problem: Problem, plan: Plan) -> List<CourseId> {
   var waiting = List<CourseId>(), passed = model.mask_of(problem.student.completed)

@@ -58,9 +58,25 @@ pub fn find_plan(problem: Problem, goal: Goal, effort: Effort) -> Outcome {
     plan.is_valid(problem) and plan.terms.size <= goal.term_count
   }
 
+  attempt(problem, goal, effort).outcome
+}
+
+// A search's outcome, and the work that it took, in dead ends of a timetable.
+pub data Attempt { outcome: Outcome, work: Int }
+
+pub fn attempt(problem: Problem, goal: Goal, effort: Effort) -> Attempt {
+  claim if result.outcome is :found(plan) {
+    plan.is_valid(problem) and plan.terms.size <= goal.term_count
+  }
+
+  // It takes about this much to get started.
+  setup = problem.catalog.courses.size + dead_end_effort
   outlook = Outlook(problem, goal.term_count)
   var start = Selection(problem, outlook)
-  if not start.chosen.all((id, _) => outlook.can_take(id)) { return :impossible }
+  if not start.chosen.all((id, _) => outlook.can_take(id)) {
+    return Attempt { outcome: :impossible, work: setup }
+  }
+
   for requirement in goal.by_old_credits {
     start.requirements[requirement].drop_candidates(id => not outlook.courses[id].is_completed)
   }
@@ -73,12 +89,17 @@ pub fn find_plan(problem: Problem, goal: Goal, effort: Effort) -> Outcome {
   room = outlook.slots.sum(slot => slot.room)
   max_credits = if goal.max_credits is some(limit) { min(limit.units, room) } else { room }
   var search = Search { outlook, min_credits, max_credits, effort }
-  plan = (search.complete(start) catch _ { return :gave_up }) else return :impossible
+  found = search.complete(start) catch _ {
+    return Attempt { outcome: :gave_up, work: setup + effort.left }
+  }
+
+  work = setup + effort.left - search.effort.left
+  plan = found else return Attempt { outcome: :impossible, work }
   if not plan.is_valid(problem) or plan.terms.size > goal.term_count {
     panic("the search made a plan that breaks a rule")
   }
 
-  :found(plan)
+  Attempt { outcome: :found(plan), work }
 }
 
 fn Search.complete(edit self, take selection: Selection) -> Plan? {
@@ -91,9 +112,9 @@ fn Search.complete(edit self, take selection: Selection) -> Plan? {
       :decide(id) => (Gap.total, Step.elect(id))
     }
 
-    var attempt = copy selection
-    attempt.apply(@outlook, step)
-    if @complete(attempt) is some(plan) { return plan }
+    var next = copy selection
+    next.apply(@outlook, step)
+    if @complete(next) is some(plan) { return plan }
 
     @effort.spend(dead_end_effort)
     @blame.increment(gap)
