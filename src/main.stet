@@ -46,16 +46,9 @@ fn load<T: Owned>(file: cli.File, parse: fn(Str) -> T fails input.InvalidInput) 
   }
 }
 
-fn run(options: Options) {
-  // Every search gets the effort that she asked for, or a fixed share of it.
-  spec asked = base_effort * options.effort
-  claim before search.attempt(_, goal, given) { given.left == search.allowance(goal, asked) }
-
-  catalog = load(options.catalog, text => input.read_catalog(text))
-  degree = load(options.degree, text => input.read_degree(text, catalog))
-  student = load(options.student, text => input.read_student(text, catalog))
-  problem = with_substitutes(Problem { catalog, degree, student })
-  effort = Effort { left: base_effort * options.effort }
+// Returns the fewest terms that any plan could have, and her plan.
+fn plan_for(problem: Problem, effort: Effort) -> (Size, refine.Refined) {
+  claim before search.attempt(_, goal, given) { given.left == search.allowance(goal, effort.left) }
 
   found = soonest.find_soonest(problem, 0, effort) catch reason {
     fail match reason {
@@ -74,13 +67,27 @@ fn run(options: Options) {
     }
   }
 
-  refine.Refined { plan, unsettled, may_be_lighter } = refine.refined(problem, found.plan, effort)
+  (found.min_terms, refine.refined(problem, found.plan, effort))
+}
+
+fn run(options: Options) {
+  // Each step gets the effort that she asked for, and claims to give its searches their shares.
+  spec asked = base_effort * options.effort
+  claim before plan_for(_, given) { given.left == asked }
+  claim before risk.find_risks(_, _, given) { given.left == asked }
+  claim before find_delays(_, _, given) { given.left == asked }
+
+  catalog = load(options.catalog, text => input.read_catalog(text))
+  degree = load(options.degree, text => input.read_degree(text, catalog))
+  student = load(options.student, text => input.read_student(text, catalog))
+  problem = with_substitutes(Problem { catalog, degree, student })
+  effort = Effort { left: base_effort * options.effort }
+
+  (min_terms, refine.Refined { plan, unsettled, may_be_lighter }) = plan_for(problem, effort)
   risks = risk.find_risks(problem, plan, effort)
   delays = find_delays(problem, plan.terms.size, effort)
   io.with_stdout(
-    add => add(
-      report.report(problem, plan, found.min_terms, unsettled, may_be_lighter, risks, delays)
-    )
+    add => add(report.report(problem, plan, min_terms, unsettled, may_be_lighter, risks, delays))
   ) catch e {
     fail Failure { trouble: :lost_output, message: "the output is incomplete: {e}" }
   }

@@ -5,7 +5,7 @@ import ./effort { Effort }
 import ./plan { Plan }
 import ./problem { Choice, Problem, Student, Term }
 import ./rules
-import ./search { Goal, find_plan }
+import ./search { Goal, allowance, attempt, find_plan }
 import ./soonest { find_soonest, with_unlimited_time }
 
 pub data Risk {
@@ -127,6 +127,7 @@ fn judge(problem: Problem, plan: Plan, term: Size, course: CourseId, effort: Eff
   }
 
   claim if result is :risky(risk) { is_certain_with_reason(problem, plan, risk, effort) }
+  claim before attempt(_, goal, given) { given.left == allowance(goal, effort.left) }
 
   setback = after_failing(problem, plan, term, course)
   terms_left = plan.terms.size - term - 1
@@ -176,6 +177,12 @@ pub fn find_risks(problem: Problem, plan: Plan, effort: Effort) -> List<Risk> {
   claim misses_no_risk(problem, plan, result)
   claim every risk in result { has_feasible_date(problem, plan, risk) }
   claim every risk in result { is_certain_with_reason(problem, plan, risk, effort) }
+
+  // Each flag is judged with all of the effort. A claim about calls can't see into a parallel loop.
+  claim every risk in result {
+    0 <= risk.term < plan.terms.size
+      and judge(problem, plan, risk.term, risk.course, effort) == :risky(risk)
+  }
 
   // A half-time student has many courses whose searches may give up, and none needs another's
   // answer.
