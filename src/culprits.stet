@@ -59,7 +59,10 @@ pub fn sift(problem: Problem, group: [Choice], term_count: Size?, effort: Effort
     every culprit in result.culprits { culprit.plan.terms.size <= count }
   }
 
-  claim before attempt(_, goal, given) { given.left == allowance(goal, effort.left) }
+  claim before attempt(_, goal, given) {
+    goal.max_credits is none and given.left == allowance(goal, effort.left)
+  }
+
   claim result.may_be_more or every choice in group {
     (any culprit in result.culprits { culprit.choice == choice })
       or is_cleared(problem, choice, term_count, effort)

@@ -57,7 +57,9 @@ pub fn find_delays(problem: Problem, term_count: Size, effort: Effort) -> Delays
     }
   }
 
-  claim before attempt(_, goal, given) { given.left == allowance(goal, effort.left) }
+  claim before attempt(_, goal, given) {
+    goal.max_credits is none and given.left == allowance(goal, effort.left)
+  }
 
   choices = problem.student.choices.keys()
   if choices.is_empty() or term_count == 0 { return Delays {} }
