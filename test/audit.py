@@ -79,7 +79,7 @@ def check_credits(printout):
 
 
 def check_order(printout):
-    """Rule 17. Where neither has a doubt, listing the requirements in reverse changes no date or total."""
+    """Rule 15. Where neither has a doubt, listing the requirements in reverse changes no date or total."""
     if printout.doubts():
         return
     catalog, degree, student = printout.college.files

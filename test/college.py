@@ -147,7 +147,7 @@ class College:
         return all(self.meets_quota(quota, codes) for quota in self.requirements[name])
 
     def check(self, plan):
-        """Asserts that the plan keeps rules 1 to 4, 11, 13 and 14 of NOTES.md, and returns her final credits."""
+        """Asserts that the plan keeps rules 1 to 4, 11 and 13 of NOTES.md, and returns her final credits."""
         passed = set(self.completed)
         for term, codes in enumerate(plan.terms):
             assert not codes or self.credits_of(codes) <= self.limit(term), codes

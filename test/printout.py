@@ -58,7 +58,7 @@ class Printout:
         self.check_repeats()
 
     def check_repeats(self):
-        """Rule 15. Each entry of her `completed` either earns its credits, or is owned up to."""
+        """Rule 14. Each entry of her `completed` either earns its credits, or is owned up to."""
         listed = collections.Counter(self.college.files[2].get("completed", []))
         lines = [
             f"{code} is listed {listed[code]} times, and counts once."
