@@ -63,9 +63,7 @@ test "whichever requirement leads, no plan in the model has fewer new courses or
     if not selection.settle(outlook) { continue }
 
     completed = model.mask_of(problem.student.completed)
-    var reached = Set.of([completed])
-    for term in 0..4 { reached = model.after_term(problem, reached, term) }
-    added = reached.keys()
+    added = model.after_terms(problem, 4)
       .filter(passed => model.graduates(problem, passed))
       .map(passed => passed - completed)
     for lead in 0..selection.requirements.size {

@@ -1,6 +1,4 @@
-import ./samples { course, pick, problem_of }
-
-const ample = Effort { left: 1_000_000 }
+import ./samples { ample, course, pick, problem_of }
 
 test "finds the one choice that matters among a thousand" {
   choices = List.filled_by(1000, id => Choice.avoiding(id))

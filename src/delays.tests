@@ -1,6 +1,5 @@
 import ./model
-
-const ample = Effort { left: 1_000_000 }
+import ./samples { ample }
 
 fn soonest_without(problem: Problem, dropped: [Choice]) -> Size? {
   count =

@@ -289,6 +289,13 @@ pub fn after_term(problem: Problem, before: Set<Int>, term: Int) -> Set<Int> {
   after
 }
 
+// Every set of courses that she could have passed after her first so many terms.
+pub fn after_terms(problem: Problem, term_count: Int) -> List<Int> {
+  var reached = Set.of([mask_of(problem.student.completed)])
+  for term in 0..term_count { reached = after_term(problem, reached, term) }
+  reached.keys()
+}
+
 // How many terms will have gone by when she can first graduate, if `start` have gone by now.
 pub fn soonest(problem: Problem, passed: Int, start: Int = 0) -> Int? {
   var reached = Set.of([passed]), tried = Set<Int>()
@@ -333,13 +340,12 @@ pub fn satisfied(problem: Problem, counted: [List<CourseId>]) -> List<Int> {
 // has completed courses satisfy the same requirements and another besides.
 pub fn fewest_when_full(problem: Problem, term_count: Int) -> Int? {
   completed = mask_of(problem.student.completed)
-  var reached = Set.of([completed])
-  for term in 0..term_count { reached = after_term(problem, reached, term) }
+  reached = after_terms(problem, term_count)
 
   // For each set of requirements that completed courses can satisfy, the fewest credits.
   var fewest = Map<Int, Int>()
   indexes = List.filled_by(problem.degree.requirements.size, index => index)
-  lightest_first = reached.keys().sorted_by(passed => hundredths(problem, passed))
+  lightest_first = reached.sorted_by(passed => hundredths(problem, passed))
   for mask in subsets(mask_of(indexes)) {
     by_old_credits = indexes.filter(index => is_in(index, mask))
     passed = lightest_first.first_where(each_set => graduates(problem, each_set, by_old_credits))

@@ -1,8 +1,6 @@
 import ./model
 import ./problem { Choice }
-import ./samples { course, fall_only, pick, problem_of, spring_only }
-
-const ample = Effort { left: 1_000_000 }
+import ./samples { ample, course, fall_only, pick, problem_of, spring_only }
 
 test "follows a requirement's courses back to what blocks them" {
   courses = [

@@ -1,9 +1,7 @@
 import ./catalog { CourseId, Credits }
 import ./model
-import ./samples { course, pick, problem_of }
+import ./samples { ample, course, pick, problem_of }
 import ./soonest { find_soonest }
-
-const ample = Effort { left: 1_000_000 }
 
 fn best_plan(problem: Problem) -> Plan {
   refined(problem, find_soonest(problem, 0, ample).plan, ample).plan
@@ -51,8 +49,7 @@ test "in the model, no plan as short satisfies another requirement, or the same 
   for problem in model.random_problems(6000) {
     plan = best_plan(problem) catch :impossible { continue }
     completed = model.mask_of(problem.student.completed)
-    var reached = Set.of([completed])
-    for term in 0..plan.terms.size { reached = model.after_term(problem, reached, term) }
+    reached = model.after_terms(problem, plan.terms.size)
 
     indexes = List.filled_by(plan.counted.size, index => index)
     satisfied = model.satisfied(problem, plan.counted)
@@ -60,7 +57,7 @@ test "in the model, no plan as short satisfies another requirement, or the same 
       expect not reached.any(passed => model.graduates(problem, passed, satisfied + [index]))
     }
 
-    rivals = reached.keys().filter(passed => model.graduates(problem, passed, satisfied))
+    rivals = reached.filter(passed => model.graduates(problem, passed, satisfied))
     expect rivals.map(passed => model.hundredths(problem, passed)).min()
       == model.hundredths(problem, completed | model.mask_of(plan.courses()))
   }
@@ -74,8 +71,7 @@ test "when its searches give up, it owns up to each requirement that the model c
     Refined { plan, unsettled, .. } = refined(problem, first, effort)
     expect plan.terms.size <= first.terms.size
 
-    var reached = Set.of([model.mask_of(problem.student.completed)])
-    for term in 0..plan.terms.size { reached = model.after_term(problem, reached, term) }
+    reached = model.after_terms(problem, plan.terms.size)
     satisfied = model.satisfied(problem, plan.counted)
     for to in 0..plan.counted.size {
       if satisfied.has(to) { continue }
@@ -96,12 +92,11 @@ test "when its searches give up, it owns up if the model has a plan with fewer c
     first = find_soonest(problem, 0, effort).plan catch _ { continue }
     Refined { plan, may_be_lighter, .. } = refined(problem, first, effort)
     completed = model.mask_of(problem.student.completed)
-    var reached = Set.of([completed])
-    for term in 0..plan.terms.size { reached = model.after_term(problem, reached, term) }
+    reached = model.after_terms(problem, plan.terms.size)
 
     satisfied = model.satisfied(problem, plan.counted)
     credits = model.hundredths(problem, completed | model.mask_of(plan.courses()))
-    lighter = reached.keys().filter(passed => model.hundredths(problem, passed) < credits)
+    lighter = reached.filter(passed => model.hundredths(problem, passed) < credits)
     if lighter.any(passed => model.graduates(problem, passed, satisfied)) {
       expect may_be_lighter
       missed += 1

@@ -1,7 +1,5 @@
 import ./model
-import ./samples { course, fall_only, pick, problem_of }
-
-const ample = Effort { left: 1_000_000 }
+import ./samples { ample, course, fall_only, pick, problem_of }
 
 test "a course is safe if it can be retaken or replaced in time" {
   courses = [course(), course(after: [[0]]), course(), course(offered: fall_only), course()]

@@ -1,7 +1,11 @@
 // Short ways to write a problem in a test. The calendar has a Spring (0) and a Fall (1), the
 // student starts in the Fall, and course 0 has the code C0.
 import ./catalog { Catalog, Course, CourseId, Credits, Season }
+import ./effort { Effort }
 import ./problem { Choice, Degree, Problem, Quota, Requirement, Student }
+
+// No search in a small problem gives up with this much.
+pub const ample = Effort { left: 1_000_000 }
 
 pub const spring_only: List<Season> = [0]
 pub const fall_only: List<Season> = [1]

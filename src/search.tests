@@ -1,7 +1,5 @@
 import ./model
-import ./samples { course, pick, problem_of }
-
-const ample = Effort { left: 1_000_000 }
+import ./samples { ample, course, pick, problem_of }
 
 test "finds a plan exactly when the model does" {
   for problem in model.random_problems(2000) {

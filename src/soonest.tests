@@ -1,8 +1,6 @@
 import ./catalog { Credits }
 import ./model
-import ./samples { course, fall_only, pick, problem_of, spring_only }
-
-const ample = Effort { left: 1_000_000 }
+import ./samples { ample, course, fall_only, pick, problem_of, spring_only }
 
 test "finishes as soon as the model does" {
   for problem in model.random_problems(3000) {
