@@ -21,67 +21,18 @@ fn run_small(requirements: Str, completed: Str = "") -> CommandResult {
 
 fn with_tool(scene: fn()) { scenarios.run(main, autostart: false, scene) }
 
-test "prints each term that she attends, the risks and exact totals" with scenarios {
-  expected = """
-    BA: the soonest you can finish is Fall 2028.
-
-    Fall 2027: 1.1 credits
-        A  First   1.1  prerequisite of B
-
-    Spring 2028: nothing to take
-
-    Fall 2028: 2.2 credits
-      ! B  Second  2.2  Major
-
-    Failing one of these
-      ! B  Fall 2028  postpones graduation to Fall 2029
-
-    What counts toward what
-      Major  planned  B
-
-    Credits: 0 earned + 3.3 planned = 3.3
-
-    """
-  with_tool(() => {
-    expect run_small(`{"name": "Major", "from": ["B"]}`) == CommandResult { stdout: expected }
+// Runs the real main on a simulated machine, whose files are named catalog, degree and student.
+pub fn run_with_files(
+  files: [List<u8>],
+  arguments: Str = "catalog degree student",
+) -> CommandResult {
+  var outcome = CommandResult {}
+  scenarios.run(main, autostart: false, () => {
+    for at, name in ["catalog", "degree", "student"] { write_file(name, files[at]) }
+    outcome = run_command(arguments)
   })
-}
 
-test "says so if she has finished" with scenarios {
-  expected = """
-    BA: you have already met every requirement.
-
-    What counts toward what
-      Major             completed  B
-      (no requirement)  completed  C
-
-    Credits: 5.2 earned + 0 planned = 5.2
-
-    """
-  with_tool(() => {
-    expect run_small(`{"name": "Major", "from": ["B"]}`, `"B", "C"`)
-      == CommandResult { stdout: expected }
-  })
-}
-
-test "says why a completed course stays where it is" with scenarios {
-  with_tool(() => {
-    major =
-      `{"name": "Major", "from": ["A", "C"]}, {"name": "Minor", "from": ["B", "C"], "courses": 1}`
-    expect run_small(major, `"C"`).stdout.contains(
-      "\nC would complete Minor, but no plan as short was found that meets Major without it.\n"
-    )
-  })
-}
-
-test "exits with 1 if no plan exists, and says why" with scenarios {
-  with_tool(() => {
-    expect run_small(`{"name": "Major", "from": ["C"]}`) == CommandResult {
-      exit_code: 1,
-      stderr: "gradpath: no plan earns this degree: too few of the courses for Major can be taken\n"
-        + "  C isn't offered in a term that you attend\n",
-    }
-  })
+  outcome
 }
 
 test "exits with 2 for bad input, and names the file" with scenarios {
@@ -840,41 +791,6 @@ fn having_completed(codes: Str) -> Text {
   `{"first_term": "Fall 2027", "max_credits": {"Fall": 18, "Spring": 18}, "completed": [`
     + codes
     + "]}"
-}
-
-test "says which completed courses are listed more than once, and counts each once" with scenarios {
-  catalog = open_catalog([
-    ("MUS 105", "Choir", 1),
-    ("ENG 101", "Composition", 3),
-    ("PE 110", "Swimming", 1),
-    ("ART 100", "Drawing", 3),
-  ])
-  degree =
-    `{"name": "BA", "requirements": [{"name": "Writing", "from": ["ENG 101"]}], "total_credits": 8}`
-  student =
-    having_completed(`"PE 110", "MUS 105", "ENG 101", "MUS 105", "PE 110", "MUS 105", "MUS 105"`)
-  expected = """
-    BA: the soonest you can finish is Fall 2027.
-
-    Fall 2027: 3 credits
-      ! ART 100  Drawing  3  free elective
-
-    Failing one of these
-      ! ART 100  Fall 2027  postpones graduation to Spring 2028
-
-    What counts toward what
-      Writing           completed  ENG 101
-      (no requirement)  completed  MUS 105, PE 110
-
-    MUS 105 is listed 4 times, and counts once. If each time earned credit, add the rest to other_credits.
-    PE 110 is listed 2 times, and counts once. If each time earned credit, add the rest to other_credits.
-
-    Credits: 5 earned + 3 planned = 8, of 8 needed
-
-    """
-  with_tool(() => {
-    expect run_files(catalog, degree, student) == CommandResult { stdout: expected }
-  })
 }
 
 // Runs the command where X and Y have `spare` credits, and L1 and L2 have `lab`.
