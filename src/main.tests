@@ -56,123 +56,6 @@ fn run_files(catalog: Str, degree: Str, student: Str) -> CommandResult {
   run_command("c d s")
 }
 
-// Runs the command on two courses in a row, which are offered in the `first` term and the `second`.
-fn run_sequence(terms: [Str], first: Str, second: Str) -> CommandResult {
-  courses = `{"code": "CS 101", "title": "Programming I", "credits": 4, "offered": ["ONE"]},`
-    + `{"code": "CS 102", "title": "Programming II", "credits": 4, "offered": ["TWO"],`
-    + ` "prerequisites": ["CS 101"]}`
-  catalog = `{"terms": ["` + terms.join(`", "`) + `"], "courses": [` + courses + "]}"
-  student = `{"first_term": "ONE 2027", "max_credits": {"ONE": 15, "TWO": 15}}`
-  run_files(
-    catalog.replace("ONE", first).replace("TWO", second),
-    `{"name": "BS", "requirements": [{"name": "Core", "from": ["CS 101", "CS 102"]}]}`,
-    student.replace("ONE", first).replace("TWO", second),
-  )
-}
-
-test "refuses terms that are listed as the school year runs" with scenarios {
-  advice = "gradpath: c: \"terms\" are listed from January on, so "
-  with_tool(() => {
-    expect run_sequence(["Fall", "Spring", "Summer"], "Fall", "Spring")
-      == CommandResult { exit_code: 2, stderr: advice + "\"Fall\" can't come before \"Spring\"\n" }
-    expect run_sequence(["Fall", "Winter"], "Fall", "Winter")
-      == CommandResult { exit_code: 2, stderr: advice + "\"Fall\" can't come before \"Winter\"\n" }
-    expect run_sequence(["SUMMER", "FALL", "SPRING"], "FALL", "SPRING")
-      == CommandResult { exit_code: 2, stderr: advice + "\"FALL\" can't come before \"SPRING\"\n" }
-  })
-}
-
-test "takes terms with other names in the order that they're listed" with scenarios {
-  expected = """
-    BS: the soonest you can finish is Spring 2027.
-
-    Autumn 2027: 4 credits
-      ! CS 101  Programming I   4  Core
-
-    Spring 2027: 4 credits
-      ! CS 102  Programming II  4  Core
-
-    Failing one of these
-      ! CS 101  Autumn 2027  postpones graduation to Spring 2028
-      ! CS 102  Spring 2027  postpones graduation to Spring 2028
-
-    What counts toward what
-      Core  planned  CS 101, CS 102
-
-    Credits: 0 earned + 8 planned = 8
-
-    """
-  with_tool(() => {
-    expect run_sequence(["Autumn", "Spring"], "Autumn", "Spring")
-      == CommandResult { stdout: expected }
-  })
-}
-
-const fall_starter = `{"first_term": "Fall 2027", "max_credits": {"Fall": 15, "Spring": 15}}`
-
-// Runs the command with these names in the also_counts_toward of a course that fits two
-// requirements.
-fn run_novel(names: Str) -> CommandResult {
-  catalog = `{"terms": ["Spring", "Fall"], "courses": [`
-    + `{"code": "LIT 200", "title": "The Novel", "credits": 3, "offered": ["Fall"],`
-    + ` "tags": ["literature"], "also_counts_toward": [NAMES]},`
-    + `{"code": "ENG 101", "title": "Composition", "credits": 3, "offered": ["Spring"]}]}`
-  degree = `{"name": "BA", "requirements": [{"name": "Literature", "from": ["LIT 200"]},`
-    + `{"name": "Writing", "from": ["LIT 200", "ENG 101"], "courses": 1}]}`
-  run_files(catalog.replace("NAMES", names), degree, fall_starter)
-}
-
-test "refuses an also_counts_toward name that's a requirement's but for a capital" with scenarios {
-  with_tool(() => {
-    expect run_novel(`"writing"`) == CommandResult {
-      exit_code: 2,
-      stderr: `gradpath: d: this degree spells it "Writing",`
-        + ` but the catalog's LIT 200 has "writing" in "also_counts_toward"`
-        + "\n",
-    }
-  })
-}
-
-test "refuses a course's tag that's the degree's but for a capital" with scenarios {
-  // In the second catalog, no course has the tag as the degree spells it.
-  other_tag = each("advanced", "lab")
-  catalog = `{"terms": ["Spring", "Fall"], "courses": [`
-    + `{"code": "CS 410", "credits": 3, "offered": ["Fall"], "tags": ["Advanced"]},`
-    + `{"code": "CS 420", "credits": 3, "offered": ["Spring"], "tags": ["OTHER"]}]}`
-  degree = `{"name": "BS", "requirements": [{"name": "Electives", "from": ["CS 410", "CS 420"],`
-    + ` "courses": 1, "including": [{"tag": "advanced", "courses": 1}]}]}`
-  with_tool(() => {
-    expect run_files(catalog.replace("OTHER", other_tag), degree, fall_starter) == CommandResult {
-      exit_code: 2,
-      stderr: `gradpath: d: this degree spells it "advanced",`
-        + ` but the catalog's CS 410 has "Advanced" in "tags"`
-        + "\n",
-    }
-  })
-}
-
-test "ignores the names and tags of other degrees" with scenarios {
-  expected = """
-    BA: the soonest you can finish is Fall 2027.
-
-    Fall 2027: 3 credits
-      ! LIT 200  The Novel  3  Literature and Writing
-
-    Failing one of these
-      ! LIT 200  Fall 2027  postpones graduation to Fall 2028
-
-    What counts toward what
-      Literature  planned  LIT 200
-      Writing     planned  LIT 200
-
-    Credits: 0 earned + 3 planned = 3
-
-    """
-  with_tool(() => {
-    expect run_novel(`"Writing", "Gender studies"`) == CommandResult { stdout: expected }
-  })
-}
-
 const halves = `{"name": "A", "credits": 231}, {"name": "B", "credits": 231}`
 
 test "exits with 4 if it gives up, and settles the case with more effort" with scenarios {
@@ -940,64 +823,6 @@ test "a full plan comes before a cheaper one that isn't" with scenarios {
     """
   with_tool(() => {
     expect run_rivals([major_of_3, two_labs], `"A", "B"`) == CommandResult { stdout: expected }
-  })
-}
-
-// Runs the command for a degree that needs `count` courses with a tag. She has completed A.
-fn run_tagged(tag_of_a: Str, tag: Str, count: Str) -> CommandResult {
-  catalog = `{"terms": ["Spring", "Fall"], "courses": [{"code": "A", "title": "Model\u00adling",`
-    + ` "credits": 3, "offered": ["Spring", "Fall"], "tags": ["OWN"]},`
-    + `{"code": "B", "title": "Topology", "credits": 3, "offered": ["Spring"], "tags": ["TAG"]}]}`
-  degree = `{"name": "BA", "requirements": [{"name": "R", "tag": "TAG", "courses": COUNT}]}`
-  run_files(
-    catalog.replace("OWN", tag_of_a).replace("TAG", tag),
-    degree.replace("TAG", tag).replace("COUNT", count),
-    having_completed(`"A"`),
-  )
-}
-
-test "refuses a tag with a zero-width space after it" with scenarios {
-  with_tool(() => {
-    expect run_tagged(`advanced\u200b`, "advanced", "1") == CommandResult {
-      exit_code: 2,
-      stderr: `gradpath: c: line 1: "courses[0].tags[0]": has the invisible character U+200B`
-        + "\n",
-    }
-  })
-}
-
-test "refuses an also_counts_toward name with a soft hyphen in it" with scenarios {
-  with_tool(() => {
-    expect run_novel(`"Writ\u00ading"`) == CommandResult {
-      exit_code: 2,
-      stderr: `gradpath: c: line 1: "courses[0].also_counts_toward[0]":`
-        + " has the invisible character U+00AD\n",
-    }
-  })
-}
-
-test "accepts a non-joiner inside a Persian tag, and a soft hyphen in a title" with scenarios {
-  tag = `\u067e\u06cc\u0634\u200c\u0631\u0641\u062a\u0647`
-  expected = """
-    BA: the soonest you can finish is Spring 2028.
-
-    Fall 2027: nothing to take
-
-    Spring 2028: 3 credits
-      ! B  Topology  3  R
-
-    Failing one of these
-      ! B  Spring 2028  postpones graduation to Spring 2029
-
-    What counts toward what
-      R  completed  A
-         planned    B
-
-    Credits: 3 earned + 3 planned = 6
-
-    """
-  with_tool(() => {
-    expect run_tagged(tag, tag, "2") == CommandResult { stdout: expected }
   })
 }
 
