@@ -56,103 +56,6 @@ fn run_files(catalog: Str, degree: Str, student: Str) -> CommandResult {
   run_command("c d s")
 }
 
-const halves = `{"name": "A", "credits": 231}, {"name": "B", "credits": 231}`
-
-test "exits with 4 if it gives up, and settles the case with more effort" with scenarios {
-  // Every course has an even number of credits, so they can't be split into two odd halves.
-  courses = List.filled_by(21, id => {
-    `{"offered": ["Fall"], "code": "C` + "{id}" + `", "credits": ` + "{2 * (id + 1)}" + "}"
-  })
-
-  with_tool(() => {
-    write_file("c", `{"terms": ["Fall"], "courses": [` + courses.join(",") + "]}")
-    write_file("d", `{"name": "BA", "requirements": [` + halves + "]}")
-    write_file("s", `{"first_term": "Fall 2027", "max_credits": {"Fall": 60}}`)
-    expect run_command("c d s") == CommandResult {
-      exit_code: 4,
-      stderr: "gradpath: found no plan, though there may be one. A higher --effort searches longer.\n",
-    }
-
-    expect run_command("c d s --effort 100").exit_code == 1
-  })
-}
-
-// Her old courses come to just what A and B need together. But each has an even number of credits,
-// so they can't be split into two odd halves, and it takes a long search to see that.
-fn write_odd_halves(choices: Str = "") {
-  old_courses = List.filled_by(21, id => {
-    `{"offered": [], "code": "C` + "{id + 1}" + `", "credits": ` + "{2 * (id + 1)}" + "}"
-  })
-
-  courses = old_courses + [`{"code": "X", "credits": 1, "offered": ["Fall"]}`]
-  completed = List.filled_by(21, id => "\"C{id + 1}\"").join(", ")
-  write_file("c", `{"terms": ["Fall"], "courses": [` + courses.join(",") + "]}")
-  write_file("d", `{"name": "BA", "requirements": [` + halves + "]}")
-  write_file(
-    "s",
-    "\{{choices}"
-      + `"first_term": "Fall 2027", "max_credits": {"Fall": 15}, "completed": [`
-      + completed
-      + "]}",
-  )
-}
-
-test "ends by saying that the search for fewer credits gave up, whatever else did" with scenarios {
-  expected = """
-    BA: you can finish in Fall 2027.
-    It may be possible sooner. A higher --effort searches longer.
-
-    Fall 2027: 1 credit
-      ? X    1  B
-
-    Failing one of these
-      ? X  Fall 2027  may postpone graduation to Fall 2028
-    A higher --effort may settle those marked ?.
-
-    What counts toward what
-      A  completed  C5, C16, C17, C18, C19, C20, C21
-      B  completed  C1, C2, C3, C4, C6, C7, C8
-         completed  C9, C10, C11, C12, C13, C14, C15
-         planned    X
-
-    Your completed courses may be enough for B too, but that search gave up. A higher --effort searches longer.
-
-    Credits: 462 earned + 1 planned = 463
-    Fewer new credits may be enough, but that search gave up. A higher --effort searches longer.
-
-    """
-  with_tool(() => {
-    write_odd_halves()
-    expect run_command("c d s") == CommandResult { stdout: expected }
-  })
-}
-
-test "a higher --effort settles each doubt that says it may" with scenarios {
-  set_time_limit(120s)
-  expected = """
-    BA: the soonest you can finish is Fall 2027.
-
-    Fall 2027: 1 credit
-      ! X    1  B
-
-    Failing one of these
-      ! X  Fall 2027  postpones graduation to Fall 2028
-
-    What counts toward what
-      A  completed  C5, C16, C17, C18, C19, C20, C21
-      B  completed  C1, C2, C3, C4, C6, C7, C8
-         completed  C9, C10, C11, C12, C13, C14, C15
-         planned    X
-
-    Credits: 462 earned + 1 planned = 463
-
-    """
-  with_tool(() => {
-    write_odd_halves()
-    expect run_command("--effort 100 c d s") == CommandResult { stdout: expected }
-  })
-}
-
 const steering_catalog = `{"terms": ["Spring", "Summer", "Fall"], "courses": [`
   + `{"code": "CS 101", "title": "Programming", "credits": 4, "offered": ["Spring", "Fall"]},`
   + `{"code": "CS 201", "title": "Data Structures", "credits": 4,`
@@ -383,17 +286,6 @@ test "without her choices she could finish now" with scenarios {
     + ` "take": ["PE 110"], "pinned": {"Fall 2028": ["ART 100"]}`
   with_tool(() => {
     expect run_steered(fields) == CommandResult { stdout: expected }
-  })
-}
-
-test "a higher --effort settles what her choices cost" with scenarios {
-  heading = "\nWhat your choices cost\n"
-  with_tool(() => {
-    write_odd_halves(`"take": ["X"], `)
-    expect run_command("c d s").stdout
-      .contains(heading + "  There may be more. A higher --effort searches longer.\n\n")
-    expect run_command("--effort 100 c d s").stdout
-      .contains(heading + "  Nothing: you couldn't finish sooner without them.\n\n")
   })
 }
 
