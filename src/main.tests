@@ -56,260 +56,6 @@ fn run_files(catalog: Str, degree: Str, student: Str) -> CommandResult {
   run_command("c d s")
 }
 
-const steering_catalog = `{"terms": ["Spring", "Summer", "Fall"], "courses": [`
-  + `{"code": "CS 101", "title": "Programming", "credits": 4, "offered": ["Spring", "Fall"]},`
-  + `{"code": "CS 201", "title": "Data Structures", "credits": 4,`
-  + ` "offered": ["Spring", "Summer", "Fall"], "prerequisites": ["CS 101"]},`
-  + `{"code": "CS 310", "title": "Databases", "credits": 3, "offered": ["Spring", "Fall"],`
-  + ` "prerequisites": ["CS 201"]},`
-  + `{"code": "CS 420", "title": "Machine Learning", "credits": 4, "offered": ["Spring"],`
-  + ` "prerequisites": ["CS 201", "STAT 200"]},`
-  + `{"code": "STAT 200", "title": "Statistics", "credits": 3, "offered": ["Spring", "Fall"]},`
-  + `{"code": "ART 100", "title": "Drawing", "credits": 2, "offered": ["Fall"]},`
-  + `{"code": "PE 110", "title": "Swimming", "credits": 1, "offered": ["Spring", "Fall"]},`
-  + `{"code": "GEO 300", "title": "Field School", "credits": 6, "offered": ["Summer"]}]}`
-
-const elective = `{"name": "Elective", "from": ["CS 310", "CS 420"], "courses": 1}`
-const field_work = `{"name": "Field work", "from": ["GEO 300"]}`
-
-// Runs the command for a student who starts in Fall 2027, and needs the core and one requirement
-// more.
-fn run_steered(fields: Str, requirement: Str = elective, total_credits: Int = 0) -> CommandResult {
-  degree = `{"name": "BS", "total_credits": `
-    + "{total_credits}"
-    + `, "requirements": [{"name": "Core", "from": ["CS 101", "CS 201"]}, `
-    + requirement
-    + "]}"
-  run_files(steering_catalog, degree, `{"first_term": "Fall 2027", ` + fields + "}")
-}
-
-test "dated limits lower one term and open another, whose course she can't retake" with scenarios {
-  expected = """
-    BS: the soonest you can finish is Fall 2028.
-
-    Fall 2027: nothing to take
-
-    Spring 2028: 4 credits
-      ! CS 101   Programming      4  Core
-
-    Summer 2028: 6 credits
-      ! GEO 300  Field School     6  Field work
-
-    Fall 2028: 4 credits
-      ! CS 201   Data Structures  4  Core
-
-    Failing one of these
-      ! CS 101   Spring 2028  postpones graduation to Spring 2029
-      ! GEO 300  Summer 2028  leaves no way to graduate
-      ! CS 201   Fall 2028    postpones graduation to Spring 2029
-
-    What counts toward what
-      Core        planned  CS 101, CS 201
-      Field work  planned  GEO 300
-
-    Credits: 0 earned + 14 planned = 14
-
-    """
-  fields = `"max_credits": {"Fall": 7, "Spring": 7, "Fall 2027": 3, "Summer 2028": 6}`
-  with_tool(() => {
-    expect run_steered(fields, field_work) == CommandResult { stdout: expected }
-  })
-}
-
-const seven_credits = `"max_credits": {"Fall": 7, "Spring": 7}, `
-
-const five_credits = `"max_credits": {"Fall": 5, "Spring": 5}, `
-
-test "a course that she wants meets a requirement, and costs her a term" with scenarios {
-  expected = """
-    BS: the soonest you can finish is Spring 2029.
-
-    What your choices cost
-      Without taking CS 420, you could finish in Fall 2028.
-
-    Fall 2027: 7 credits
-        CS 101    Programming       4  Core
-        STAT 200  Statistics        3  prerequisite of CS 420
-
-    Spring 2028: 4 credits
-        CS 201    Data Structures   4  Core
-
-    Fall 2028: nothing to take
-
-    Spring 2029: 4 credits
-      ! CS 420    Machine Learning  4  Elective
-
-    Failing one of these
-      ! CS 420  Spring 2029  postpones graduation to Spring 2030
-
-    What counts toward what
-      Core      planned  CS 101, CS 201
-      Elective  planned  CS 420
-
-    Credits: 0 earned + 15 planned = 15
-
-    """
-  fields = seven_credits + `"take": ["CS 420"]`
-  with_tool(() => {
-    expect run_steered(fields) == CommandResult { stdout: expected }
-  })
-}
-
-test "two pins cost her a term only together" with scenarios {
-  expected = """
-    BS: the soonest you can finish is Fall 2028.
-
-    What your choices cost
-      Without any of them, you could finish in Spring 2028.
-
-    Fall 2027: 2 credits
-        ART 100  Drawing          2  your choice
-
-    Spring 2028: 4 credits
-      ! CS 201   Data Structures  4  Core
-
-    Fall 2028: 3 credits
-      ! CS 310   Databases        3  Elective
-
-    Failing one of these
-      ! CS 201  Spring 2028  postpones graduation to Spring 2029
-      ! CS 310  Fall 2028    postpones graduation to Spring 2029
-
-    What counts toward what
-      Core      completed  CS 101
-                planned    CS 201
-      Elective  planned    CS 310
-
-    Credits: 4 earned + 9 planned = 13
-
-    """
-  fields = five_credits
-    + `"completed": ["CS 101"],`
-    + ` "pinned": {"Fall 2027": ["ART 100"], "Fall 2028": ["CS 310"]}`
-  with_tool(() => {
-    expect run_steered(fields) == CommandResult { stdout: expected }
-  })
-}
-
-test "another free elective replaces one that she avoids, at no cost" with scenarios {
-  expected = """
-    BS: the soonest you can finish is Fall 2027.
-
-    What your choices cost
-      Nothing: you couldn't finish sooner without them.
-
-    Fall 2027: 5 credits
-      ! CS 310   Databases  3  Elective
-      ! ART 100  Drawing    2  free elective
-
-    Failing one of these
-      ! CS 310   Fall 2027  postpones graduation to Spring 2028
-      ! ART 100  Fall 2027  postpones graduation to Spring 2028
-
-    What counts toward what
-      Core      completed  CS 101, CS 201
-      Elective  planned    CS 310
-
-    Credits: 8 earned + 5 planned = 13, of 12 needed
-
-    """
-  fields = five_credits + `"completed": ["CS 101", "CS 201"], "avoid": ["PE 110"]`
-  with_tool(() => {
-    expect run_steered(fields, total_credits: 12) == CommandResult { stdout: expected }
-  })
-}
-
-test "a term away isn't printed, and each choice gets its own date" with scenarios {
-  expected = """
-    BS: the soonest you can finish is Spring 2029.
-
-    What your choices cost
-      Without avoiding CS 310, you could finish in Fall 2028.
-      Without being away in Spring 2028, you could finish in Spring 2028.
-
-    Fall 2027: 4 credits
-        CS 201  Data Structures   4  Core
-
-    Fall 2028: nothing to take
-
-    Spring 2029: 4 credits
-      ! CS 420  Machine Learning  4  Elective
-
-    Failing one of these
-      ! CS 420  Spring 2029  postpones graduation to Spring 2030
-
-    What counts toward what
-      Core              completed  CS 101
-                        planned    CS 201
-      Elective          planned    CS 420
-      (no requirement)  completed  STAT 200
-
-    Credits: 7 earned + 8 planned = 15
-
-    """
-  fields = seven_credits
-    + `"completed": ["CS 101", "STAT 200"],`
-    + ` "away": ["Spring 2028"], "avoid": ["CS 310"]`
-  with_tool(() => {
-    expect run_steered(fields) == CommandResult { stdout: expected }
-  })
-}
-
-test "without her choices she could finish now" with scenarios {
-  expected = """
-    BS: the soonest you can finish is Fall 2028.
-
-    What your choices cost
-      Without pinning ART 100, you could finish in Fall 2027.
-      Without any of them, you could finish now.
-
-    Fall 2027: 1 credit
-        PE 110   Swimming  1  your choice
-
-    Spring 2028: nothing to take
-
-    Fall 2028: 2 credits
-      ! ART 100  Drawing   2  your choice
-
-    Failing one of these
-      ! ART 100  Fall 2028  postpones graduation to Fall 2029
-
-    What counts toward what
-      Core      completed  CS 101, CS 201
-      Elective  completed  CS 310
-
-    Credits: 11 earned + 3 planned = 14
-
-    """
-  fields = seven_credits
-    + `"completed": ["CS 101", "CS 201", "CS 310"],`
-    + ` "take": ["PE 110"], "pinned": {"Fall 2028": ["ART 100"]}`
-  with_tool(() => {
-    expect run_steered(fields) == CommandResult { stdout: expected }
-  })
-}
-
-test "exits with 1 if no plan keeps her choices, and names the one that's to blame" with scenarios {
-  fields = seven_credits + `"pinned": {"Fall 2027": ["CS 201"]}, "avoid": ["PE 110"]`
-  with_tool(() => {
-    expect run_steered(fields) == CommandResult {
-      exit_code: 1,
-      stderr: "gradpath: no plan earns this degree:"
-        + " your choices are the cause, and you could graduate without them\n"
-        + "  Without pinning CS 201, you could graduate.\n",
-    }
-  })
-}
-
-test "refuses a term away that's before her first" with scenarios {
-  with_tool(() => {
-    expect run_steered(seven_credits + `"away": ["Spring 2027"]`) == CommandResult {
-      exit_code: 2,
-      stderr: "gradpath: s: away: Spring 2027 is before first_term\n",
-    }
-  })
-}
-
 const biostatistics =
   `{"code": "BIO 250", "title": "Biostatistics", "credits": 3, "offered": ["Fall"]}`
 

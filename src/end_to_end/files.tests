@@ -63,3 +63,8 @@ pub fn gradpath(
   files = [json.encode(catalog), json.encode(degree), json.encode(student)]
   run_with_files(files.map(text => copy text.bytes), "{options} catalog degree student")
 }
+
+// How a run ends when its input is refused.
+pub fn refusal(message: Str) -> CommandResult {
+  CommandResult { exit_code: 2, stderr: "gradpath: {message}\n" }
+}

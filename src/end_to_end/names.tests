@@ -1,14 +1,10 @@
 // The slips in terms, tags and other names that are refused, and the look-alikes that aren't.
 import server/scenarios { CommandResult }
 import ./files {
-  Catalog, Condition, Course, Degree, Requirement, Student, fall_and_spring, gradpath,
+  Catalog, Condition, Course, Degree, Requirement, Student, fall_and_spring, gradpath, refusal,
 }
 
 with scenarios
-
-fn refusal(message: Str) -> CommandResult {
-  CommandResult { exit_code: 2, stderr: "gradpath: {message}\n" }
-}
 
 // Two courses in a row, which are offered in the `first` term and the `second`.
 fn sequence(terms: [Text], first: Str, second: Str) -> Catalog {
