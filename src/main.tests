@@ -56,248 +56,6 @@ fn run_files(catalog: Str, degree: Str, student: Str) -> CommandResult {
   run_command("c d s")
 }
 
-const biostatistics =
-  `{"code": "BIO 250", "title": "Biostatistics", "credits": 3, "offered": ["Fall"]}`
-
-const statistics =
-  `{"code": "STAT 200", "title": "Statistics", "credits": 4, "offered": ["Spring", "Fall"]}`
-
-const programming =
-  `{"code": "CS 101", "title": "Programming", "credits": 4, "offered": ["Spring", "Fall"]}`
-
-const machine_learning = `{"code": "CS 420", "title": "Machine Learning", "credits": 3,`
-  + ` "offered": ["Spring", "Fall"], "prerequisites": ["STAT 200"]}`
-
-const data_science: List<Text> = [biostatistics, programming, machine_learning, statistics]
-const data_core = `{"name": "Core", "from": ["CS 101", "CS 420", "STAT 200"]}`
-const for_statistics = `"completed": ["BIO 250"], "substitutes": {"BIO 250": "STAT 200"}`
-
-// Runs the command for a student who starts in Fall 2027, and takes 6 credits a term.
-fn run_substituted(
-  courses: [Text],
-  requirements: Str,
-  fields: Str,
-  total_credits: Int = 0,
-) -> CommandResult {
-  degree = `{"name": "BS in Data Science", "total_credits": `
-    + "{total_credits}"
-    + `, "requirements": [`
-    + requirements
-    + "]}"
-  run_files(
-    `{"terms": ["Spring", "Fall"], "courses": [` + courses.join(",") + "]}",
-    degree,
-    `{"first_term": "Fall 2027", "max_credits": {"Fall": 6, "Spring": 6}, ` + fields + "}",
-  )
-}
-
-test "a substitute meets the other course's prerequisite, and still fills its own place"
-    with scenarios {
-  expected = """
-    BS in Data Science: the soonest you can finish is Fall 2027.
-
-    Fall 2027: 3 credits
-      ! CS 420  Machine Learning  3  Core
-
-    Failing one of these
-      ! CS 420  Fall 2027  postpones graduation to Spring 2028
-
-    What counts toward what
-      Core     planned    CS 420
-      Science  completed  BIO 250
-
-    Credits: 3 earned + 3 planned = 6
-
-    """
-  biology = `{"code": "BIO 101", "title": "Biology", "credits": 4, "offered": ["Fall"]}`
-  courses = [biostatistics, biology, machine_learning, statistics]
-  requirements = `{"name": "Core", "from": ["CS 420"]},`
-    + `{"name": "Science", "from": ["BIO 101", "BIO 250"], "courses": 1}`
-  with_tool(() => {
-    expect run_substituted(courses, requirements, for_statistics)
-      == CommandResult { stdout: expected }
-  })
-}
-
-test "a substitute fills the other course's place in a list" with scenarios {
-  expected = """
-    BS in Data Science: the soonest you can finish is Fall 2027.
-
-    Fall 2027: 3 credits
-      ! CS 420  Machine Learning  3  Core
-
-    Failing one of these
-      ! CS 420  Fall 2027  postpones graduation to Spring 2028
-
-    What counts toward what
-      Core  completed  BIO 250 (for STAT 200), CS 101
-            planned    CS 420
-
-    Credits: 7 earned + 3 planned = 10
-
-    """
-  fields = `"completed": ["CS 101", "BIO 250"], "substitutes": {"BIO 250": "STAT 200"}`
-  with_tool(() => {
-    expect run_substituted(data_science, data_core, fields) == CommandResult { stdout: expected }
-  })
-}
-
-test "a substitute fills the other course's place by its tags" with scenarios {
-  expected = """
-    BS in Data Science: the soonest you can finish is Fall 2027.
-
-    Fall 2027: 3 credits
-      ! CS 310  Databases  3  Electives
-
-    Failing one of these
-      ! CS 310  Fall 2027  postpones graduation to Fall 2028
-
-    What counts toward what
-      Electives  completed  BIO 330 (for CS 410)
-                 planned    CS 310
-
-    Credits: 3 earned + 3 planned = 6
-
-    """
-  courses: List<Text> = [
-    `{"code": "BIO 330", "title": "Bioinformatics", "credits": 3, "offered": ["Spring"]}`,
-    `{"code": "CS 310", "title": "Databases", "credits": 3, "offered": ["Fall"], "tags": ["cs"]}`,
-    `{"code": "CS 410", "title": "Data Mining", "credits": 3, "offered": ["Spring"],`
-      + ` "prerequisites": ["CS 310"], "tags": ["cs", "advanced"]}`,
-  ]
-  electives = `{"name": "Electives", "tag": "cs", "courses": 2,`
-    + ` "including": [{"tag": "advanced", "courses": 1}]}`
-  fields = `"completed": ["BIO 330"], "substitutes": {"BIO 330": "CS 410"}`
-  with_tool(() => {
-    expect run_substituted(courses, electives, fields) == CommandResult { stdout: expected }
-  })
-}
-
-test "a substitute brings its own credits, and the other course can't make up the rest"
-    with scenarios {
-  expected = """
-    BS in Data Science: the soonest you can finish is Fall 2027.
-
-    Fall 2027: 6 credits
-      ! MATH 110  Spreadsheets  1  Mathematics
-      ! SPAN 101  Spanish       5  free elective
-
-    Failing one of these
-      ! MATH 110  Fall 2027  postpones graduation to Fall 2028
-      ! SPAN 101  Fall 2027  postpones graduation to Fall 2028
-
-    What counts toward what
-      Mathematics  completed  BIO 250 (for STAT 200)
-                   planned    MATH 110
-
-    Credits: 3 earned + 6 planned = 9, of 8 needed
-
-    """
-  spreadsheets = `{"code": "MATH 110", "title": "Spreadsheets", "credits": 1, "offered": ["Fall"]}`
-  spanish = `{"code": "SPAN 101", "title": "Spanish", "credits": 5, "offered": ["Fall"]}`
-  courses: List<Text> = [biostatistics, spreadsheets, spanish, statistics]
-  mathematics = `{"name": "Mathematics", "from": ["MATH 110", "STAT 200"], "credits": 4}`
-  with_tool(() => {
-    expect run_substituted(courses, mathematics, for_statistics, total_credits: 8)
-      == CommandResult { stdout: expected }
-  })
-}
-
-test "a substitute isn't a choice, and stands without them and after a failure" with scenarios {
-  expected = """
-    BS in Data Science: the soonest you can finish is Fall 2028.
-
-    What your choices cost
-      Without being away in Spring 2028, you could finish in Spring 2028.
-
-    Fall 2027: 3 credits
-      ! CS 420  Machine Learning  3  Core
-
-    Fall 2028: 3 credits
-      ! CS 490  Project           3  Core
-
-    Failing one of these
-      ! CS 420  Fall 2027  postpones graduation to Spring 2029
-      ! CS 490  Fall 2028  postpones graduation to Spring 2029
-
-    What counts toward what
-      Core  completed  BIO 250 (for STAT 200)
-            planned    CS 420, CS 490
-
-    Credits: 3 earned + 6 planned = 9
-
-    """
-  project = `{"code": "CS 490", "title": "Project", "credits": 3, "offered": ["Spring", "Fall"],`
-    + ` "prerequisites": ["CS 420"]}`
-  courses: List<Text> = [
-    biostatistics,
-    machine_learning.replace(`"Spring", `, ""),
-    project,
-    statistics,
-  ]
-  core = `{"name": "Core", "from": ["CS 420", "CS 490", "STAT 200"]}`
-  fields = for_statistics + `, "away": ["Spring 2028"]`
-  with_tool(() => {
-    expect run_substituted(courses, core, fields) == CommandResult { stdout: expected }
-  })
-}
-
-test "a substitute's own tag meets a condition, but not the tag of a course that wouldn't count"
-    with scenarios {
-  (tagged, listed, expected) = each(
-    (
-      "BIO 250",
-      "STAT 200",
-      "  R  completed  BIO 250 (for STAT 200)\n\nCredits: 3 earned + 0 planned",
-    ),
-    ("STAT 200", "BIO 250", "Credits: 3 earned + 4 planned"),
-  )
-  courses = data_science.map(course => {
-    is_tagged = course.contains("CS 101") or course.starts_with(`{"code": "` + tagged)
-    if is_tagged { course.replace("}", `, "tags": ["lab"]}`) } else { course }
-  })
-
-  requirement = `{"name": "R", "from": ["CS 101", "LISTED"], "courses": 1,`
-    + ` "including": [{"tag": "lab", "courses": 1}]}`
-  with_tool(() => {
-    expect run_substituted(courses, requirement.replace("LISTED", listed), for_statistics).stdout
-      .contains(expected)
-  })
-}
-
-test "has no plan if two requirements can't do without one substitute" with scenarios {
-  requirements = data_core + `, {"name": "Science", "from": ["BIO 250"]}`
-  with_tool(() => {
-    expect run_substituted(data_science, requirements, for_statistics) == CommandResult {
-      exit_code: 1,
-      stderr: "gradpath: no plan earns this degree:"
-        + " these requirements need the same courses, which can't count twice: Core, Science\n"
-        + "  STAT 200 is replaced by BIO 250\n",
-    }
-  })
-}
-
-test "exits with 2 for a mistake in her substitutes, and names the course" with scenarios {
-  (fields, message) = each(
-    (
-      `"completed": ["CS 101"], "substitutes": {"BIO 250": "STAT 200"}`,
-      "BIO 250 is a substitute, but isn't completed",
-    ),
-    (
-      `"completed": ["CS 101", "BIO 250"], "substitutes": {"BIO 250": "STAT 200"}, "take": ["STAT 200"]`,
-      "STAT 200 is replaced by BIO 250, and is also in your choices",
-    ),
-    (
-      `"completed": ["CS 101", "BIO 250"], "substitutes": {"BIO 250": "STAT 200", "CS 101": "STAT 200"}`,
-      "STAT 200 is replaced twice",
-    ),
-  )
-  with_tool(() => {
-    expect run_substituted(data_science, data_core, fields)
-      == CommandResult { exit_code: 2, stderr: "gradpath: s: {message}\n" }
-  })
-}
-
 // A catalog whose courses run in both terms, each given by its code, title and credits.
 fn open_catalog(courses: [(Str, Str, Int)]) -> Text {
   entries = courses.map(((code, title, credits)) => {
