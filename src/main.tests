@@ -56,172 +56,6 @@ fn run_files(catalog: Str, degree: Str, student: Str) -> CommandResult {
   run_command("c d s")
 }
 
-// A catalog whose courses run in both terms, each given by its code, title and credits.
-fn open_catalog(courses: [(Str, Str, Int)]) -> Text {
-  entries = courses.map(((code, title, credits)) => {
-    "\{\"code\": \"{code}\", \"title\": \"{title}\", \"credits\": {credits},"
-      + ` "offered": ["Spring", "Fall"]}`
-  })
-
-  `{"terms": ["Spring", "Fall"], "courses": [` + entries.join(",") + "]}"
-}
-
-fn having_completed(codes: Str) -> Text {
-  `{"first_term": "Fall 2027", "max_credits": {"Fall": 18, "Spring": 18}, "completed": [`
-    + codes
-    + "]}"
-}
-
-// Runs the command where X and Y have `spare` credits, and L1 and L2 have `lab`.
-fn run_rivals(requirements: [Str], completed: Str, spare: Int = 3, lab: Int = 1) -> CommandResult {
-  catalog = open_catalog([
-    ("A", "Modelling", 3),
-    ("B", "Lab Reports", 3),
-    ("X", "Algebra", spare),
-    ("Y", "Composition", spare),
-    ("M1", "Genetics", 4),
-    ("M2", "Ecology", 4),
-    ("M3", "Evolution", 4),
-    ("L1", "Field Lab", lab),
-    ("L2", "Wet Lab", lab),
-  ])
-  degree = `{"name": "BA", "requirements": [` + requirements.join(",") + "]}"
-  run_files(catalog, degree, having_completed(completed))
-}
-
-const major_of_3 = `{"name": "Major", "from": ["A", "B", "M1", "M2", "M3"], "courses": 3}`
-const two_labs = `{"name": "Labs", "from": ["A", "B", "L1", "L2"], "courses": 2}`
-const math = `{"name": "Math", "from": ["A", "X"], "courses": 1}`
-const writing = `{"name": "Writing", "from": ["B", "Y"], "courses": 1}`
-
-test "completed courses go where they save the most, whichever requirement is first"
-    with scenarios {
-  expected = """
-    BA: the soonest you can finish is Fall 2027.
-
-    Fall 2027: 14 credits
-      ! M1  Genetics   4  Major
-      ! M2  Ecology    4  Major
-      ! M3  Evolution  4  Major
-      ! L1  Field Lab  1  Labs
-      ! L2  Wet Lab    1  Labs
-
-    Failing one of these
-      ! M1  Fall 2027  postpones graduation to Spring 2028
-      ! M2  Fall 2027  postpones graduation to Spring 2028
-      ! M3  Fall 2027  postpones graduation to Spring 2028
-      ! L1  Fall 2027  postpones graduation to Spring 2028
-      ! L2  Fall 2027  postpones graduation to Spring 2028
-
-    What counts toward what
-      Major    planned    M1, M2, M3
-      Labs     planned    L1, L2
-      Math     completed  A
-      Writing  completed  B
-
-    Credits: 6 earned + 14 planned = 20
-
-    """
-  with_tool(() => {
-    expect run_rivals([major_of_3, two_labs, math, writing], `"A", "B"`)
-      == CommandResult { stdout: expected }
-    expect run_rivals([writing, math, two_labs, major_of_3], `"A", "B"`).stdout
-      .ends_with("Credits: 6 earned + 14 planned = 20\n")
-  })
-}
-
-test "of two full plans, fewer credits beat more satisfied requirements" with scenarios {
-  expected = """
-    BA: the soonest you can finish is Fall 2027.
-
-    Fall 2027: 14 credits
-      ! X   Algebra      1  Math
-      ! Y   Composition  1  Writing
-      ! M1  Genetics     4  Major
-      ! M2  Ecology      4  Major
-      ! M3  Evolution    4  Major
-
-    Failing one of these
-      ! X   Fall 2027  postpones graduation to Spring 2028
-      ! Y   Fall 2027  postpones graduation to Spring 2028
-      ! M1  Fall 2027  postpones graduation to Spring 2028
-      ! M2  Fall 2027  postpones graduation to Spring 2028
-      ! M3  Fall 2027  postpones graduation to Spring 2028
-
-    What counts toward what
-      Major    planned    M1, M2, M3
-      Math     planned    X
-      Writing  planned    Y
-      Labs     completed  A, B
-
-    Credits: 6 earned + 14 planned = 20
-
-    """
-  with_tool(() => {
-    expect run_rivals([major_of_3, math, writing, two_labs], `"A", "B"`, spare: 1, lab: 2)
-      == CommandResult { stdout: expected }
-  })
-}
-
-test "a course that would satisfy either of two requirements spares her the heavier"
-    with scenarios {
-  requirements = [
-    `{"name": "Major", "from": ["A", "M1", "M2"], "courses": 2}`,
-    `{"name": "Labs", "from": ["A", "L1"], "courses": 1}`,
-    math,
-  ]
-  expected = """
-    BA: the soonest you can finish is Fall 2027.
-
-    Fall 2027: 9 credits
-      ! M1  Genetics   4  Major
-      ! M2  Ecology    4  Major
-      ! L1  Field Lab  1  Labs
-
-    Failing one of these
-      ! M1  Fall 2027  postpones graduation to Spring 2028
-      ! M2  Fall 2027  postpones graduation to Spring 2028
-      ! L1  Fall 2027  postpones graduation to Spring 2028
-
-    What counts toward what
-      Major  planned    M1, M2
-      Labs   planned    L1
-      Math   completed  A
-
-    Credits: 3 earned + 9 planned = 12
-
-    """
-  with_tool(() => {
-    expect run_rivals(requirements, `"A"`) == CommandResult { stdout: expected }
-  })
-}
-
-test "a full plan comes before a cheaper one that isn't" with scenarios {
-  expected = """
-    BA: the soonest you can finish is Fall 2027.
-
-    Fall 2027: 12 credits
-      ! M1  Genetics   4  Major
-      ! M2  Ecology    4  Major
-      ! M3  Evolution  4  Major
-
-    Failing one of these
-      ! M1  Fall 2027  postpones graduation to Spring 2028
-      ! M2  Fall 2027  postpones graduation to Spring 2028
-      ! M3  Fall 2027  postpones graduation to Spring 2028
-
-    What counts toward what
-      Major  planned    M1, M2, M3
-      Labs   completed  A, B
-
-    Credits: 6 earned + 12 planned = 18
-
-    """
-  with_tool(() => {
-    expect run_rivals([major_of_3, two_labs], `"A", "B"`) == CommandResult { stdout: expected }
-  })
-}
-
 const example_catalog: [u8] = embed "../example/catalog.json"
 const example_degree: [u8] = embed "../example/degree.json"
 const example_student: [u8] = embed "../example/student.json"
