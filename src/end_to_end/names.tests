@@ -193,3 +193,25 @@ test "accepts a non-joiner inside a Persian tag, and a soft hyphen in a title" {
   degree = Degree { requirements: [Requirement { name: "R", tag, courses: 2 }] }
   expect gradpath(tagged(tag, tag), degree, passed_a) == CommandResult { stdout: expected }
 }
+
+const drawing_and_composition = Catalog {
+  courses: [
+    Course { code: "ART 100", title: "Drawing", credits: 2 },
+    Course { code: "ENG 101", title: "Composition", credits: 3 },
+  ],
+}
+
+const writing = Degree { requirements: [Requirement { name: "Writing", from: ["ENG 101"] }] }
+
+test "names the word of a date that has an invisible character" {
+  student = Student { pinned: Map.of_pairs([("Spring\u{2060} 2028", ["ART 100"])]) }
+  expect gradpath(drawing_and_composition, writing, student)
+    == refusal("student: pinned: \"Spring\u{2060}\" has the invisible character U+2060")
+}
+
+test "takes a leading zero in the year of her first term, but in no other date" {
+  student = Student { first_term: "Fall 02027", away: ["Fall 02028"] }
+  expect gradpath(drawing_and_composition, writing, student) == refusal(
+    `student: away: "Fall 02028" isn't one of the catalog's terms and a year, such as "Fall 2027"`
+  )
+}

@@ -221,6 +221,45 @@ test "a substitute's own tag meets a condition, but not the tag of a course that
   expect gradpath(catalog, data_science([requirement]), biologist).stdout.contains(expected)
 }
 
+test "a substitute doesn't inherit the other course's right to count twice" {
+  expected = """
+    BS: the soonest you can finish is Spring 2028.
+
+    Fall 2027: nothing to take
+
+    Spring 2028: 3 credits
+      ! MATH 150  Short Calculus  3  Quantitative
+
+    Failing one of these
+      ! MATH 150  Spring 2028  postpones graduation to Spring 2029
+
+    What counts toward what
+      Core          completed  BIO 250 (for STAT 200)
+      Quantitative  planned    MATH 150
+
+    Credits: 3 earned + 3 planned = 6
+
+    """
+  catalog = Catalog {
+    courses: [
+      biostatistics,
+      Course { code: "MATH 150", title: "Short Calculus", credits: 3, offered: ["Spring"] },
+      Course { ..statistics, also_counts_toward: ["Quantitative"] },
+    ],
+  }
+
+  degree = Degree {
+    name: "BS",
+    requirements: [
+      Requirement { name: "Core", from: ["STAT 200"] },
+      Requirement { name: "Quantitative", from: ["STAT 200", "MATH 150"], courses: 1 },
+    ],
+  }
+
+  student = Student { ..biologist, max_credits: fall_and_spring(15) }
+  expect gradpath(catalog, degree, student) == CommandResult { stdout: expected }
+}
+
 test "has no plan if two requirements can't do without one substitute" {
   degree = data_science([data_core, Requirement { name: "Science", from: ["BIO 250"] }])
   expect gradpath(data_catalog, degree, biologist) == CommandResult {
