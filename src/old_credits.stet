@@ -141,9 +141,15 @@ fn trimmed(problem: Problem, counted: Counted, requirement: Int) -> List<CourseI
   kept
 }
 
+// No completed course is left to reassign, either by `moves`, which the report words for her, or by
+// the spec's own rule.
+pub spec fn has_no_move_left(problem: Problem, counted: Counted) -> Bool {
+  (every move in moves(problem, counted) { not move.is_harmless(problem, counted) })
+    and rules.leaves_nothing_to_reassign(problem, counted)
+}
+
 pub fn reassigned(problem: Problem, take counted: Counted) -> Counted {
-  claim every move in moves(problem, result) { not move.is_harmless(problem, result) }
-  claim rules.leaves_nothing_to_reassign(problem, result)
+  claim has_no_move_left(problem, result)
 
   // What one requirement lets go may help an earlier one, in the next round.
   loop {

@@ -109,11 +109,7 @@ spec fn rules_out_rivals(problem: Problem, plan: Plan, other: Plan, effort: Effo
 pub fn refined(problem: Problem, plan: Plan, effort: Effort) -> Refined {
   claim result.plan.is_valid(problem)
   claim result.plan.terms.size <= plan.terms.size
-  claim every move in old_credits.moves(problem, result.plan.counted) {
-    not move.is_harmless(problem, result.plan.counted)
-  }
-
-  claim rules.leaves_nothing_to_reassign(problem, result.plan.counted)
+  claim old_credits.has_no_move_left(problem, result.plan.counted)
 
   // Completed courses leave a requirement unsatisfied only if a whole search found no other way to
   // count them, or else she's told.
@@ -333,11 +329,7 @@ fn check_satisfies(problem: Problem, plan: Plan, requirements: [Int]) {
 // Asks for a plan with fewer credits until there's none, or the search gives up.
 fn lightest(problem: Problem, plan: Plan, by_old_credits: [Int], effort: Effort) -> Lightest {
   claim result.plan.terms.size <= plan.terms.size
-  claim every move in old_credits.moves(problem, result.plan.counted) {
-    not move.is_harmless(problem, result.plan.counted)
-  }
-
-  claim rules.leaves_nothing_to_reassign(problem, result.plan.counted)
+  claim old_credits.has_no_move_left(problem, result.plan.counted)
   claim satisfies_all(problem, result.plan, by_old_credits)
   claim result.may_be_lighter
     or find_lighter(problem, result.plan, by_old_credits, effort).outcome is :impossible
@@ -356,11 +348,7 @@ fn lightest(problem: Problem, plan: Plan, by_old_credits: [Int], effort: Effort)
 // Reassigns completed courses, and does without the planned ones that then serve no purpose.
 fn tidied(problem: Problem, plan: Plan) -> Plan {
   claim result.terms.size <= plan.terms.size
-  claim every move in old_credits.moves(problem, result.counted) {
-    not move.is_harmless(problem, result.counted)
-  }
-
-  claim rules.leaves_nothing_to_reassign(problem, result.counted)
+  claim old_credits.has_no_move_left(problem, result.counted)
 
   counted = old_credits.reassigned(problem, plan.counted)
   Plan { terms: compacted(problem, Plan { terms: plan.terms, counted }).terms, counted }
