@@ -179,6 +179,14 @@ pub spec fn is_satisfied(problem: Problem, requirement: Int, ids: [CourseId]) ->
   meets(problem, requirement, ids.filter(id => problem.student.completed.has(id)))
 }
 
+pub spec fn is_satisfied_in(problem: Problem, plan: Plan, index: Int) -> Bool {
+  plan.counted.get(index) is some(ids) and is_satisfied(problem, index, ids)
+}
+
+pub spec fn satisfies_all(problem: Problem, plan: Plan, requirements: [Int]) -> Bool {
+  every index in requirements { is_satisfied_in(problem, plan, index) }
+}
+
 // What's left of the courses that count toward `other`, once `id` is reassigned to `to`.
 pub spec fn left_after(
   problem: Problem,
