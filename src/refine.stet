@@ -53,8 +53,8 @@ pub fn refined(problem: Problem, plan: Plan, effort: Effort) -> Refined {
   claim result.may_be_lighter
     or any other: Plan { rules_out_rivals(problem, result.plan, other, effort) }
 
-  first = lightest(problem, plan, [], effort)
-  var best = filled(problem, first, effort)
+  first = lightened(problem, plan, [], effort)
+  var best = made_full(problem, first, effort)
 
   // There can be very many ways to be full, so the searches among them share one allowance too.
   var budget = effort.left
@@ -64,7 +64,8 @@ pub fn refined(problem: Problem, plan: Plan, effort: Effort) -> Refined {
     if best.may_be_lighter { return best }
 
     // The first search let in every plan, full or not.
-    if not first.may_be_lighter and credits(problem, best.plan) <= credits(problem, first.plan) {
+    if not first.may_be_lighter
+        and new_credits(problem, best.plan) <= new_credits(problem, first.plan) {
       prove find_lighter(problem, first.plan, [], effort).outcome is :impossible
       prove every way: List<Int> { has_none_lighter(problem, first.plan, way, effort) }
       prove rules_out_rivals(problem, best.plan, first.plan, effort)
@@ -72,7 +73,7 @@ pub fn refined(problem: Problem, plan: Plan, effort: Effort) -> Refined {
     }
 
     match find_rival(problem, best.plan, best.plan, [], satisfiable(problem), effort, edit budget) {
-      :found(rival) => best = filled(problem, lightest_alike(problem, rival, effort), effort)
+      :found(rival) => best = made_full(problem, lightened_alike(problem, rival, effort), effort)
       :impossible => {
         prove rules_out_rivals(problem, best.plan, best.plan, effort)
         return best

@@ -106,7 +106,7 @@ test "when its searches give up, it owns up if the model has a plan with fewer c
   expect missed > 0
 }
 
-fn new_credits(problem: Problem, plan: Plan) -> Int {
+fn model_credits(problem: Problem, plan: Plan) -> Int {
   model.hundredths(problem, model.mask_of(plan.courses()))
 }
 
@@ -118,13 +118,13 @@ test "in the model, no full plan has fewer new credits, however the requirements
   set_time_limit(120s)
   for problem in contested_problems() + model.random_problems(1000) {
     plan = best_plan(problem) catch :impossible { continue }
-    expect new_credits(problem, plan) == model.fewest_when_full(problem, plan.terms.size)
+    expect model_credits(problem, plan) == model.fewest_when_full(problem, plan.terms.size)
 
     var reversed = copy problem
     reversed.degree.requirements.reverse()
     other = best_plan(reversed)
     expect other.terms.size == plan.terms.size
-      and new_credits(problem, other) == new_credits(problem, plan)
+      and model_credits(problem, other) == model_credits(problem, plan)
   }
 }
 
@@ -136,7 +136,7 @@ test "when its searches give up, it owns up if the model has a full plan with fe
     first = find_soonest(problem, 0, ample).plan catch :impossible { continue }
     Refined { plan, may_be_lighter, .. } = refined(problem, first, effort)
     fewest = model.fewest_when_full(problem, plan.terms.size) else panic("some plan is full")
-    if fewest < new_credits(problem, plan) {
+    if fewest < model_credits(problem, plan) {
       expect may_be_lighter
       missed += 1
     }

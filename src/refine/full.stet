@@ -30,18 +30,19 @@ fn goal_to_satisfy(problem: Problem, plan: Plan, requirement: Int) -> Goal {
   Goal { term_count: plan.terms.size, by_old_credits: satisfied + [requirement] }
 }
 
-data Review { better: Plan? = none, unsettled: List<Int> = [], work: Int = 0 }
+// The fuller plan that was found, or else the requirements whose searches gave up.
+data Fuller { plan: Plan? = none, unsettled: List<Int> = [], work: Int = 0 }
 
 // Looks for a plan as short in which completed courses satisfy any one more requirement.
-fn review(problem: Problem, plan: Plan, effort: Effort) -> Review {
-  claim if result.better is some(found) { found.terms.size <= plan.terms.size }
-  claim if result.better is not none {
+fn find_fuller(problem: Problem, plan: Plan, effort: Effort) -> Fuller {
+  claim if result.plan is some(found) { found.terms.size <= plan.terms.size }
+  claim if result.plan is not none {
     every way: List<Int> {
       if satisfies_all(problem, plan, way) { is_outdone(problem, plan.terms.size, way) }
     }
   }
 
-  claim if result.better is none {
+  claim if result.plan is none {
     every to, ids in plan.counted {
       if not rules.is_satisfied(problem, to, ids) and not result.unsettled.has(to) {
         find_plan(problem, goal_to_satisfy(problem, plan, to), effort) is :impossible
@@ -58,31 +59,31 @@ fn review(problem: Problem, plan: Plan, effort: Effort) -> Review {
     match tried.outcome {
       :found(found) => {
         check_satisfies(problem, found, goal.by_old_credits)
-        return Review { better: found, work }
+        return Fuller { plan: found, work }
       }
       :impossible => {}
       :gave_up => unsettled.push(to)
     }
   }
 
-  Review { unsettled, work }
+  Fuller { unsettled, work }
 }
 
-// Makes a plan full. A move that would leave its old requirement short may still work with other
-// courses, so this plans afresh for each requirement that old credits might satisfy.
-fn filled(problem: Problem, first: Refined, effort: Effort) -> Refined {
+// A move that would leave its old requirement short may still work with other courses, so this
+// plans afresh for each requirement that old credits might satisfy.
+fn made_full(problem: Problem, first: Refined, effort: Effort) -> Refined {
   claim result.plan.terms.size <= first.plan.terms.size
 
   var best = copy first
 
   // Each plan that's found here satisfies one more requirement, so this ends.
   loop {
-    Review { better, unsettled, .. } = review(problem, best.plan, effort)
-    found = better else {
+    fuller = find_fuller(problem, best.plan, effort)
+    found = fuller.plan else {
       if not best.plan.is_valid(problem) { panic("tidying a plan broke a rule") }
-      return Refined { ..best, unsettled }
+      return Refined { ..best, unsettled: fuller.unsettled }
     }
 
-    best = lightest_alike(problem, found, effort)
+    best = lightened_alike(problem, found, effort)
   }
 }

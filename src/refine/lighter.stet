@@ -1,7 +1,7 @@
 // Saves credits: it looks for a plan as short that has fewer new ones.
 part of refine
 
-fn credits(problem: Problem, plan: Plan) -> CreditTotal {
+fn new_credits(problem: Problem, plan: Plan) -> CreditTotal {
   claim result.units == rules.hundredths(problem.catalog, plan.terms.flatten())
 
   problem.catalog.credits_of(plan.courses())
@@ -22,7 +22,7 @@ fn find_lighter(problem: Problem, plan: Plan, by_old_credits: [Int], effort: Eff
   goal = Goal {
     term_count: plan.terms.size,
     by_old_credits: by_old_credits.list(),
-    max_credits: problem.catalog.credits_of(plan.courses()) - 0.01,
+    max_credits: new_credits(problem, plan) - 0.01,
   }
 
   attempt(problem, goal, Effort { left: effort.left / 4 })
@@ -52,7 +52,7 @@ fn tidied(problem: Problem, plan: Plan) -> Plan {
 }
 
 // Asks for a plan with fewer credits until there's none, or the search gives up.
-fn lightest(problem: Problem, plan: Plan, by_old_credits: [Int], effort: Effort) -> Refined {
+fn lightened(problem: Problem, plan: Plan, by_old_credits: [Int], effort: Effort) -> Refined {
   claim result.plan.terms.size <= plan.terms.size
   claim old_credits.has_no_move_left(problem, result.plan.counted)
   claim satisfies_all(problem, result.plan, by_old_credits)
@@ -70,6 +70,7 @@ fn lightest(problem: Problem, plan: Plan, by_old_credits: [Int], effort: Effort)
   }
 }
 
-fn lightest_alike(problem: Problem, plan: Plan, effort: Effort) -> Refined {
-  lightest(problem, plan, old_credits.satisfied(problem, plan.counted), effort)
+// Lightens a plan, and keeps satisfied each requirement that its completed courses satisfy.
+fn lightened_alike(problem: Problem, plan: Plan, effort: Effort) -> Refined {
+  lightened(problem, plan, old_credits.satisfied(problem, plan.counted), effort)
 }

@@ -29,7 +29,7 @@ spec fn is_no_rival(problem: Problem, plan: Plan, requirements: [Int], effort: E
 // full plan whose completed courses satisfy a requirement that `plan`'s don't.
 spec fn rules_out_rivals(problem: Problem, plan: Plan, other: Plan, effort: Effort) -> Bool {
   other.terms.size >= plan.terms.size
-    and credits(problem, other) >= credits(problem, plan)
+    and new_credits(problem, other) >= new_credits(problem, plan)
     and every way: List<Int> {
       if (every index in way { is_satisfiable(problem, index) })
           and not satisfies_all(problem, plan, way) {
@@ -95,10 +95,10 @@ fn find_rival(
     // This happens only if her date was in doubt, and the date comes first.
     if lighter.terms.size < best.terms.size { return :found(lighter) }
     check_satisfies(problem, lighter, wanted)
-    verdict = review(problem, lighter, effort)
-    budget -= verdict.work
-    if verdict.better is none {
-      return if verdict.unsettled.is_empty() { :found(lighter) } else { :gave_up }
+    fuller = find_fuller(problem, lighter, effort)
+    budget -= fuller.work
+    if fuller.plan is none {
+      return if fuller.unsettled.is_empty() { :found(lighter) } else { :gave_up }
     }
 
     outcome = find_rival(problem, best, lighter, wanted, untried, effort, edit budget)
