@@ -72,12 +72,9 @@ pub fn refined(problem: Problem, plan: Plan, effort: Effort) -> Refined {
       return best
     }
 
-    match find_rival(problem, best.plan, best.plan, [], satisfiable(problem), effort, edit budget) {
+    match find_rival(problem, best.plan, effort, edit budget) {
       :found(rival) => best = made_full(problem, lightened_alike(problem, rival, effort), effort)
-      :impossible => {
-        prove rules_out_rivals(problem, best.plan, best.plan, effort)
-        return best
-      }
+      :impossible => return best
       :gave_up => return Refined { ..best, may_be_lighter: true }
     }
   }

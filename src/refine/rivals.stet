@@ -38,34 +38,36 @@ spec fn rules_out_rivals(problem: Problem, plan: Plan, other: Plan, effort: Effo
     }
 }
 
-spec fn lies_between(required: [Int], way: [Int], open: [Int]) -> Bool {
-  (every index in required { way.has(index) })
-    and every index in way { required.has(index) or open.has(index) }
+// Some of the ways to be full: those that have all of the `required` requirements, and no others
+// but `open` ones. No rival among them satisfies only requirements that `beaten` does.
+data Branch { required: [Int], open: [Int], beaten: read Plan }
+
+// The way is in the branch, and has one of the `wanted` requirements that `beaten` doesn't satisfy.
+spec fn Branch.has(self, problem: Problem, way: [Int], wanted: [Int]) -> Bool {
+  (every index in @required { way.has(index) })
+    and (every index in way { @required.has(index) or @open.has(index) })
+    and any index in wanted {
+      way.has(index) and not is_satisfied_in(problem, @beaten, index)
+    }
 }
 
-// Looks for a full plan with fewer credits than `best`. Its completed courses satisfy the
-// `required` requirements, and no others but `open` ones. No such plan satisfies only ones that
-// `beaten` does, so this asks for each of the rest in turn.
-fn find_rival(
+// Asks in turn for each open requirement that the branch's beaten plan doesn't satisfy. A lighter
+// plan that turns out not to be full begins a smaller branch.
+fn find_rival_in(
   problem: Problem,
   best: Plan,
-  beaten: Plan,
-  required: [Int],
-  open: [Int],
+  branch: Branch,
   effort: Effort,
   edit budget: Int,
 ) -> Outcome {
   claim if result is :found(plan) { plan.terms.size <= best.terms.size }
   claim if result is :impossible {
     every way: List<Int> {
-      if lies_between(required, way, open) and any index in open {
-        way.has(index) and not is_satisfied_in(problem, beaten, index)
-      } {
-        is_no_rival(problem, best, way, effort)
-      }
+      if branch.has(problem, way, branch.open) { is_no_rival(problem, best, way, effort) }
     }
   }
 
+  Branch { required, open, beaten } = branch
   var untried = open.list()
   for at, index in open {
     invariant every other in open {
@@ -73,11 +75,7 @@ fn find_rival(
     }
 
     invariant every way: List<Int> {
-      if lies_between(required, way, open) and any done in open[..at] {
-        way.has(done) and not is_satisfied_in(problem, beaten, done)
-      } {
-        is_no_rival(problem, best, way, effort)
-      }
+      if branch.has(problem, way, open[..at]) { is_no_rival(problem, best, way, effort) }
     }
 
     if old_credits.is_satisfied(problem, index, beaten.counted[index]) { continue }
@@ -101,9 +99,20 @@ fn find_rival(
       return if fuller.unsettled.is_empty() { :found(lighter) } else { :gave_up }
     }
 
-    outcome = find_rival(problem, best, lighter, wanted, untried, effort, edit budget)
+    smaller = Branch { required: wanted, open: untried, beaten: lighter }
+    outcome = find_rival_in(problem, best, smaller, effort, edit budget)
     if outcome is not :impossible { return outcome }
   }
 
   :impossible
+}
+
+// Looks for a rival that satisfies some requirement that `best` doesn't. That's the only kind left
+// once `best` is full, and has been lightened.
+fn find_rival(problem: Problem, best: Plan, effort: Effort, edit budget: Int) -> Outcome {
+  claim if result is :found(plan) { plan.terms.size <= best.terms.size }
+  claim if result is :impossible { rules_out_rivals(problem, best, best, effort) }
+
+  every_way = Branch { required: [], open: satisfiable(problem), beaten: best }
+  find_rival_in(problem, best, every_way, effort, edit budget)
 }
