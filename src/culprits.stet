@@ -60,7 +60,7 @@ pub fn sift(problem: Problem, group: [Choice], term_count: Size?, effort: Effort
   }
 
   claim before attempt(_, goal, given) {
-    goal.max_credits is none and given.left == allowance(goal, effort.left)
+    goal.max_credits is none and given == allowance(goal, effort)
   }
 
   claim result.may_be_more or every choice in group {

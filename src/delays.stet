@@ -58,7 +58,7 @@ pub fn find_delays(problem: Problem, term_count: Size, effort: Effort) -> Delays
   }
 
   claim before attempt(_, goal, given) {
-    goal.max_credits is none and given.left == allowance(goal, effort.left)
+    goal.max_credits is none and given == allowance(goal, effort)
   }
 
   choices = problem.student.choices.keys()

@@ -44,7 +44,7 @@ test "when its searches give up, each date can be met, and it owns up to what it
   for seed in 0..6000 {
     problem = model.random_problem(seed, :steered)
     term_count = soonest_without(problem, []) else continue
-    delays = find_delays(problem, term_count, Effort { left: 0 })
+    delays = find_delays(problem, term_count, Effort(0))
     if Delays { ..delays, may_be_more: false } != model_delays(problem, term_count) {
       expect delays.may_be_more
       missed += 1

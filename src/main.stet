@@ -2,7 +2,7 @@
 import cli
 import io
 import ./delays { find_delays }
-import ./effort { Effort }
+import ./effort { Effort, base_effort }
 import ./input
 import ./obstacle
 import ./problem { Problem }
@@ -27,9 +27,6 @@ Options is cli.Cli {
   catalog as "CATALOG", degree as "DEGREE", student as "STUDENT"
 }
 
-// The dead ends that each search may meet, at the lowest level.
-const base_effort = 500_000
-
 table Trouble | exit_code: u8 {
   no_plan     | 1
   bad_input   | 2
@@ -48,7 +45,7 @@ fn load<T: Owned>(file: cli.File, parse: fn(Str) -> T fails input.InvalidInput) 
 
 // Returns the fewest terms that any plan could have, and her plan.
 fn plan_for(problem: Problem, effort: Effort) -> (Size, refine.Refined) {
-  claim before search.attempt(_, goal, given) { given.left == search.allowance(goal, effort.left) }
+  claim before search.attempt(_, goal, given) { given == search.allowance(goal, effort) }
 
   found = soonest.find_soonest(problem, 0, effort) catch reason {
     fail match reason {
@@ -73,15 +70,15 @@ fn plan_for(problem: Problem, effort: Effort) -> (Size, refine.Refined) {
 fn run(options: Options) {
   // Each step gets the effort that she asked for, and claims to give its searches their shares.
   spec asked = base_effort * options.effort
-  claim before plan_for(_, given) { given.left == asked }
-  claim before risk.find_risks(_, _, given) { given.left == asked }
-  claim before find_delays(_, _, given) { given.left == asked }
+  claim before plan_for(_, given) { given == asked }
+  claim before risk.find_risks(_, _, given) { given == asked }
+  claim before find_delays(_, _, given) { given == asked }
 
   catalog = load(options.catalog, text => input.read_catalog(text))
   degree = load(options.degree, text => input.read_degree(text, catalog))
   student = load(options.student, text => input.read_student(text, catalog))
   problem = with_substitutes(Problem { catalog, degree, student })
-  effort = Effort { left: base_effort * options.effort }
+  effort = base_effort * options.effort
 
   (min_terms, refine.Refined { plan, unsettled, may_be_lighter }) = plan_for(problem, effort)
   risks = risk.find_risks(problem, plan, effort)

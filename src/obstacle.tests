@@ -86,7 +86,7 @@ fn can_graduate_without(problem: Problem, dropped: [Choice]) -> Bool {
 }
 
 test "blames the same choices as the model, or else owns up" {
-  effort = each(ample, Effort { left: 0 })
+  effort = each(ample, Effort(0))
   var blamed = 0
   for seed in 0..3000 {
     problem = model.random_problem(seed, :steered)

@@ -57,7 +57,7 @@ pub fn refined(problem: Problem, plan: Plan, effort: Effort) -> Refined {
   var best = made_full(problem, first, effort)
 
   // There can be very many ways to be full, so the searches among them share one allowance too.
-  var budget = effort.left
+  var shared_effort = effort
   loop {
     invariant best.plan.terms.size <= first.plan.terms.size
 
@@ -72,7 +72,7 @@ pub fn refined(problem: Problem, plan: Plan, effort: Effort) -> Refined {
       return best
     }
 
-    match find_rival(problem, best.plan, effort, edit budget) {
+    match find_rival(problem, best.plan, effort, edit shared_effort) {
       :found(rival) => best = made_full(problem, lightened_alike(problem, rival, effort), effort)
       :impossible => return best
       :gave_up => return Refined { ..best, may_be_lighter: true }

@@ -42,7 +42,7 @@ test "owns up to a move that it gave up on, when the other half of the requireme
   problem = problem_of(courses, requirements, completed: [0, 1], max_credits: 10)
   plan = Plan { terms: [[2, 4, 6], [5, 7, 8]], counted: [[1, 4, 5, 6, 7, 8], [0, 2]] }
   expect refined(problem, plan, ample).plan.counted[1].sorted() == [0, 1]
-  expect refined(problem, plan, Effort { left: 0 }).unsettled == [1]
+  expect refined(problem, plan, Effort(0)).unsettled == [1]
 }
 
 test "in the model, no plan as short satisfies another requirement, or the same ones for fewer credits" {
@@ -64,7 +64,7 @@ test "in the model, no plan as short satisfies another requirement, or the same 
 }
 
 test "when its searches give up, it owns up to each requirement that the model could satisfy too" {
-  effort = Effort { left: 0 }
+  effort = Effort(0)
   var missed = 0
   for problem in model.random_problems(6000) {
     first = find_soonest(problem, 0, effort).plan catch _ { continue }
@@ -86,7 +86,7 @@ test "when its searches give up, it owns up to each requirement that the model c
 }
 
 test "when its searches give up, it owns up if the model has a plan with fewer credits" {
-  effort = Effort { left: each(0, 200, 1000) }
+  effort = Effort(each(0, 200, 1000))
   var missed = 0
   for problem in model.random_problems(6000) {
     first = find_soonest(problem, 0, effort).plan catch _ { continue }
@@ -130,7 +130,7 @@ test "in the model, no full plan has fewer new credits, however the requirements
 
 test "when its searches give up, it owns up if the model has a full plan with fewer credits" {
   set_time_limit(120s)
-  effort = Effort { left: each(0, 300) }
+  effort = Effort(each(0, 300))
   var missed = 0
   for problem in contested_problems() {
     first = find_soonest(problem, 0, ample).plan catch :impossible { continue }
@@ -158,7 +158,7 @@ test "owns up if there are too many ways to be full, and a higher effort tries t
   courses = List.filled_by(22, id => course(if id == 3 { 1 } else { 3 }))
   problem = problem_of(courses, requirements, completed, max_credits: 30)
   first = find_soonest(problem, 0, ample).plan
-  expect refined(problem, first, Effort { left: 10_000 }).may_be_lighter
+  expect refined(problem, first, Effort(10_000)).may_be_lighter
   expect not refined(problem, first, ample).may_be_lighter
 }
 

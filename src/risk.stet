@@ -127,7 +127,7 @@ fn judge(problem: Problem, plan: Plan, term: Size, course: CourseId, effort: Eff
   }
 
   claim if result is :risky(risk) { is_certain_with_reason(problem, plan, risk, effort) }
-  claim before attempt(_, goal, given) { given.left == allowance(goal, effort.left) }
+  claim before attempt(_, goal, given) { given == allowance(goal, effort) }
 
   setback = after_failing(problem, plan, term, course)
   terms_left = plan.terms.size - term - 1

@@ -63,7 +63,7 @@ test "misses no risk, and is sure of no false one, when its searches give up" {
   for problem in model.random_problems(3000) {
     plan = find_soonest(problem, 0, ample).plan catch :impossible { continue }
     delays = model_delays(problem, plan)
-    risks = find_risks(problem, plan, Effort { left: 0 })
+    risks = find_risks(problem, plan, Effort(0))
     expect delays.all((id, _) => risks.any(risk => risk.course == id))
     for risk in risks {
       if risk.is_certain { expect delays.has(risk.course) } else { doubtful += 1 }

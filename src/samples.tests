@@ -5,7 +5,7 @@ import ./effort { Effort }
 import ./problem { Choice, Degree, Problem, Quota, Requirement, Student }
 
 // No search in a small problem gives up with this much.
-pub const ample = Effort { left: 1_000_000 }
+pub const ample = Effort(1_000_000)
 
 pub const spring_only: List<Season> = [0]
 pub const fall_only: List<Season> = [1]

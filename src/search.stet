@@ -21,8 +21,9 @@ pub data Goal {
   only_counting: List<List<CourseId>>? = none,
 }
 
-// What a search for the goal gets of the effort that she asked for.
-pub spec fn allowance(goal: Goal, asked: Int) -> Int {
+// What a search for the goal gets of the effort that she asked for. It repeats the shares in
+// effort.stet on purpose, since those are what it checks.
+pub spec fn allowance(goal: Goal, asked: Effort) -> Effort {
   if goal.only_counting is not none { return asked / 20 }
   if goal.max_credits is none { asked } else { asked / 4 }
 }
@@ -30,13 +31,13 @@ pub spec fn allowance(goal: Goal, asked: Int) -> Int {
 pub type Outcome = found(Plan) | impossible | gave_up
 
 // A dead end here takes about as long as this many in a timetable.
-const dead_end_effort = 50
+const dead_end_effort: Effort = 50
 
 // Something that a selection has yet to decide.
 type Gap = quota(requirement: Int, quota: Int) | prerequisite(course: CourseId) | total
 
 // A timetable's answer, and the effort that it took.
-data Arranged { terms: List<Term>?, effort: Size }
+data Arranged { terms: List<Term>?, cost: Effort }
 
 // Only recent ones come up again, and a long search mustn't fill her memory.
 const max_arranged = 1000
@@ -61,8 +62,8 @@ pub fn find_plan(problem: Problem, goal: Goal, effort: Effort) -> Outcome {
   attempt(problem, goal, effort).outcome
 }
 
-// A search's outcome, and the work that it took, in dead ends of a timetable.
-pub data Attempt { outcome: Outcome, work: Int }
+// A search's outcome, and the effort that it took.
+pub data Attempt { outcome: Outcome, cost: Effort }
 
 pub fn attempt(problem: Problem, goal: Goal, effort: Effort) -> Attempt {
   claim if result.outcome is :found(plan) {
@@ -70,11 +71,11 @@ pub fn attempt(problem: Problem, goal: Goal, effort: Effort) -> Attempt {
   }
 
   // It takes about this much to get started.
-  setup = problem.catalog.courses.size + dead_end_effort
+  setup = Effort(problem.catalog.courses.size) + dead_end_effort
   outlook = Outlook(problem, goal.term_count)
   var start = Selection(problem, outlook)
   if not start.chosen.all((id, _) => outlook.can_take(id)) {
-    return Attempt { outcome: :impossible, work: setup }
+    return Attempt { outcome: :impossible, cost: setup }
   }
 
   for requirement in goal.by_old_credits {
@@ -90,16 +91,16 @@ pub fn attempt(problem: Problem, goal: Goal, effort: Effort) -> Attempt {
   max_credits = if goal.max_credits is some(limit) { min(limit.units, room) } else { room }
   var search = Search { outlook, min_credits, max_credits, effort }
   found = search.complete(start) catch _ {
-    return Attempt { outcome: :gave_up, work: setup + effort.left }
+    return Attempt { outcome: :gave_up, cost: setup + effort }
   }
 
-  work = setup + effort.left - search.effort.left
-  plan = found else return Attempt { outcome: :impossible, work }
+  cost = setup + effort - search.effort
+  plan = found else return Attempt { outcome: :impossible, cost }
   if not plan.is_valid(problem) or plan.terms.size > goal.term_count {
     panic("the search made a plan that breaks a rule")
   }
 
-  Attempt { outcome: :found(plan), work }
+  Attempt { outcome: :found(plan), cost }
 }
 
 fn Search.complete(edit self, take selection: Selection) -> Plan? {
@@ -148,14 +149,16 @@ fn Search.arrange_with_stand_ins(
 ) -> List<Term>? {
   jobs = jobs_of(@outlook, selection) + bounds.stand_ins(@outlook, for_new)
   if @arranged.get(jobs) is some(known) {
-    @effort.spend(known.effort)
+    // It's charged as if it were worked out again, so that what happens to be remembered changes
+    // only how long a search takes, and never where it gives up.
+    @effort.spend(known.cost)
     return known.terms
   }
 
-  before = @effort.left
+  before = @effort
   terms = timetable.arrange(jobs, @outlook.slots, 0, edit @effort)
   if @arranged.size == max_arranged { @arranged.clear() }
-  @arranged[jobs] = Arranged { terms, effort: before - @effort.left }
+  @arranged[jobs] = Arranged { terms, cost: before - @effort }
   terms
 }
 

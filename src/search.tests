@@ -27,7 +27,7 @@ test "sees at once that three requirements can't get 18 courses from 17" {
   ids = List.filled_by(17, id => id)
   requirements = [pick("A", 6, ids), pick("B", 6, ids), pick("C", 6, ids)]
   problem = problem_of(List.filled(17, course()), requirements)
-  expect find_plan(problem, Goal { term_count: 9 }, Effort { left: 0 }) is :impossible
+  expect find_plan(problem, Goal { term_count: 9 }, Effort(0)) is :impossible
 }
 
 test "sees at once that 30 old credits and one term can't give three requirements 20 each" {
@@ -35,7 +35,7 @@ test "sees at once that 30 old credits and one term can't give three requirement
   ids = List.filled_by(40, id => id)
   requirements = ["A", "B", "C"].map(name => pick(name, 0, ids, credits: 20))
   problem = problem_of(courses, requirements, completed: ids[..12])
-  expect find_plan(problem, Goal { term_count: 1 }, Effort { left: 0 }) is :impossible
+  expect find_plan(problem, Goal { term_count: 1 }, Effort(0)) is :impossible
 }
 
 test "takes free electives to reach the total, even one with a prerequisite that earns nothing" {

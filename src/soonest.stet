@@ -75,7 +75,7 @@ fn find_within(problem: Problem, term_count: Size, known: Plan, effort: Effort) 
   outcome = find_plan(problem, Goal { term_count }, effort)
   if outcome is not :gave_up { return outcome }
   alike = Goal { term_count, only_counting: known.counted }
-  if find_plan(problem, alike, Effort { left: effort.left / 20 }) is :found(plan) {
+  if find_plan(problem, alike, effort.share_for_second_try()) is :found(plan) {
     return :found(plan)
   }
 

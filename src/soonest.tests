@@ -17,7 +17,7 @@ test "says nothing false when its searches give up" {
   var doubtful = 0
   for problem in model.random_problems(3000) {
     needed = model.soonest(problem, model.mask_of(problem.student.completed))
-    soonest = find_soonest(problem, 0, Effort { left: 0 }) catch reason {
+    soonest = find_soonest(problem, 0, Effort(0)) catch reason {
       expect reason is :gave_up or needed is none
       continue
     }

@@ -9,8 +9,8 @@ fn slots_of(rooms: [Int]) -> List<Slot> {
   List.filled_by(rooms.size, term => Slot { season: term % 2, room: rooms[term] })
 }
 
-fn arranged(jobs: [Job], rooms: [Int], dead_ends: Int = 100_000) -> List<Term>? {
-  var effort = Effort { left: dead_ends }
+fn arranged(jobs: [Job], rooms: [Int], dead_ends: Effort = 100_000) -> List<Term>? {
+  var effort = dead_ends
   arrange(jobs, slots_of(rooms), 0, edit effort)
 }
 
@@ -32,7 +32,7 @@ test "sees at once that whole courses don't fit" {
 
 test "leaves gaps that the extras can fill" {
   slots = slots_of([7, 7]).map(slot => Slot { ..slot, extras: [4] })
-  var effort = Effort { left: 100 }
+  var effort = Effort(100)
   expect arrange([job(3), job(3)], slots, 10, edit effort) == [0, 0]
   expect arrange([job(3), job(3)], slots, 14, edit effort) == [0, 1]
   expect arrange([job(3), job(3)], slots, 15, edit effort) is none

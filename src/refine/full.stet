@@ -31,7 +31,7 @@ fn goal_to_satisfy(problem: Problem, plan: Plan, requirement: Int) -> Goal {
 }
 
 // The fuller plan that was found, or else the requirements whose searches gave up.
-data Fuller { plan: Plan? = none, unsettled: List<Int> = [], work: Int = 0 }
+data Fuller { plan: Plan? = none, unsettled: List<Int> = [], cost: Effort = 0 }
 
 // Looks for a plan as short in which completed courses satisfy any one more requirement.
 fn find_fuller(problem: Problem, plan: Plan, effort: Effort) -> Fuller {
@@ -50,23 +50,23 @@ fn find_fuller(problem: Problem, plan: Plan, effort: Effort) -> Fuller {
     }
   }
 
-  var unsettled = List<Int>(), work = 0
+  var unsettled = List<Int>(), cost = Effort(0)
   for to, ids in plan.counted {
     if old_credits.is_satisfied(problem, to, ids) { continue }
     goal = goal_to_satisfy(problem, plan, to)
     tried = attempt(problem, goal, effort)
-    work += tried.work
+    cost += tried.cost
     match tried.outcome {
       :found(found) => {
         check_satisfies(problem, found, goal.by_old_credits)
-        return Fuller { plan: found, work }
+        return Fuller { plan: found, cost }
       }
       :impossible => {}
       :gave_up => unsettled.push(to)
     }
   }
 
-  Fuller { unsettled, work }
+  Fuller { unsettled, cost }
 }
 
 // A move that would leave its old requirement short may still work with other courses, so this

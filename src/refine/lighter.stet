@@ -7,8 +7,7 @@ fn new_credits(problem: Problem, plan: Plan) -> CreditTotal {
   problem.catalog.credits_of(plan.courses())
 }
 
-// Asks for a plan as short with fewer credits. This matters less than the date, and often has to
-// give up, so it gets a share of the effort.
+// Asks for a plan as short with fewer credits.
 fn find_lighter(problem: Problem, plan: Plan, by_old_credits: [Int], effort: Effort) -> Attempt {
   // It lets in every such plan, even one that saves just a hundredth of a credit.
   claim before attempt(_, asked, _) {
@@ -25,7 +24,7 @@ fn find_lighter(problem: Problem, plan: Plan, by_old_credits: [Int], effort: Eff
     max_credits: new_credits(problem, plan) - 0.01,
   }
 
-  attempt(problem, goal, Effort { left: effort.left / 4 })
+  attempt(problem, goal, effort.share_for_credits())
 }
 
 // A whole search found no plan that's as short and lighter, though it asked no more of her

@@ -58,7 +58,7 @@ fn find_rival_in(
   best: Plan,
   branch: Branch,
   effort: Effort,
-  edit budget: Int,
+  edit shared_effort: Effort,
 ) -> Outcome {
   claim if result is :found(plan) { plan.terms.size <= best.terms.size }
   claim if result is :impossible {
@@ -79,11 +79,11 @@ fn find_rival_in(
     }
 
     if old_credits.is_satisfied(problem, index, beaten.counted[index]) { continue }
-    if budget <= 0 { return :gave_up }
+    if shared_effort <= 0 { return :gave_up }
     untried.retain(other => other != index)
     wanted = required + [index]
     tried = find_lighter(problem, best, wanted, effort)
-    budget -= tried.work
+    shared_effort -= tried.cost
     lighter = match tried.outcome {
       :found(plan) => tidied(problem, plan)
       :impossible => continue
@@ -94,13 +94,13 @@ fn find_rival_in(
     if lighter.terms.size < best.terms.size { return :found(lighter) }
     check_satisfies(problem, lighter, wanted)
     fuller = find_fuller(problem, lighter, effort)
-    budget -= fuller.work
+    shared_effort -= fuller.cost
     if fuller.plan is none {
       return if fuller.unsettled.is_empty() { :found(lighter) } else { :gave_up }
     }
 
     smaller = Branch { required: wanted, open: untried, beaten: lighter }
-    outcome = find_rival_in(problem, best, smaller, effort, edit budget)
+    outcome = find_rival_in(problem, best, smaller, effort, edit shared_effort)
     if outcome is not :impossible { return outcome }
   }
 
@@ -109,10 +109,13 @@ fn find_rival_in(
 
 // Looks for a rival that satisfies some requirement that `best` doesn't. That's the only kind left
 // once `best` is full, and has been lightened.
-fn find_rival(problem: Problem, best: Plan, effort: Effort, edit budget: Int) -> Outcome {
+//
+// Each search is held only to its own part of `effort`. What it took comes off `shared_effort`
+// afterward, and this gives up once that's gone.
+fn find_rival(problem: Problem, best: Plan, effort: Effort, edit shared_effort: Effort) -> Outcome {
   claim if result is :found(plan) { plan.terms.size <= best.terms.size }
   claim if result is :impossible { rules_out_rivals(problem, best, best, effort) }
 
   every_way = Branch { required: [], open: satisfiable(problem), beaten: best }
-  find_rival_in(problem, best, every_way, effort, edit budget)
+  find_rival_in(problem, best, every_way, effort, edit shared_effort)
 }
