@@ -13,6 +13,9 @@ pub fn Effort.share_for_credits(self) -> Effort { self / 4 }
 // A second try at a date comes on top of a search that has used all of its effort.
 pub fn Effort.share_for_second_try(self) -> Effort { self / 20 }
 
+// How a message ends when it owns up to a search that gave up.
+pub const effort_advice = "A higher --effort searches longer."
+
 pub data GaveUp {}
 
 pub fn Effort.spend(edit self, cost: Effort) {

@@ -2,7 +2,7 @@
 import cli
 import io
 import ./delays { find_delays }
-import ./effort { Effort, base_effort }
+import ./effort { Effort, base_effort, effort_advice }
 import ./input
 import ./obstacle
 import ./problem { Problem }
@@ -59,7 +59,7 @@ fn plan_for(problem: Problem, effort: Effort) -> (Size, refine.Refined) {
       }
       :gave_up => Failure {
         trouble: :gave_up,
-        message: "found no plan, though there may be one. A higher --effort searches longer.",
+        message: "found no plan, though there may be one. {effort_advice}",
       }
     }
   }

@@ -1,7 +1,7 @@
 // Says why no plan earns the degree, however long she takes.
 import ./catalog { CourseId }
 import ./culprits
-import ./effort { Effort }
+import ./effort { Effort, effort_advice }
 import ./outlook
 import ./problem { Problem, Requirement }
 import ./report
@@ -18,8 +18,7 @@ pub fn explain(problem: Problem, effort: Effort) -> List<Text> {
     :found(_) => blame_choices(problem, findings)
     :impossible => explain_degree(problem.without(choices), effort)
     :gave_up => [
-      "none keeps your choices, and the search for one without them gave up."
-        + " A higher --effort searches longer.",
+      "none keeps your choices, and the search for one without them gave up. {effort_advice}",
     ]
   }
 }

@@ -2,6 +2,7 @@
 import unicode
 import ./catalog { CourseId, CreditTotal }
 import ./delays { Delays, has_feasible_dates }
+import ./effort { effort_advice }
 import ./old_credits
 import ./plan { Plan }
 import ./problem { Choice, Problem }
@@ -57,7 +58,7 @@ pub fn phrase(problem: Problem, choice: Choice) -> Text {
   }
 }
 
-pub const choices_doubt = "There may be more. A higher --effort searches longer."
+pub const choices_doubt = "There may be more. {effort_advice}"
 
 fn indented(rows: [List<Text>], alignments: [unicode.Align] = []) -> List<Text> {
   unicode.format_table(rows, alignments).lines().map(line => "  {line.trim_end()}\n")
@@ -76,8 +77,7 @@ fn headline(problem: Problem, plan: Plan, min_terms: Size) -> Text {
 
   limit = if min_terms == 0 { "" } else { ", though not before {problem.term_name(min_terms - 1)}" }
 
-  "{name}: you can finish in {last}.\n"
-    + "It may be possible sooner{limit}. A higher --effort searches longer.\n"
+  "{name}: you can finish in {last}.\n" + "It may be possible sooner{limit}. {effort_advice}\n"
 }
 
 fn sooner_without(problem: Problem, dropped: Str, term_count: Size) -> Text {
@@ -234,7 +234,7 @@ fn declined_moves(problem: Problem, plan: Plan, unsettled: [Int]) -> Text {
   lines = moves.map(move => {
     from = move.from else panic("a course that counts nowhere has been moved already")
     doubt = if unsettled.has(move.to) {
-      "That search gave up, so there may be one. A higher --effort searches longer.\n"
+      "That search gave up, so there may be one. {effort_advice}\n"
     } else {
       ""
     }
@@ -247,7 +247,7 @@ fn declined_moves(problem: Problem, plan: Plan, unsettled: [Int]) -> Text {
   // It may take several moves to satisfy a requirement.
   others = unsettled.filter(to => not moves.any(move => move.to == to)).map(to => {
     "Your completed courses may be enough for {problem.degree.requirements[to].name} too,"
-      + " but that search gave up. A higher --effort searches longer.\n"
+      + " but that search gave up. {effort_advice}\n"
   })
 
   (lines + others).join("")
@@ -265,8 +265,7 @@ fn repeats(problem: Problem) -> Text {
     .join("")
 }
 
-const credits_doubt =
-  "Fewer new credits may be enough, but that search gave up. A higher --effort searches longer.\n"
+const credits_doubt = "Fewer new credits may be enough, but that search gave up. {effort_advice}\n"
 
 fn totals(problem: Problem, plan: Plan) -> Text {
   planned = problem.catalog.credits_of(plan.courses())
