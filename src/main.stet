@@ -80,12 +80,10 @@ fn run(options: Options) {
   problem = with_substitutes(Problem { catalog, degree, student })
   effort = base_effort * options.effort
 
-  (min_terms, refine.Refined { plan, unsettled, may_be_lighter }) = plan_for(problem, effort)
-  risks = risk.find_risks(problem, plan, effort)
-  delays = find_delays(problem, plan.terms.size, effort)
-  io.with_stdout(
-    add => add(report.report(problem, plan, min_terms, unsettled, may_be_lighter, risks, delays))
-  ) catch e {
+  (min_terms, refined) = plan_for(problem, effort)
+  risks = risk.find_risks(problem, refined.plan, effort)
+  delays = find_delays(problem, refined.plan.terms.size, effort)
+  io.with_stdout(add => add(report.report(problem, refined, min_terms, risks, delays))) catch e {
     fail Failure { trouble: :lost_output, message: "the output is incomplete: {e}" }
   }
 }

@@ -7,25 +7,24 @@ import ./old_credits
 import ./plan { Plan }
 import ./problem { Choice, Problem }
 import ./purpose { dependents, free_electives }
+import ./refine { Refined }
 import ./risk { Risk, misses_no_risk }
 import ./rules
 
-// No plan has fewer than `min_terms` terms. Old credits might satisfy the `unsettled` requirements,
-// and with `may_be_lighter`, fewer new credits might do.
+// No plan has fewer than `min_terms` terms.
 pub fn report(
   problem: Problem,
-  plan: Plan,
+  refined: Refined,
   min_terms: Size,
-  unsettled: [Int],
-  may_be_lighter: Bool,
   risks: [Risk],
   delays: Delays,
 ) -> Text {
-  proved require plan.is_valid(problem)
-  proved require rules.leaves_nothing_to_reassign(problem, plan.counted)
-  proved require misses_no_risk(problem, plan, risks)
-  proved require has_feasible_dates(problem, plan.terms.size, delays)
+  proved require refined.plan.is_valid(problem)
+  proved require rules.leaves_nothing_to_reassign(problem, refined.plan.counted)
+  proved require misses_no_risk(problem, refined.plan, risks)
+  proved require has_feasible_dates(problem, refined.plan.terms.size, delays)
 
+  Refined { plan, unsettled, may_be_lighter } = refined
   sections = [
     headline(problem, plan, min_terms),
     choice_costs(problem, delays),

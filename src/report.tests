@@ -11,7 +11,8 @@ test "owns up to each search that gave up" {
     Risk { course: 2, term: 2, is_certain: true, finish: :unknown },
   ]
 
-  lines = report(problem, plan, 2, [], true, risks, Delays {}).lines().map(line => Text(line))
+  refined = Refined { plan, may_be_lighter: true }
+  lines = report(problem, refined, 2, risks, Delays {}).lines().map(line => Text(line))
   expect lines[..2] == [
     "BA: you can finish in Fall 2028.",
     "It may be possible sooner, though not before Spring 2028. A higher --effort searches longer.",
