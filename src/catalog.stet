@@ -16,7 +16,7 @@ pub data Course {
   title: Text,
   credits: Credits,
   offered: List<Season>,
-  // She needs one course from each of these lists.
+  // She needs one course from each of these lists of alternatives.
   prerequisites: List<List<CourseId>>,
   tags: List<Text>,
   // The names of the requirements that it may count toward on top of one other.

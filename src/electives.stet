@@ -58,7 +58,7 @@ pub fn top_up(
       course = outlook.courses[id]
       not is_passed[id]
         and slot.is_in(course.seasons)
-        and course.needs.all(choices => choices.any(other => is_passed[other]))
+        and course.needs.all(alternatives => alternatives.any(other => is_passed[other]))
     })
 
     room = slot.room - terms[term].sum(id => outlook.courses[id].credits)

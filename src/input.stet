@@ -69,8 +69,8 @@ CatalogFile is Json
 DegreeFile is Json
 StudentFile is Json { wanted as "take" }
 
-// Separates the choices in a prerequisite, as in "MATH 140 or MATH 150".
-const choice_separator = " or "
+// Separates the alternatives in a prerequisite, as in "MATH 140 or MATH 150".
+const alternative_separator = " or "
 
 // Unknown fields are refused, since a misspelled "prerequisites" would give a wrong plan.
 fn decode<T: Json + Owned>(text: Str) -> T {
@@ -134,12 +134,12 @@ fn find_season(seasons: [Text], name: Str, place: Str) -> Season {
 }
 
 fn read_course(entry: CourseEntry, seasons: [Text], codes: Codes) -> Course {
-  if entry.code.contains(choice_separator) {
+  if entry.code.contains(alternative_separator) {
     fail InvalidInput { message: "{entry.code}: a course's code can't have the word \"or\" in it" }
   }
 
-  prerequisites = entry.prerequisites.map(choices => {
-    names = choices.split_text(choice_separator).map(name => Text(name.trim()))
+  prerequisites = entry.prerequisites.map(alternatives => {
+    names = alternatives.split_text(alternative_separator).map(name => Text(name.trim()))
     codes.find_all(names, "prerequisites of {entry.code}")
   })
 

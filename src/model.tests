@@ -8,7 +8,7 @@ fn some_of(edit rng: random.Rng, count: Int, chance: F64) -> List<Int> {
   List.filled_by(count, index => index).filter(_ => rng.chance(chance))
 }
 
-fn one_of(edit rng: random.Rng, choices: [Credits]) -> Credits { choices[rng.below(choices.size)] }
+fn one_of(edit rng: random.Rng, values: [Credits]) -> Credits { values[rng.below(values.size)] }
 
 fn random_quota(edit rng: random.Rng, among: [CourseId], most: Int) -> Quota {
   if rng.chance(0.3) {
@@ -143,9 +143,9 @@ fn plain_problem(edit rng: random.Rng, count: Int) -> Problem {
     // A prerequisite is usually an earlier course, but may make a circle.
     need_count = if id == 0 { 0 } else { rng.below(7) / 3 }
     prerequisites = List.filled_by(need_count, _ => {
-      choices =
+      alternatives =
         List.filled_by(1 + rng.below(2), _ => rng.below(if rng.chance(0.9) { id } else { count }))
-      Set.of(choices).keys()
+      Set.of(alternatives).keys()
     })
 
     Course {
@@ -278,7 +278,7 @@ pub fn after_term(problem: Problem, before: Set<Int>, term: Int) -> Set<Int> {
     open = ids_in(problem, ~passed & ~barred).filter(id => {
       course = problem.catalog.courses[id]
       course.offered.has(season)
-        and course.prerequisites.all(choices => (mask_of(choices) & passed) != 0)
+        and course.prerequisites.all(alternatives => (mask_of(alternatives) & passed) != 0)
     })
 
     for load in subsets(mask_of(open)) {

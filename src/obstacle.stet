@@ -102,11 +102,11 @@ fn barriers(problem: Problem, ids: [CourseId], reachable: Set<CourseId>) -> List
     } else if limits.all(limit => limit < course.credits) {
       lines.push("{course.code} has more credits than you can take in a term when it's offered")
     } else if course.prerequisites.first_where(
-      choices => not choices.any(other => reachable.has(other))
-    ) is some(choices) {
-      names = choices.map(other => problem.catalog.courses[other].code).join(" or ")
+      alternatives => not alternatives.any(other => reachable.has(other))
+    ) is some(alternatives) {
+      names = alternatives.map(other => problem.catalog.courses[other].code).join(" or ")
       lines.push("{course.code} needs {names} first")
-      for other in choices { blocked.push_unique(other) }
+      for other in alternatives { blocked.push_unique(other) }
     } else {
       lines.push(
         "{course.code} fits only in terms with a dated limit, which come too soon for its prerequisites"

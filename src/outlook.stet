@@ -108,7 +108,9 @@ fn with_earliest_terms(problem: Problem, term_count: Size) -> Outlook {
       is_completed: completed.has(id),
       seasons: seasons.keys().sorted(),
       pinned_to: pins.get(id),
-      needs: course.prerequisites.filter(choices => not choices.any(other => completed.has(other))),
+      needs: course.prerequisites.filter(
+        alternatives => not alternatives.any(other => completed.has(other))
+      ),
     }
   })
 
@@ -174,7 +176,8 @@ fn Outlook.find_earliest_terms(edit self, first_usual_term: Term, terms_per_year
   for term in 0..@slots.size {
     if term > max(last_opening, first_usual_term - 1) + terms_per_year { break }
     opened = waiting.filter(id => {
-      @suits(term, id) and @courses[id].needs.all(choices => choices.any(other => @can_take(other)))
+      @suits(term, id)
+        and @courses[id].needs.all(alternatives => alternatives.any(other => @can_take(other)))
     })
 
     for id in opened { @courses[id].cost = @cost_with_prerequisites(id) }
@@ -185,14 +188,14 @@ fn Outlook.find_earliest_terms(edit self, first_usual_term: Term, terms_per_year
 
   is_possible = @courses.map(course => course.earliest is not none)
   for edit course in @courses {
-    for edit choices in course.needs { choices.retain(id => is_possible[id]) }
+    for edit alternatives in course.needs { alternatives.retain(id => is_possible[id]) }
   }
 }
 
 // Only the costliest prerequisite is added, since the others often have courses in common with it.
 fn Outlook.cost_with_prerequisites(self, id: CourseId) -> Int {
-  costs = @courses[id].needs.filter_map(choices => {
-    choices.filter(other => @can_take(other)).map(other => @courses[other].cost).min()
+  costs = @courses[id].needs.filter_map(alternatives => {
+    alternatives.filter(other => @can_take(other)).map(other => @courses[other].cost).min()
   })
 
   @courses[id].credits + (costs.max() else 0)

@@ -16,7 +16,7 @@ test "a course never opens if it's too heavy, isn't offered or depends on itself
   expect earliest_terms(problem_of(courses, []), 9) == [-1, -1, -1, -1]
 }
 
-test "a circle of prerequisites can be entered by another choice" {
+test "a circle of prerequisites can be entered by an alternative" {
   courses = [course(after: [[1, 2]]), course(after: [[0]]), course()]
   expect earliest_terms(problem_of(courses, []), 9) == [1, 2, 0]
 }

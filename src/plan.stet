@@ -44,7 +44,7 @@ pub fn fits_term(problem: Problem, term: Term, courses: [CourseId]) -> Bool {
 }
 
 pub fn has_prerequisites(course: Course, passed: Set<CourseId>) -> Bool {
-  course.prerequisites.all(choices => choices.any(id => passed.has(id)))
+  course.prerequisites.all(alternatives => alternatives.any(id => passed.has(id)))
 }
 
 fn can_be_followed(problem: Problem, terms: [List<CourseId>]) -> Bool {

@@ -9,7 +9,7 @@ test "of two courses that would each open a third, one is free and the other is 
   expect dependents(problem, plan, 0, free) == [2]
 }
 
-test "a required course that comes too late doesn't free the other choice" {
+test "a required course that comes too late doesn't free its alternative" {
   courses = [course(), course(), course(after: [[0, 1]])]
   problem = problem_of(courses, [pick("R", 2, [1, 2])])
   expect free_electives(problem, Plan { terms: [[0], [1, 2]], counted: [[1, 2]] }).is_empty()

@@ -21,8 +21,8 @@ pub spec fn is_passed_before(
 
 pub spec fn follows_prerequisites(problem: Problem, terms: [List<CourseId>], term: Term) -> Bool {
   every id in terms[term] {
-    problem.catalog.courses.get(id) is some(course) and every choices in course.prerequisites {
-      any other in choices { is_passed_before(problem, terms, term, other) }
+    problem.catalog.courses.get(id) is some(course) and every alternatives in course.prerequisites {
+      any other in alternatives { is_passed_before(problem, terms, term, other) }
     }
   }
 }

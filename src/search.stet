@@ -246,8 +246,8 @@ fn Search.next_step(self, selection: Selection) -> (Gap, Step)? {
 fn Search.price(self, selection: Selection, id: CourseId) -> Int {
   if selection.is_held[id] { return 0 }
   course = @outlook.courses[id]
-  course.credits + course.needs.sum(choices => {
-    choices
+  course.credits + course.needs.sum(alternatives => {
+    alternatives
         .map(other => if selection.is_held[other] { 0 } else { @outlook.courses[other].cost })
         .min()
       else panic("a course that she can take has a way to meet each prerequisite")

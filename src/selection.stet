@@ -1,5 +1,5 @@
-// A partly made choice of courses, and of the requirements that they count toward. Credits are in
-// hundredths.
+// A partly made selection of courses, and of the requirements that they count toward. Credits are
+// in hundredths.
 import ./catalog { CourseId }
 import ./outlook { Outlook }
 import ./problem { Problem, Requirement, may_share }

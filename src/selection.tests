@@ -10,7 +10,7 @@ fn counted(problem: Problem) -> List<List<CourseId>>? {
   (try settled(problem)).requirements.map(progress => progress.counted)
 }
 
-test "a required course brings its prerequisites, and leaves a choice among them open" {
+test "a required course brings its prerequisites, and leaves their alternatives open" {
   courses = [course(after: [[1], [2, 3]]), course(4), course(), course()]
   selection = settled(problem_of(courses, [pick("R", 1, [0])])) else panic("it can be met")
   expect selection.chosen == Map.of_pairs([(0, [1].list()), (1, List<Int>())])

@@ -98,8 +98,8 @@ pub fn with_substitutes(problem: Problem) -> Problem {
 
   claim every id, course in problem.catalog.courses {
     after = result.catalog.courses[id].prerequisites
-    after.size == course.prerequisites.size and every at, choices in course.prerequisites {
-      is_widened(problem.student, choices, after[at])
+    after.size == course.prerequisites.size and every at, alternatives in course.prerequisites {
+      is_widened(problem.student, alternatives, after[at])
     }
   }
 
@@ -112,7 +112,7 @@ pub fn with_substitutes(problem: Problem) -> Problem {
   courses = catalog.courses.map(course => {
     Course {
       ..course,
-      prerequisites: course.prerequisites.map(choices => widened(choices, student)),
+      prerequisites: course.prerequisites.map(alternatives => widened(alternatives, student)),
     }
   })
 

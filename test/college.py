@@ -154,7 +154,7 @@ class College:
             assert len(set(codes)) == len(codes), codes
             for code in codes:
                 assert code not in passed and self.suits(code, term), code
-                assert all(passed.intersection(choices) for choices in self.needs[code]), code
+                assert all(passed.intersection(alternatives) for alternatives in self.needs[code]), code
             passed.update(codes)
         assert self.wishes <= passed, self.wishes - passed
 

@@ -45,7 +45,7 @@ class Exhaustive:
         return [
             code for code in college.courses
             if code not in passed and college.suits(code, term) and college.credits[code] <= limit
-            and all(passed.intersection(choices) for choices in college.needs[code])
+            and all(passed.intersection(alternatives) for alternatives in college.needs[code])
         ]
 
     def full_loads(self, passed, term):

@@ -74,8 +74,8 @@ class Printout:
         passed, dependents = set(self.college.completed), {code: set() for code in self.purposes}
         for codes in self.plan.terms:
             for code in codes:
-                for choices in self.college.needs[code]:
-                    ways = passed.intersection(choices)
+                for alternatives in self.college.needs[code]:
+                    ways = passed.intersection(alternatives)
                     assert ways, f"{code} depends on a free elective"
                     if len(ways) == 1:
                         dependents.setdefault(ways.pop(), set()).add(code)
@@ -96,7 +96,7 @@ class Printout:
         for term, codes in enumerate(self.plan.terms):
             room = college.limit(term) - college.credits_of(codes)
             for code in sum(self.plan.terms[term + 1:], []):
-                is_open = all(passed.intersection(choices) for choices in college.needs[code])
+                is_open = all(passed.intersection(alternatives) for alternatives in college.needs[code])
                 fits = college.suits(code, term) and college.credits[code] <= room
                 assert not (is_open and fits), f"{code} could be taken in {college.term_name(term)}"
             passed.update(codes)

@@ -54,7 +54,7 @@ class Rival:
             return True
         term = self.last_chance(code, end)
         return term is not None and all(
-            any(self.can_pass(other, term) for other in choices) for choices in self.college.needs[code]
+            any(self.can_pass(other, term) for other in alternatives) for alternatives in self.college.needs[code]
         )
 
     def shortlist(self, name, position):
@@ -71,8 +71,8 @@ class Rival:
             return {}
         term = self.last_chance(code, end)
         added = {code: term}
-        for choices in self.college.needs[code]:
-            usable = [other for other in choices if self.can_pass(other, term)]
+        for alternatives in self.college.needs[code]:
+            usable = [other for other in alternatives if self.can_pass(other, term)]
             other = min(usable, key=lambda other: (other not in self.passed, other not in deadlines, self.taste(other)))
             for each, last in self.with_prerequisites(other, term, deadlines).items():
                 added[each] = min(last, added.get(each, last))
