@@ -22,7 +22,7 @@ pub data Demand {
 }
 
 // The credits of the lightest `count` courses in a tally.
-fn lightest(outlook: Outlook, tally: [Int], count: Int) -> List<Int> {
+fn lightest_credits(outlook: Outlook, tally: [Int], count: Int) -> List<Int> {
   var credits = List<Int>()
   for at, pool in outlook.pools {
     credits.grow_by(min(tally[at], count - credits.size), pool.credits)
@@ -57,7 +57,7 @@ fn demand(outlook: Outlook, shortfall: Shortfall, is_free: fn(CourseId) -> Bool)
   }
 
   count = max(courses, heaviest_count)
-  credits = max(credits, lightest(outlook, tally, count).sum())
+  credits = max(credits, lightest_credits(outlook, tally, count).sum())
   Demand { candidates, tally, count, credits }
 }
 
@@ -111,7 +111,7 @@ pub fn stand_ins(outlook: Outlook, for_new: Demands) -> List<Job> {
       for season in pool.seasons { seasons.push_unique(season) }
     }
 
-    for credits in lightest(outlook, largest.tally, largest.count) {
+    for credits in lightest_credits(outlook, largest.tally, largest.count) {
       jobs.push(Job { credits, seasons, earliest, after: [] })
     }
   }

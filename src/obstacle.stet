@@ -62,11 +62,11 @@ fn explain_degree(problem: Problem, effort: Effort) -> List<Text> {
     return ["too few of the courses that depend on a dated limit fit in the terms that have one"]
   }
 
-  rivals = competing_requirements(problem, effort)
+  competing = competing_requirements(problem, effort)
   reason = "these requirements need the same courses, which can't count twice: "
-    + rivals.map(requirement => requirement.name).join(", ")
+    + competing.map(requirement => requirement.name).join(", ")
   [reason]
-    + barriers(problem, rivals.flat_map(requirement => requirement.eligible), Set.of(reachable))
+    + barriers(problem, competing.flat_map(requirement => requirement.eligible), Set.of(reachable))
 }
 
 // Supposes that she had passed every course within her reach.
@@ -78,14 +78,14 @@ fn with_all_passed(problem: Problem, effort: Effort) -> Outcome {
 
 // Leaves out each requirement without which the rest still can't be met.
 fn competing_requirements(problem: Problem, effort: Effort) -> List<Requirement> {
-  var rivals = copy problem.degree.requirements, easier = copy problem
+  var competing = copy problem.degree.requirements, easier = copy problem
   for requirement in problem.degree.requirements {
-    others = rivals.filter(other => other.name != requirement.name)
+    others = competing.filter(other => other.name != requirement.name)
     easier.degree.requirements = others
-    if with_all_passed(easier, effort) is :impossible { rivals = others }
+    if with_all_passed(easier, effort) is :impossible { competing = others }
   }
 
-  rivals
+  competing
 }
 
 // Why each of the courses that's out of reach is so, and then each prerequisite that's to blame.

@@ -57,8 +57,8 @@ test "in the model, no plan as short satisfies another requirement, or the same 
       expect not reached.any(passed => model.graduates(problem, passed, satisfied + [index]))
     }
 
-    rivals = reached.filter(passed => model.graduates(problem, passed, satisfied))
-    expect rivals.map(passed => model.hundredths(problem, passed)).min()
+    enough = reached.filter(passed => model.graduates(problem, passed, satisfied))
+    expect enough.map(passed => model.hundredths(problem, passed)).min()
       == model.hundredths(problem, completed | model.mask_of(plan.courses()))
   }
 }

@@ -76,7 +76,7 @@ fn headline(problem: Problem, plan: Plan, min_terms: Size) -> Text {
 
   limit = if min_terms == 0 { "" } else { ", though not before {problem.term_name(min_terms - 1)}" }
 
-  "{name}: you can finish in {last}.\n" + "It may be possible sooner{limit}. {effort_advice}\n"
+  "{name}: you can finish in {last}.\nIt may be possible sooner{limit}. {effort_advice}\n"
 }
 
 fn sooner_without(problem: Problem, dropped: Str, term_count: Size) -> Text {

@@ -107,7 +107,7 @@ fn Search.complete(edit self, take selection: Selection) -> Plan? {
   loop {
     if not selection.settle(@outlook) { return none }
     terms = try @try_timetable(selection)
-    (gap, step) = @next_step(selection) else match @finish(selection, terms) {
+    (gap, step) = @next_step(selection) else match @pad_with_electives(selection, terms) {
       :done(plan) => return plan
       :hopeless => return none
       :decide(id) => (Gap.total, Step.elect(id))
@@ -168,10 +168,11 @@ fn Search.leave_room_for_electives(edit self, selection: Selection) -> List<Term
   timetable.arrange(jobs_of(@outlook, selection), slots, @min_credits, edit @effort)
 }
 
-type Finish = done(Plan) | hopeless | decide(elective: CourseId)
+// What comes of adding free electives.
+type Padded = done(Plan) | hopeless | decide(elective: CourseId)
 
 // Adds free electives to a selection that meets every requirement, if it needs any.
-fn Search.finish(edit self, selection: Selection, terms: [Term]) -> Finish {
+fn Search.pad_with_electives(edit self, selection: Selection, terms: [Term]) -> Padded {
   counted = selection.requirements.map(progress => progress.counted)
   wanted = @min_credits - selection.credits
   if wanted <= 0 {
@@ -271,13 +272,13 @@ fn Search.best_candidate(
 
     // The credits that the quota asks for have to be taken anyway.
     waste = @price(selection, id) - min(course.credits, max(shortfall.credits, 0))
-    rivalry = if shareable[id] { -suitors[id] } else { suitors[id] }
+    competition = if shareable[id] { -suitors[id] } else { suitors[id] }
     weight = if is_troublesome { course.credits } else { 0 }
     (
       not selection.is_held[id],
       weight,
       waste,
-      rivalry,
+      competition,
       course.earliest else -1,
       -course.seasons.size,
     )
