@@ -47,8 +47,7 @@ pub fn Outlook.new(problem: Problem, term_count: Size) -> Outlook {
 // The courses that she could take some day.
 pub fn within_reach(problem: Problem) -> List<CourseId> {
   count = problem.catalog.courses.size
-  term_count = problem.first_usual_term() + count * problem.catalog.seasons.size
-  outlook = with_earliest_terms(problem, term_count)
+  outlook = with_earliest_terms(problem, problem.time_enough(count))
   List.filled_by(count, id => id).filter(id => outlook.can_take(id))
 }
 

@@ -120,6 +120,12 @@ pub fn Problem.first_usual_term(self) -> Size {
   first
 }
 
+// So many terms are enough to follow any plan of so many courses, at one a year once the years are
+// alike.
+pub fn Problem.time_enough(self, course_count: Size) -> Size {
+  @first_usual_term() + course_count * @catalog.seasons.size
+}
+
 // The most that she may take in any one term of each season. It's none if she never attends then.
 pub fn Problem.highest_limits(self) -> List<Credits?> {
   var highest = copy @student.max_credits

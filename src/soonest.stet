@@ -11,12 +11,6 @@ pub data Soonest { plan: Plan, min_terms: Size }
 
 pub type NoPlan = impossible | gave_up
 
-// This is long enough to follow any plan of so many courses, at one a year once the years are
-// alike.
-fn time_enough(problem: Problem, course_count: Size) -> Size {
-  problem.first_usual_term() + course_count * problem.catalog.seasons.size
-}
-
 fn fits_usual_year(problem: Problem, course: Course) -> Bool {
   course.offered.any(
     season => problem.student.max_credits[season] is some(limit) and course.credits <= limit
@@ -37,7 +31,7 @@ pub fn with_unlimited_time(problem: Problem, effort: Effort) -> Outcome {
   }
 
   late_count = pressing.count(id => fits_usual_year(problem, problem.catalog.courses[id]))
-  find_plan(finished, Goal { term_count: time_enough(problem, late_count) }, effort)
+  find_plan(finished, Goal { term_count: problem.time_enough(late_count) }, effort)
 }
 
 spec fn sits_out(problem: Problem, from: Term, to: Term) -> Bool {
@@ -152,7 +146,7 @@ fn first_plan(problem: Problem, floor: Size, effort: Effort) -> FirstPlan {
     :gave_up => fail NoPlan.gave_up
   }
 
-  enough = time_enough(problem, problem.catalog.courses.size)
+  enough = problem.time_enough(problem.catalog.courses.size)
   var extra = 0, given_up = List<Size>()
   loop {
     term_count = up_to_last_attended(problem, floor + extra)
