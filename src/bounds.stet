@@ -40,7 +40,7 @@ fn demand(outlook: Outlook, shortfall: Shortfall, is_free: fn(CourseId) -> Bool)
   for id in shortfall.candidates {
     if is_free(id) {
       courses -= 1
-      credits -= outlook.credits_of(id)
+      credits -= outlook.credits[id]
       if courses <= 0 and credits <= 0 { return Demand {} }
     } else {
       candidates.push(id)
@@ -143,8 +143,8 @@ fn credits_unfunded(outlook: Outlook, selection: Selection, own: Demands) -> Int
     pipes[(requirement, sink)] = u32(credits)
     for id in largest.candidates.filter(id => selection.is_held[id]) {
       node = nodes.get_or_insert(id, sink + 1 + nodes.size)
-      pipes[(source, node)] = u32(outlook.courses[id].credits)
-      pipes[(node, requirement)] = u32(outlook.courses[id].credits)
+      pipes[(source, node)] = u32(outlook.credits[id])
+      pipes[(node, requirement)] = u32(outlook.credits[id])
     }
   }
 
@@ -231,7 +231,7 @@ fn cheapest_matching(outlook: Outlook, selection: Selection, own: Demands) -> In
     if not seating.seat(id, edit was_tried) { continue }
     was_tried.fill(false)
     empty_seats -= 1
-    if not selection.is_held[id] { total += outlook.courses[id].credits }
+    if not selection.is_held[id] { total += outlook.credits[id] }
   }
 
   if empty_seats == 0 { total } else { none }

@@ -8,7 +8,7 @@ import ./timetable { Slot }
 
 fn is_candidate(outlook: Outlook, selection: Selection, id: CourseId) -> Bool {
   outlook.can_take(id)
-    and outlook.courses[id].credits > 0
+    and outlook.credits[id] > 0
     and not selection.is_held[id]
     and not selection.declined_kinds.has(outlook.courses[id].kind)
 }
@@ -61,9 +61,9 @@ pub fn top_up(
         and course.needs.all(alternatives => alternatives.any(other => is_passed[other]))
     })
 
-    room = slot.room - terms[term].sum(id => outlook.courses[id].credits)
-    for credits in Sums(open.map(id => outlook.courses[id].credits), room).values_for(left) {
-      at = open.find_where(id => outlook.courses[id].credits == credits)
+    room = slot.room - terms[term].sum(id => outlook.credits[id])
+    for credits in Sums(open.map(id => outlook.credits[id]), room).values_for(left) {
+      at = open.find_where(id => outlook.credits[id] == credits)
         else panic("a sum uses each value at most once")
       terms[term].push(open.remove(at))
       left -= credits
@@ -79,6 +79,6 @@ pub fn top_up(
 // extras, so it's most often misled by a rare number of credits.
 pub fn rarest(outlook: Outlook, ids: [CourseId]) -> CourseId? {
   var counts = Map<Int, Int>()
-  for id in ids { counts.increment(outlook.courses[id].credits) }
-  ids.min_by(id => (counts.get(outlook.courses[id].credits) else 0, outlook.courses[id].cost))
+  for id in ids { counts.increment(outlook.credits[id]) }
+  ids.min_by(id => (counts.get(outlook.credits[id]) else 0, outlook.courses[id].cost))
 }

@@ -7,7 +7,6 @@ import ./timetable { Slot }
 
 // A course, as it stands for this student.
 pub data Prospect {
-  credits: Int,
   is_completed: Bool,
   // The seasons in which it's offered, and some term that she attends has room for it. There are
   // none if she avoids it, or has a substitute for it.
@@ -30,6 +29,9 @@ pub data Pool { credits: Int, seasons: List<Season>, open: List<CourseId> = [] }
 pub data Outlook {
   slots: List<Slot>,
   courses: List<Prospect>,
+  // Each course's credits. A search reads thousands of these at each step, so they're kept out of
+  // `courses`, in a table that's small enough to stay in the cache.
+  credits: List<Int>,
   // A large catalog has few pools, so these are quicker to go through than its courses.
   pools: List<Pool> = [],   // From the lightest up.
   pool_of: List<Int> = [],  // For each course.
@@ -103,7 +105,6 @@ fn with_earliest_terms(problem: Problem, term_count: Size) -> Outlook {
     })
 
     Prospect {
-      credits: course.credits.units,
       is_completed: completed.has(id),
       seasons: seasons.keys().sorted(),
       pinned_to: pins.get(id),
@@ -113,7 +114,8 @@ fn with_earliest_terms(problem: Problem, term_count: Size) -> Outlook {
     }
   })
 
-  var outlook = Outlook { slots, courses }
+  credits = problem.catalog.courses.map(course => course.credits.units)
+  var outlook = Outlook { slots, courses, credits }
   outlook.find_earliest_terms(problem.first_usual_term(), problem.catalog.seasons.size)
   outlook
 }
@@ -124,7 +126,7 @@ pub fn Outlook.can_take(self, id: CourseId) -> Bool { @courses[id].earliest is n
 fn Outlook.suits(self, term: Term, id: CourseId) -> Bool {
   course = @courses[id]
   @slots[term].is_in(course.seasons)
-    and course.credits <= @slots[term].room
+    and @credits[id] <= @slots[term].room
     and (course.pinned_to else term) == term
 }
 
@@ -139,8 +141,7 @@ pub fn Outlook.last_chance(self, id: CourseId) -> Term? {
 // The credits of those of the courses that could go in a term.
 pub fn Outlook.credits_open_in(self, term: Term, ids: [CourseId]) -> List<Int> {
   ids.filter_map(id => {
-    course = @courses[id]
-    if try course.earliest <= term and @suits(term, id) { course.credits } else { none }
+    if try @courses[id].earliest <= term and @suits(term, id) { @credits[id] } else { none }
   })
 }
 
@@ -156,17 +157,15 @@ fn Outlook.find_pools(edit self) {
   var positions = Map<(Int, List<Season>), Int>()
   @pool_of = List.filled(@courses.size, 0)
   ids = List.filled_by(@courses.size, id => id)
-  for id in ids.sorted_by(id => (@courses[id].credits, @courses[id].earliest else 0)) {
-    Prospect { credits, seasons, .. } = @courses[id]
+  for id in ids.sorted_by(id => (@credits[id], @courses[id].earliest else 0)) {
+    credits = @credits[id]
+    seasons = @courses[id].seasons
     position = positions.get_or_insert((credits, seasons), @pools.size)
     if position == @pools.size { @pools.push(Pool { credits, seasons }) }
     if @can_take(id) { @pools[position].open.push(id) }
     @pool_of[id] = position
   }
 }
-
-// This is the course's own figure, from a table that's small enough to stay in the cache.
-pub fn Outlook.credits_of(self, id: CourseId) -> Int { @pools[@pool_of[id]].credits }
 
 // Supposes that she takes every course as soon as it opens up, whatever the load.
 fn Outlook.find_earliest_terms(edit self, first_usual_term: Term, terms_per_year: Int) {
@@ -197,7 +196,7 @@ fn Outlook.cost_with_prerequisites(self, id: CourseId) -> Int {
     alternatives.filter(other => @can_take(other)).map(other => @courses[other].cost).min()
   })
 
-  @courses[id].credits + (costs.max() else 0)
+  @credits[id] + (costs.max() else 0)
 }
 
 fn Outlook.mark_prerequisites(edit self) {
@@ -219,8 +218,8 @@ data Traits {
 }
 
 fn Outlook.find_kinds(edit self, problem: Problem) {
-  var traits = @courses.map(course => {
-    Traits { credits: course.credits, seasons: course.seasons, needs: course.needs }
+  var traits = List.filled_by(@courses.size, id => {
+    Traits { credits: @credits[id], seasons: @courses[id].seasons, needs: @courses[id].needs }
   })
 
   for id, course in @courses {

@@ -180,11 +180,11 @@ fn Search.pad_with_electives(edit self, selection: Selection, terms: [Term]) -> 
   }
 
   candidates = electives.candidates(@outlook, selection)
-  if candidates.sum(id => @outlook.courses[id].credits) < wanted { return :hopeless }
+  if candidates.sum(id => @outlook.credits[id]) < wanted { return :hopeless }
 
   roomy = @leave_room_for_electives(selection) else return :hopeless
   if electives.top_up(@outlook, by_term(selection, roomy), candidates, wanted) is some(filled) {
-    credits = filled.flatten().sum(id => @outlook.courses[id].credits)
+    credits = filled.flatten().sum(id => @outlook.credits[id])
     if credits <= @max_credits { return :done(Plan { terms: filled, counted }) }
   }
 
@@ -197,7 +197,7 @@ fn jobs_of(outlook: Outlook, selection: Selection) -> List<Job> {
   selection.chosen.map((id, prerequisites) => {
     course = outlook.courses[id]
     Job {
-      credits: course.credits,
+      credits: outlook.credits[id],
       seasons: course.seasons,
       earliest: course.earliest else panic("only a course that she can take is chosen"),
       after: prerequisites.map(other => positions[other]),
@@ -246,8 +246,7 @@ fn Search.next_step(self, selection: Selection) -> (Gap, Step)? {
 // An estimate of the new credits that it takes to hold a course.
 fn Search.price(self, selection: Selection, id: CourseId) -> Int {
   if selection.is_held[id] { return 0 }
-  course = @outlook.courses[id]
-  course.credits + course.needs.sum(alternatives => {
+  @outlook.credits[id] + @outlook.courses[id].needs.sum(alternatives => {
     alternatives
         .map(other => if selection.is_held[other] { 0 } else { @outlook.courses[other].cost })
         .min()
@@ -269,11 +268,12 @@ fn Search.best_candidate(
   is_troublesome = @blame.has(:quota(requirement, shortfall.quota))
   shortfall.candidates.min_by(id => {
     course = @outlook.courses[id]
+    credits = @outlook.credits[id]
 
     // The credits that the quota asks for have to be taken anyway.
-    waste = @price(selection, id) - min(course.credits, max(shortfall.credits, 0))
+    waste = @price(selection, id) - min(credits, max(shortfall.credits, 0))
     competition = if shareable[id] { -suitors[id] } else { suitors[id] }
-    weight = if is_troublesome { course.credits } else { 0 }
+    weight = if is_troublesome { credits } else { 0 }
     (
       not selection.is_held[id],
       weight,

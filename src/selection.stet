@@ -80,7 +80,7 @@ fn Selection.choose(edit self, outlook: Outlook, id: CourseId) {
   if @is_held[id] { return }
   @is_held[id] = true
   @chosen[id] = []
-  @credits += outlook.courses[id].credits
+  @credits += outlook.credits[id]
   for candidates in outlook.courses[id].needs {
     @open_needs.push(OpenNeed { course: id, candidates })
   }
@@ -100,7 +100,7 @@ fn Progress.count(edit self, id: CourseId, credits: Int) {
 
 fn Selection.count(edit self, outlook: Outlook, requirement: Int, id: CourseId) {
   @choose(outlook, id)
-  @requirements[requirement].count(id, outlook.courses[id].credits)
+  @requirements[requirement].count(id, outlook.credits[id])
   if @requirements[requirement].shareable[id] { return }
   for edit other in @requirements {
     if not other.shareable[id] { other.drop_candidates(candidate => candidate == id) }
@@ -191,13 +191,13 @@ fn Selection.sure_courses(
     var spare_credits = -shortfall.credits
     for id in shortfall.candidates {
       if spare_credits >= heaviest { break }
-      spare_credits += outlook.credits_of(id)
+      spare_credits += outlook.credits[id]
     }
 
     if spare_courses < 0 or spare_credits < 0 { return none }
     for id in shortfall.candidates {
       is_needed =
-        spare_courses == 0 or (spare_credits < heaviest and outlook.credits_of(id) > spare_credits)
+        spare_courses == 0 or (spare_credits < heaviest and outlook.credits[id] > spare_credits)
       is_free = @is_held[id] and (progress.shareable[id] or suitors[id] == 1)
       if is_needed or is_free { sure.push(id) }
     }
