@@ -1,4 +1,5 @@
 // Reads the user's JSON files, and turns the names in them into positions.
+import format
 import json { Json }
 import scan
 import unicode
@@ -7,25 +8,42 @@ import ./problem { Choice, Degree, Quota, Requirement, Student, Term }
 
 pub data InvalidInput { message: Text }
 
-// Pasting can leave one of these in a name, which then looks right and matches nothing. Some
-// scripts spell with the last two, between letters.
-type Visible = Text
-  where not it.contains("\u{AD}"), "has the invisible character U+00AD",
-    not it.contains("\u{200B}"), "has the invisible character U+200B",
-    not it.contains("\u{2060}"), "has the invisible character U+2060",
-    not it.contains("\u{FEFF}"), "has the invisible character U+FEFF",
-    not has_at_an_end(it, "\u{200C}"), "begins or ends with the invisible character U+200C",
-    not has_at_an_end(it, "\u{200D}"), "begins or ends with the invisible character U+200D"
-
 fn has_at_an_end(text: Str, part: Str) -> Bool { text.starts_with(part) or text.ends_with(part) }
 
-type Name = Visible
-  where is_name(it), "can't be blank, have spaces around it or hold a control character"
+// Pasting can leave one of these in a name, which then looks right and matches nothing.
+fn invisible_flaw(name: Str) -> Literal? {
+  if name.contains("\u{AD}") { return "has the invisible character U+00AD" }
+  if name.contains("\u{200B}") { return "has the invisible character U+200B" }
+  if name.contains("\u{2060}") { return "has the invisible character U+2060" }
+  if name.contains("\u{FEFF}") { return "has the invisible character U+FEFF" }
 
-fn is_name(text: Str) -> Bool {
-  not text.is_empty()
-    and text == unicode.trim(text)
-    and not text.chars.any(c => c.is_unsafe_to_print())
+  // Some scripts spell with these two, between letters.
+  if has_at_an_end(name, "\u{200C}") { return "begins or ends with the invisible character U+200C" }
+  if has_at_an_end(name, "\u{200D}") { return "begins or ends with the invisible character U+200D" }
+  none
+}
+
+fn name_flaw(name: Str) -> Literal? {
+  if invisible_flaw(name) is some(flaw) { return flaw }
+  if name.is_empty() or name != unicode.trim(name) or name.chars.any(c => c.is_unsafe_to_print()) {
+    return "can't be blank, have spaces around it or hold a control character"
+  }
+
+  none
+}
+
+type Name = Text where name_flaw(it) is none
+
+// A `where` can give only a fixed message, so this reader says which flaw it found.
+Name is Json {
+  fn put_to(self, edit out: json.Out, _: format.Levels) { out.put_text(self) }
+
+  fn get_from<I: format.Reader of json.In>(edit input: I, _: format.Levels) -> Name? {
+    name = try input.text()
+    flaw = name_flaw(name) else return name
+    input.is_unlike(flaw)
+    none
+  }
 }
 
 data CatalogFile { terms: List<Name>, courses: List<CourseEntry> }
@@ -84,12 +102,15 @@ fn decode<T: Json + Owned>(text: Str) -> T {
   }
 }
 
-// For a name that's a key or just part of a string, and so wasn't read as a Name. Only a reader
-// gives the message of a `where`.
-fn refuse_invisible(name: Str, place: Str) {
-  _ = json.decode<Visible>(json.quote(name)) catch e {
-    fail InvalidInput { message: "{place}: \"{name}\" {e.reason}" }
+// The refusal of some names that couldn't be looked up. A key or a part of a string isn't read as a
+// Name, so an invisible character may be why. Then she's told that, in place of the `complaint`.
+fn unmatched(names: [Str], place: Str, complaint: Str) -> InvalidInput {
+  for name in names {
+    flaw = invisible_flaw(name) else continue
+    return InvalidInput { message: "{place}: \"{name}\" {flaw}" }
   }
+
+  InvalidInput { message: "{place}: {complaint}" }
 }
 
 fn refuse_repeats(names: [Text], kind: Str) {
@@ -113,9 +134,7 @@ fn Codes.new(codes: [Text]) -> Codes {
 }
 
 fn Codes.find(self, code: Str, place: Str) -> CourseId {
-  if @ids.get(code) is some(id) { return id }
-  refuse_invisible(code, place)
-  fail InvalidInput { message: "{place}: the catalog has no course \"{code}\"" }
+  @ids.get(code) else fail unmatched([code], place, "the catalog has no course \"{code}\"")
 }
 
 // Returns each course once, however often it's named.
@@ -129,8 +148,7 @@ fn find_season(seasons: [Text], name: Str, place: Str) -> Season {
   if seasons.find_where(season => season == name) is some(season) { return season }
 
   // It may have been meant as a term and a year.
-  for word in name.words() { refuse_invisible(word, place) }
-  fail InvalidInput { message: "{place}: the catalog has no term \"{name}\"" }
+  fail unmatched(name.words().list(), place, "the catalog has no term \"{name}\"")
 }
 
 fn read_course(entry: CourseEntry, seasons: [Text], codes: Codes) -> Course {
@@ -310,11 +328,9 @@ data Calendar { seasons: [Text], first_year: Int, first_season: Season }
 
 fn Calendar.find(self, date: Str, place: Str) -> Term {
   (year, season) = read_date(@seasons, date) else {
-    for word in date.words() { refuse_invisible(word, place) }
-    fail InvalidInput {
-      message: "{place}: \"{date}\" isn't one of the catalog's terms and a year,"
-        + " such as \"{@seasons[@first_season]} {@first_year}\"",
-    }
+    complaint = "\"{date}\" isn't one of the catalog's terms and a year,"
+      + " such as \"{@seasons[@first_season]} {@first_year}\""
+    fail unmatched(date.words().list(), place, complaint)
   }
 
   if (year, season) < (@first_year, @first_season) {
@@ -422,8 +438,8 @@ pub fn read_student(text: Str, catalog: Catalog) -> Student {
   file = decode<StudentFile>(text)
   (season_name, digits) = file.first_term.cut_last(' ')
   first_year = read_year(digits) else {
-    for word in file.first_term.words() { refuse_invisible(word, "first_term") }
-    fail InvalidInput { message: "first_term: must be a term and a year, such as \"Fall 2027\"" }
+    complaint = `must be a term and a year, such as "Fall 2027"`
+    fail unmatched(file.first_term.words().list(), "first_term", complaint)
   }
 
   var max_credits = List<Credits?>.filled(catalog.seasons.size, none)
