@@ -306,18 +306,26 @@ pub fn read_degree(text: Str, catalog: Catalog) -> Degree {
   }
 }
 
-fn read_year(digits: Str?) -> Int? {
-  year = try (try digits).to_int()
-  if 1 <= year <= 9999 { year } else { none }
+// Splits a date such as "Fall 2027" into the name of a term and a year.
+fn split_date(date: Str) -> (Str, Int)? {
+  (name, digits) = date.cut_last(' ')
+  (name, try (try digits).to_int())
 }
 
-// Returns the year and the season. A date has one spelling, so that two entries can't give a term
-// different limits.
-fn read_date(seasons: [Text], text: Str) -> (Int, Season)? {
-  (name, digits) = text.cut_last(' ')
-  year = try (try digits).to_int()
+// There's only one first term, so its year may be spelled in any way, even as 02027. Every other
+// date is counted from it, so this is where the year's range is checked.
+fn read_first_term(date: Str) -> (Str, Int) {
+  if split_date(date) is some((name, year)) and 1 <= year <= 9999 { return (name, year) }
+  complaint = `must be a term and a year, such as "Fall 2027"`
+  fail unmatched(date.words().list(), "first_term", complaint)
+}
+
+// Returns the year and the season of any date but her first term. It has to be spelled as a plan
+// prints it, so that two entries can't give a term different limits.
+fn read_date(seasons: [Text], date: Str) -> (Int, Season)? {
+  (name, year) = try split_date(date)
   season = try seasons.find_where(season => season == name)
-  if text == "{name} {year}" { (year, season) } else { none }
+  if date == "{name} {year}" { (year, season) } else { none }
 }
 
 // How long after her first term a dated one may be.
@@ -436,11 +444,7 @@ fn count_repeats(completed: [Text], codes: Codes) -> Map<CourseId, Int> {
 
 pub fn read_student(text: Str, catalog: Catalog) -> Student {
   file = decode<StudentFile>(text)
-  (season_name, digits) = file.first_term.cut_last(' ')
-  first_year = read_year(digits) else {
-    complaint = `must be a term and a year, such as "Fall 2027"`
-    fail unmatched(file.first_term.words().list(), "first_term", complaint)
-  }
+  (season_name, first_year) = read_first_term(file.first_term)
 
   var max_credits = List<Credits?>.filled(catalog.seasons.size, none)
   for name, limit in file.max_credits {
