@@ -7,8 +7,8 @@ import pathlib
 import sys
 
 sys.path.insert(0, str(pathlib.Path(__file__).parent.parent / "test"))
-from audit import DEEP, audit_all
-from made_up import make_contested, make_overlapping, make_steered, make_substituting, make_switcher, make_university
+from support.audit import DEEP, audit_all
+from support.universities import make_contested, make_overlapping, make_steered, make_substituting, make_switcher, make_university
 
 if __name__ == "__main__":
     first, count = map(int, sys.argv[1:]) if sys.argv[1:] else (50, 30)

@@ -1,8 +1,8 @@
 #!/usr/bin/env python3
 """Times the built program where requirements compete for a few courses, among unrelated electives."""
-from college import College
-from made_up import make_crowded
-from printout import Printout, run
+from support.college import College
+from support.printout import Printout, run
+from support.universities import make_crowded
 
 
 def outcome(seed, electives):

@@ -1,8 +1,8 @@
 #!/usr/bin/env python3
 """Times the built program for students who take 6 credits a term, at universities of real size."""
-from college import College
-from made_up import make_overlapping
-from printout import Printout, run
+from support.college import College
+from support.printout import Printout, run
+from support.universities import make_overlapping
 
 HALF_TIME = {"Fall": 6, "Spring": 6}
 WITH_SUMMERS = HALF_TIME | {"Summer": 3}

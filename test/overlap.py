@@ -3,8 +3,8 @@
 
 Searches often give up here, and all that's printed still has to be true.
 """
-from audit import QUICK, audit_all
-from made_up import make_contested, make_overlapping
+from support.audit import QUICK, audit_all
+from support.universities import make_contested, make_overlapping
 
 if __name__ == "__main__":
     # With seed 255, a search once gave up and left a completed course where it was.

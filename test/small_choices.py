@@ -7,7 +7,7 @@ import collections
 import random
 import sys
 
-from college import College
+from support.college import College
 from small_colleges import check, make_college
 
 

@@ -9,10 +9,10 @@ import random
 import re
 import sys
 
-from audit import check_stays
-from college import College
-from exhaustive import Exhaustive
-from printout import ALL_CHOICES, Flag, Printout, run
+from support.audit import check_stays
+from support.college import College
+from support.exhaustive import Exhaustive
+from support.printout import ALL_CHOICES, Flag, Printout, run
 
 CALENDARS = [["Year"], ["Spring", "Fall"], ["Spring", "Summer", "Fall"], ["Winter", "Spring", "Summer", "Fall"]]
 TAGS = ["lab", "upper"]

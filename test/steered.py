@@ -2,10 +2,10 @@
 """Runs the built program for students with choices and dated limits, at universities of real size."""
 import os
 
-from audit import QUICK, audit_all
-from college import College
-from made_up import make_steered, make_university
-from printout import Printout, run
+from support.audit import QUICK, audit_all
+from support.college import College
+from support.printout import Printout, run
+from support.universities import make_steered, make_university
 
 
 def timed(college):

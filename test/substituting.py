@@ -1,8 +1,8 @@
 #!/usr/bin/env python3
 """Runs the built program for students with substitutes, at universities of real size."""
-from audit import QUICK, audit_all
-from college import College
-from made_up import make_substituting, make_university
+from support.audit import QUICK, audit_all
+from support.college import College
+from support.universities import make_substituting, make_university
 from steered import timed
 
 

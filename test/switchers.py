@@ -1,7 +1,7 @@
 #!/usr/bin/env python3
 """Runs the built program for students whose old credits are wanted by several requirements at once."""
-from audit import QUICK, audit_all
-from made_up import make_switcher
+from support.audit import QUICK, audit_all
+from support.universities import make_switcher
 
 if __name__ == "__main__":
     # Every date and flag has to be settled. With seed 9, it can't tell whether the old courses could

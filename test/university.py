@@ -3,8 +3,8 @@
 
 Only the search for fewer credits may give up, and it has to say so.
 """
-from audit import QUICK, audit_all
-from made_up import make_university
+from support.audit import QUICK, audit_all
+from support.universities import make_university
 
 if __name__ == "__main__":
     doubts = audit_all(make_university, range(45), QUICK)

@@ -7,7 +7,7 @@ import subprocess
 import tempfile
 from dataclasses import dataclass
 
-from college import Plan, hundredths
+from .college import Plan, hundredths
 
 CREDITS_DOUBT = "Fewer new credits may be enough, but that search gave up. A higher --effort searches longer.\n"
 CHOICES_DOUBT = "There may be more. A higher --effort searches longer."

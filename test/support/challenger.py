@@ -7,10 +7,10 @@ import functools
 import math
 import random
 
-from college import Plan
+from .college import Plan
 
 
-class Rival:
+class Challenger:
     """Looks for a plan of at most `term_count` terms that begins with the terms in `history`."""
 
     def __init__(self, college, term_count, history=(), by_old_credits=(), hints=()):

@@ -1,21 +1,21 @@
 """Checks what the built program tells a student at a university of real size.
 
 No model is exact at this size. So whatever is called possible has to be shown by a plan that passes
-our own check, and whatever is called impossible has to withstand a rival planner.
+our own check, and whatever is called impossible has to withstand a second planner, the challenger.
 """
 import multiprocessing
 import random
 import time
 from dataclasses import dataclass
 
-from college import College, Plan
-from printout import ALL_CHOICES, Printout, run
-from rival import Rival
+from .challenger import Challenger
+from .college import College, Plan
+from .printout import ALL_CHOICES, Printout, run
 
 
 @dataclass
 class Depth:
-    tries: int  # For each of the rival's searches.
+    tries: int  # For each of the challenger's searches.
     failures: int  # How many flagged courses she fails, one at a time, and how many others.
 
 
@@ -23,15 +23,15 @@ QUICK = Depth(tries=15, failures=2)
 DEEP = Depth(tries=50, failures=1000)
 
 
-def rival_plan(printout, term_count, depth, **conditions):
+def challenger_plan(printout, term_count, depth, **conditions):
     hints = [code for codes in printout.plan.terms for code in codes]
-    return Rival(printout.college, term_count, hints=hints, **conditions).find(depth.tries)
+    return Challenger(printout.college, term_count, hints=hints, **conditions).find(depth.tries)
 
 
 def check_date(printout, depth):
     """Rule 6."""
     if printout.min_terms > 0:
-        sooner = rival_plan(printout, printout.min_terms - 1, depth)
+        sooner = challenger_plan(printout, printout.min_terms - 1, depth)
         assert not sooner, f"she can finish sooner: {sooner}"
 
 
@@ -63,9 +63,9 @@ def check_reassignment(printout, depth):
     """Rule 5."""
     satisfied = check_stays(printout)
 
-    # Even if the program owns up to giving up, it mustn't miss a move that the rival can find.
+    # Even if the program owns up to giving up, it mustn't miss a move that the challenger can find.
     for to in sorted({to for _, to, _ in printout.stays}):
-        better = rival_plan(printout, len(printout.plan.terms), depth, by_old_credits=satisfied + [to])
+        better = challenger_plan(printout, len(printout.plan.terms), depth, by_old_credits=satisfied + [to])
         assert not better, f"completed courses could satisfy {to} too: {better}"
 
 
@@ -97,7 +97,7 @@ def check_delays(printout, depth):
     groups = {phrase: [phrase] for phrase in choices} | {ALL_CHOICES: choices}
     for phrase, term_count in delays.items():
         relaxed = college.without(groups[phrase])
-        if not Rival(relaxed, term_count).find(depth.tries):
+        if not Challenger(relaxed, term_count).find(depth.tries):
             assert len(Printout(relaxed, run(relaxed)).plan.terms) <= term_count, f"{phrase} costs less than it says"
 
     if not choices or "may be more" in printout.doubts():
@@ -109,7 +109,7 @@ def check_delays(printout, depth):
     for phrase in groups.keys() - unmentioned[depth.failures:]:
         stated = delays.values() if phrase == ALL_CHOICES else [delays[phrase]] if phrase in delays else []
         if term_count := min([len(printout.plan.terms), *stated]):
-            sooner = Rival(college.without(groups[phrase]), term_count - 1, hints=hints).find(depth.tries)
+            sooner = Challenger(college.without(groups[phrase]), term_count - 1, hints=hints).find(depth.tries)
             assert not sooner, f"{phrase} costs more than it says: {sooner}"
 
 
@@ -142,17 +142,17 @@ def check_failure(printout, failed, depth):
     flag = printout.flags.get(failed)
 
     enough = flag.term_count if flag else len(terms)
-    if enough and not rival_plan(printout, enough, depth, history=history):
+    if enough and not challenger_plan(printout, enough, depth, history=history):
         assert len(replanned(printout.college, history).terms) <= enough, f"failing {failed} costs more than it says"
 
     if flag and flag.is_certain:
         too_few = flag.term_count - 1 if flag.is_exact else 2 * len(terms) if flag.is_fatal else len(terms)
-        recovery = rival_plan(printout, too_few, depth, history=history)
+        recovery = challenger_plan(printout, too_few, depth, history=history)
         assert not recovery, f"failing {failed} costs less than it says: {recovery}"
 
 
 def audit(seed, files, depth):
-    """Returns the program's doubts, and whether the rival could match its date."""
+    """Returns the program's doubts, and whether the challenger could match its date."""
     college = College(*files)
     start = time.monotonic()
     try:
@@ -173,7 +173,7 @@ def audit(seed, files, depth):
         raise AssertionError(f"seed {seed}: {error}") from error
 
     print(", ".join([f"seed {seed}: {len(college.courses)} courses, {seconds:.2f} s", *printout.doubts()]), flush=True)
-    return printout.doubts(), rival_plan(printout, len(printout.plan.terms), depth) is not None
+    return printout.doubts(), challenger_plan(printout, len(printout.plan.terms), depth) is not None
 
 
 def audit_all(make, seeds, depth):
@@ -182,5 +182,5 @@ def audit_all(make, seeds, depth):
         results = pool.starmap(audit, [(seed, make(seed), depth) for seed in seeds], chunksize=1)
 
     matched = sum(is_matched for _, is_matched in results)
-    assert matched >= 0.7 * len(results), f"the rival is too weak to show much: it matched {matched} dates"
+    assert matched >= 0.7 * len(results), f"the challenger is too weak to show much: it matched {matched} dates"
     return {seed: doubts for seed, (doubts, _) in zip(seeds, results) if doubts}
