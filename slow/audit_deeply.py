@@ -7,11 +7,21 @@ import pathlib
 import sys
 
 sys.path.insert(0, str(pathlib.Path(__file__).parent.parent / "test"))
+from support import universities
 from support.audit import DEEP, audit_all
-from support.universities import make_contested, make_overlapping, make_steered, make_substituting, make_switcher, make_university
+from support.seeds import seeds_to_try
+
+MAKERS = [
+    universities.make_university,
+    universities.make_overlapping,
+    universities.make_contested,
+    universities.make_switcher,
+    universities.make_university_with_choices,
+    universities.make_university_with_substitutes,
+]
 
 if __name__ == "__main__":
-    first, count = map(int, sys.argv[1:]) if sys.argv[1:] else (50, 30)
-    for make in [make_university, make_overlapping, make_contested, make_switcher, make_steered, make_substituting]:
-        doubts = audit_all(make, range(first, first + count), DEEP)
-        print(f"{make.__name__}: {len(doubts)} of {count} runs had a doubt")
+    seeds = seeds_to_try(range(50, 80))
+    for make in MAKERS:
+        doubts = audit_all(make, seeds, DEEP)
+        print(f"{make.__name__}: {len(doubts)} of {len(seeds)} runs had a doubt")

@@ -8,14 +8,15 @@ import sys
 import time
 
 sys.path.insert(0, str(pathlib.Path(__file__).parent.parent / "test"))
-from half_time import HALF_TIME, WITH_SUMMERS, plan_within_a_minute
+from support.seeds import seeds_to_try
+from support.timing import HALF_TIME, WITH_SUMMERS, plan_within_a_minute
 
 if __name__ == "__main__":
-    first, count = map(int, sys.argv[1:]) if sys.argv[1:] else (0, 50)
+    seeds = seeds_to_try(range(50))
     times = []
-    for seed in range(first, first + count):
+    for seed in seeds:
         for max_credits in [HALF_TIME, WITH_SUMMERS]:
             start = time.monotonic()
             plan_within_a_minute(seed, max_credits)
             times.append(time.monotonic() - start)
-    print(f"half of the runs took under {sorted(times)[count]:.1f} s, and the longest {max(times):.1f} s")
+    print(f"half of the runs took under {sorted(times)[len(seeds)]:.1f} s, and the longest {max(times):.1f} s")

@@ -2,8 +2,8 @@
 
 To make inputs:
   small_inputs     made-up colleges of a dozen courses
-  seeds            other seeds than the usual ones, from the command line
   universities     made-up universities of real size
+  seeds            other seeds than the usual ones, from the command line
 
 To run the program and check its answers, with none of its code:
   college          the spec's rules, worked out from the three files
@@ -12,4 +12,5 @@ To run the program and check its answers, with none of its code:
   compare          checks an answer against the exact one
   challenger       a second planner, for inputs that are too large for exact answers
   audit            checks an answer against the challenger
+  timing           times a run
 """

@@ -82,7 +82,7 @@ def make_contested(seed):
     return catalog, degree, student
 
 
-def make_steered(seed):
+def make_university_with_choices(seed):
     """Gives her choices of every kind, and dated limits. One of those opens a summer for field work."""
     catalog, degree, student = make_university(seed)
     rng = random.Random(f"choices {seed}")
@@ -107,9 +107,9 @@ def make_steered(seed):
     return catalog, degree, student
 
 
-def make_substituting(seed):
-    """A steered student whose old courses replace some in her new major, and in its support."""
-    catalog, degree, student = make_steered(seed)
+def make_university_with_substitutes(seed):
+    """A student with choices, whose old courses replace some in her new major, and in its support."""
+    catalog, degree, student = make_university_with_choices(seed)
     rng = random.Random(f"substitutes {seed}")
     named = {*student["completed"], *student["take"], *student["avoid"], *sum(student["pinned"].values(), [])}
     near = [course["code"] for course in catalog["courses"][:60] if course["code"] not in named]

@@ -1,17 +1,10 @@
 #!/usr/bin/env python3
 """Runs the built program for students with choices and dated limits, at universities of real size."""
-import os
-
 from support.audit import QUICK, audit_all
 from support.college import College
 from support.printout import Printout, run
-from support.universities import make_steered, make_university
-
-
-def timed(college):
-    start = os.times().children_user
-    result = run(college)
-    return os.times().children_user - start, Printout(college, result)
+from support.timing import timed
+from support.universities import make_university_with_choices, make_university
 
 
 def check_free_choices_are_quick():
@@ -33,5 +26,5 @@ def check_free_choices_are_quick():
 
 if __name__ == "__main__":
     check_free_choices_are_quick()
-    doubts = audit_all(make_steered, range(21, 37), QUICK)
+    doubts = audit_all(make_university_with_choices, range(21, 37), QUICK)
     assert doubts == {23: ["may be more", "fewer credits"], 28: ["may be more"], 31: ["fewer credits"]}, doubts

@@ -2,8 +2,8 @@
 """Runs the built program for students with substitutes, at universities of real size."""
 from support.audit import QUICK, audit_all
 from support.college import College
-from support.universities import make_substituting, make_university
-from steered import timed
+from support.timing import timed
+from support.universities import make_university_with_substitutes, make_university
 
 
 def check_many_substitutes_are_quick():
@@ -19,5 +19,5 @@ def check_many_substitutes_are_quick():
 
 if __name__ == "__main__":
     check_many_substitutes_are_quick()
-    doubts = audit_all(make_substituting, range(40, 64), QUICK)
+    doubts = audit_all(make_university_with_substitutes, range(40, 64), QUICK)
     assert doubts == {49: ["fewer credits"], 59: ["may postpone"]}, doubts
