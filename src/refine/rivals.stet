@@ -42,13 +42,16 @@ spec fn rules_out_rivals(problem: Problem, plan: Plan, other: Plan, effort: Effo
 // but `open` ones. No rival among them satisfies only requirements that `beaten` does.
 data Branch { required: [Int], open: [Int], beaten: read Plan }
 
-// The way is in the branch, and has one of the `wanted` requirements that `beaten` doesn't satisfy.
-spec fn Branch.has(self, problem: Problem, way: [Int], wanted: [Int]) -> Bool {
-  (every index in @required { way.has(index) })
-    and (every index in way { @required.has(index) or @open.has(index) })
-    and any index in wanted {
-      way.has(index) and not is_satisfied_in(problem, @beaten, index)
-    }
+spec fn lies_between(required: [Int], way: [Int], open: [Int]) -> Bool {
+  (every index in required { way.has(index) })
+    and every index in way { required.has(index) or open.has(index) }
+}
+
+// The way is in the branch, and has one of the `asked` requirements that `beaten` doesn't satisfy.
+spec fn Branch.has(self, problem: Problem, way: [Int], asked: [Int]) -> Bool {
+  lies_between(@required, way, @open) and any index in asked {
+    way.has(index) and not is_satisfied_in(problem, @beaten, index)
+  }
 }
 
 // Asks in turn for each open requirement that the branch's beaten plan doesn't satisfy. A lighter
@@ -82,6 +85,14 @@ fn find_rival_in(
     if shared_effort <= 0 { return :gave_up }
     untried.retain(other => other != index)
     wanted = required + [index]
+
+    // These are the only ways that this round has to rule out.
+    prove every way: List<Int> {
+      if branch.has(problem, way, open[..at + 1]) and not branch.has(problem, way, open[..at]) {
+        lies_between(wanted, way, untried)
+      }
+    }
+
     tried = find_lighter(problem, best, wanted, effort)
     shared_effort -= tried.cost
     lighter = match tried.outcome {
